@@ -1,6 +1,7 @@
 // The patterns by which a section claims or excludes files, and how specific each one is.
 import glob
 import system
+import ./tree
 
 const wildcards = ascii_set("*?[")
 
@@ -25,16 +26,15 @@ pub type Pattern {
 
 // Returns none if the wildcards are malformed.
 pub fn Pattern.parse(text: Str) -> Pattern? {
-  names = text.split('/').filter(name => name != "" and name != ".")
-  path = names.join("/")
-  is_folder = text.ends_with("/") or names.is_empty()
-  specificity = specificity_of(names)
+  path = tree.normalize(text)
+  is_folder = text.ends_with("/") or path.is_empty()
+  specificity = specificity_of(path)
 
   if path.find_in(wildcards) is some(first_wildcard) {
     matcher = Matcher.wildcard(try compile(if is_folder { "{path}/**/*" } else { path }))
     Pattern { text, prefix: path[..first_wildcard], specificity, matcher }
   } else if is_folder {
-    prefix = if names.is_empty() { "" } else { "{path}/" }
+    prefix = if path.is_empty() { "" } else { "{path}/" }
     Pattern { text, prefix, specificity, matcher: :folder }
   } else {
     Pattern { text, prefix: path, specificity, matcher: :file_or_folder }
@@ -58,7 +58,8 @@ fn compile(path: Str) -> glob.Pattern? {
   glob.Pattern.read("/{escaped}", options) catch _ { return none }
 }
 
-fn specificity_of(names: [Str]) -> Specificity {
+fn specificity_of(path: Str) -> Specificity {
+  names = path.split('/').filter(name => not name.is_empty())
   Specificity {
     spelled_names: names.count(name => spelled_chars(name) > 0),
     depth: names.count(name => name != "**"),

@@ -1,0 +1,96 @@
+// The source tree, which is only a list of paths. Nothing here looks at the disk.
+import system
+
+// Ids are in the order of their paths.
+pub type FileId = index of Tree.paths
+
+// The paths are sorted, so a folder's files are next to each other.
+pub type Tree { pub readonly paths: List<Text> }
+
+// Reads one path from each line, as `git ls-files` or `find` prints them.
+pub fn parse_paths(listing: [u8]) -> List<Text> {
+  var paths = List<Text>()
+  for line in system.decode_file_name(listing).trim_prefix("\u{feff}").lines() {
+    path = normalize(unquote(line) else copy line)
+    if not path.is_blank() { paths.push(path) }
+  }
+
+  paths
+}
+
+// Drops the parts of a path that change nothing, as in `./a//b`.
+pub fn normalize(path: Str) -> Text {
+  path.split('/').filter(name => name != "" and name != ".").join("/")
+}
+
+table escaped_byte(letter: u8) -> u8? {
+  'a'  => 7
+  'b'  => 8
+  't'  => 9
+  'n'  => 10
+  'v'  => 11
+  'f'  => 12
+  'r'  => 13
+  '"'  => '"'
+  '\\' => '\\'
+  else => none
+}
+
+// Git writes an unusual path as a C string. Returns none if the line isn't one.
+fn unquote(line: Str) -> Text? {
+  opened = try line.strip_prefix("\"")
+  quoted = try system.encode_file_name(try opened.strip_suffix("\""))
+  var bytes = List<u8>(), at = 0
+  while at < quoted.size {
+    if quoted[at] != '\\' {
+      bytes.push(quoted[at])
+      at += 1
+    } else if escaped_byte(try quoted.get(at + 1)) is some(byte) {
+      bytes.push(byte)
+      at += 2
+    } else {
+      octal = try quoted.slice(at + 1, at + 4)
+      bytes.push(try u8.of(try octal.parse_digits(8)))
+      at += 4
+    }
+  }
+
+  system.decode_file_name(bytes)
+}
+
+// A path that has others below it is a folder, and is left out.
+pub fn Tree.new(take paths: List<Text>) -> Tree {
+  paths.sort()
+  paths.dedup()
+  listed = Tree { paths }
+  Tree { paths: listed.paths.filter(path => listed.starting_with("{path}/").is_empty()) }
+}
+
+pub fn Tree.starting_with(self, prefix: Str) -> List<FileId> {
+  var files = List<FileId>()
+  for at in @paths.partition_point(path => path < prefix)..@paths.size {
+    if not @paths[at].starts_with(prefix) { break }
+    files.push(FileId.at(@paths, at))
+  }
+
+  files
+}
+
+// Returns the file that has this path, or all that's in the folder that has it.
+pub fn Tree.files_at(self, path: Str) -> List<FileId> {
+  at = @paths.partition_point(other => other < path)
+  if @paths.get(at) == path { [FileId.at(@paths, at)] } else { @starting_with("{path}/") }
+}
+
+// Splits files below `folder` by which of its children they're in. They have to be in order.
+pub fn Tree.by_child(self, folder: Str, files: [FileId]) -> List<(Text, List<FileId>)> {
+  files
+    .chunks_by(file => child_name(folder, @paths[file]))
+    .map(group => (copy child_name(folder, @paths[group[0]]), copy group))
+}
+
+// A folder's name keeps its slash.
+fn child_name(folder: Str, path: Str) -> Str {
+  rest = path[folder.size..]
+  if rest.find('/') is some(slash) { rest[..slash + 1] } else { rest }
+}
