@@ -1,0 +1,110 @@
+// Decides who looks after one file, given the patterns that match it.
+import ./maintainers { Maintainers, PersonId, SectionId }
+import ./pattern { Specificity }
+
+// `pattern` is a position among the section's includes for a claim, and among its excludes for an
+// exclusion.
+pub data Claim { section: SectionId, pattern: Size, specificity: Specificity }
+pub data Exclusion { section: SectionId, pattern: Size }
+
+pub data Ownership {
+  // Every claim that stands, with the most specific first.
+  claims: List<Claim>,
+  // The most specific of those whose sections name someone. There are several if they tie.
+  leading: List<Claim>,
+  // The people behind the leading claims. The file is unowned if there are none.
+  reviewers: List<PersonId>,
+  // The exclusions that canceled a claim.
+  exclusions: List<Exclusion>,
+}
+
+spec fn named_by(roster: Maintainers, section: SectionId) -> [PersonId] {
+  if roster.sections.get(Int(section)) is some(found) {
+    found.maintainers + found.reviewers
+  } else {
+    []
+  }
+}
+
+pub fn decide(roster: Maintainers, matched: [Claim], exclusions: [Exclusion]) -> Ownership {
+  // A claim stands unless its own section excludes the file, and no claim is made up.
+  claim every one in matched {
+    result.claims.has(one) == every exclusion in exclusions { exclusion.section != one.section }
+  }
+
+  claim every one in result.claims { matched.has(one) }
+
+  // No claim ranks ahead of a more specific one.
+  claim every later in 0..result.claims.size {
+    every earlier in 0..later {
+      result.claims[earlier].specificity >= result.claims[later].specificity
+    }
+  }
+
+  // A claim leads if it names someone, and no claim that names someone is more specific.
+  claim every one in result.leading { result.claims.has(one) }
+  claim every one in result.claims {
+    result.leading.has(one)
+      == (named_by(roster, one.section).size > 0 and every other in result.claims {
+        named_by(roster, other.section).size == 0 or other.specificity <= one.specificity
+      })
+  }
+
+  // The reviewers are exactly the people behind the leading claims.
+  claim every one in result.leading {
+    every person in named_by(roster, one.section) { result.reviewers.has(person) }
+  }
+
+  claim every person in result.reviewers {
+    any one in result.leading { named_by(roster, one.section).has(person) }
+  }
+
+  // A file that someone looks after is never called unowned.
+  claim result.reviewers.is_empty()
+    == every one in result.claims { named_by(roster, one.section).size == 0 }
+
+  var claims = matched.filter(one => exclusions.all(exclusion => exclusion.section != one.section))
+  claims.sort_with((a, b) => a.specificity > b.specificity)
+  staffed = claims.filter(one => not roster.sections[one.section].people().is_empty())
+  leading = staffed.filter(one => one.specificity == staffed[0].specificity)
+  reviewers = people_behind(roster, leading)
+  prove if not staffed.is_empty() {
+    leading.has(staffed[0]) and reviewers.has(named_by(roster, staffed[0].section)[0])
+  }
+
+  Ownership {
+    claims,
+    leading,
+    reviewers,
+    exclusions: exclusions.filter(
+      exclusion => matched.any(one => one.section == exclusion.section)
+    ),
+  }
+}
+
+// Returns the claim that makes this person a reviewer of the file.
+pub fn Ownership.reason_for(self, roster: Maintainers, person: PersonId) -> Claim? {
+  claim (result is not none) == any one in @leading { named_by(roster, one.section).has(person) }
+  claim if result is some(reason) {
+    @leading.has(reason) and named_by(roster, reason.section).has(person)
+  }
+
+  @leading.first_where(one => roster.sections[one.section].people().has(person))
+}
+
+fn people_behind(roster: Maintainers, claims: [Claim]) -> List<PersonId> {
+  claim every one in claims {
+    every person in named_by(roster, one.section) { result.has(person) }
+  }
+
+  claim every person in result {
+    any one in claims { named_by(roster, one.section).has(person) }
+  }
+
+  var people = List<PersonId>()
+  for one in claims {
+    for person in roster.sections[one.section].people() { people.push_unique(person) }
+  }
+
+  people
+}
