@@ -1,25 +1,77 @@
-// whoreviews
+// whoreviews PATHS MAINTAINERS
 //
-// Shows a screen on the terminal until the user quits.
+// Browses a source tree by who maintains it, and then prints who should review the marked files.
 import cli
 import io
 import screen_io { ScreenIo }
 import terminal
 import extra/term_ui as ui
-import ./app { App }
+import ./atlas { Atlas }
+import ./maintainers { Maintainers }
+import ./marks { Marks }
+import ./report
+import ./tree { Tree }
 import ./view
 
-// Counts key presses.
-data Options is cli.Cli {}
+// Browses a source tree by who maintains it, and prints who should review the files that you mark.
+data Options {
+  paths: cli.FileOrDash,     // the tree's files, one on each line, or - for standard input
+  maintainers: cli.File,     // a maintainers file in the Linux kernel's format
+  changed: cli.FileOrDash?,  // start with the paths in FILE marked, or - for standard input
+}
+
+Options is cli.Cli {
+  paths as "PATHS", maintainers as "MAINTAINERS", changed as "-c --changed FILE"
+}
 
 // How long the program has to finish after a signal such as SIGTERM.
 const time_to_stop = 5s
 
-// Takes over the terminal, runs the view until it ends, and then puts the terminal back.
-fn run_on_screen(edit app: App) -> ui.Ending {
-  (ending, received) = terminal.full_screen(time_to_stop, screen => with ScreenIo = screen.io() {
-    ui.run(edit app, (edit draft, edit provider) => with ui.View = edit provider {
-      view.show(edit draft)
+type BadInput { message: LogLine }
+
+fn read_input(path: Path?) -> List<u8> {
+  io.reader_or_stdin(path).read_all() catch e { fail BadInput { message: "{e}" } }
+}
+
+fn read_maintainers(file: cli.File) -> Maintainers {
+  text = read_input(file.path()).utf8_lossy()
+  roster = maintainers.parse(text) catch e {
+    fail BadInput { message: "{file}, line {e.number}: {e.problem.message}" }
+  }
+
+  if roster.sections.is_empty() {
+    fail BadInput { message: "{file} has no sections, so it isn't a maintainers file" }
+  }
+
+  roster
+}
+
+fn load(options: Options) -> (Atlas, Marks) {
+  if options.paths.path() is none and options.changed is some(file) and file.path() is none {
+    fail BadInput { message: "only one of PATHS and --changed can be standard input" }
+  }
+
+  roster = read_maintainers(options.maintainers)
+  listed = tree.parse_paths(read_input(options.paths.path()))
+  changed = if options.changed is some(file) {
+    tree.parse_paths(read_input(file.path()))
+  } else {
+    []
+  }
+
+  // A change may add or delete a file, which needs a reviewer even though it isn't listed.
+  atlas = Atlas(roster, Tree(listed, files: changed))
+  marks = Marks(atlas, changed.flat_map(path => atlas.tree.files_at(path)))
+  (atlas, marks)
+}
+
+// The screen goes to the terminal even if standard output doesn't, so the list can be redirected.
+fn run_on_screen(edit marks: Marks) -> ui.Ending {
+  (ending, received) = terminal.take_over_output(() => {
+    terminal.full_screen(time_to_stop, screen => with ScreenIo = screen.io() {
+      ui.run(edit marks, (edit draft, edit provider) => with ui.View = edit provider {
+        view.show(draft)
+      })
     })
   })
 
@@ -29,15 +81,18 @@ fn run_on_screen(edit app: App) -> ui.Ending {
 }
 
 fn main() -> u8 {
-  _ = cli.read<Options>("whoreviews") catch e { return cli.report(e) }
-  var app = App.new()
-  ending = run_on_screen(edit app) catch e {
+  options = cli.read<Options>("whoreviews") catch e { return cli.report(e) }
+  (_, changed) = load(options) catch e { return io.report(2, "whoreviews: {e.message}") }
+  var marks = changed
+  ending = run_on_screen(edit marks) catch e {
     return io.report(1, "whoreviews: can't use the terminal: {e}")
   }
 
-  // Save the user's work however it ended, but act on what they chose only after a quit.
-  match ending {
-    :quit => 0
-    :interrupted => 130  // as a shell reports Ctrl-C
+  if ending is :interrupted { return 130 }  // as a shell reports Ctrl-C
+
+  io.write_stdout(report.printable(marks.lines)) catch e {
+    return io.report(1, "whoreviews: can't print the list: {e}")
   }
+
+  0
 }

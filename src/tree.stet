@@ -58,12 +58,15 @@ fn unquote(line: Str) -> Text? {
   system.decode_file_name(bytes)
 }
 
-// A path that has others below it is a folder, and is left out.
-pub fn Tree.new(take paths: List<Text>) -> Tree {
+// A listed path that has others below it is a folder, and is left out. Those in `files` are all
+// kept, since a change can replace a file with a folder of the same name.
+pub fn Tree.new(listed: [Text], files: [Text] = []) -> Tree {
+  everything = Tree { paths: listed.sorted() }
+  var paths = everything.paths.filter(path => everything.starting_with("{path}/").is_empty())
+  paths.extend(files)
   paths.sort()
   paths.dedup()
-  listed = Tree { paths }
-  Tree { paths: listed.paths.filter(path => listed.starting_with("{path}/").is_empty()) }
+  Tree { paths }
 }
 
 pub fn Tree.starting_with(self, prefix: Str) -> List<FileId> {

@@ -1,0 +1,27 @@
+// The files that the contributor has changed, and who they should go to.
+import ./atlas { Atlas }
+import ./report { Line }
+import ./shortlist { Shortlist }
+import ./tree { FileId }
+
+// This is never edited, only made anew, so the list and its report can't lag behind the files.
+pub type Marks {
+  pub readonly files: List<FileId>,
+  pub readonly list: Shortlist,
+  pub readonly lines: List<Line>,
+  is_marked: SideTable<FileId, Bool>,
+}
+
+pub fn Marks.new(atlas: Atlas, take files: List<FileId>) -> Marks {
+  // The list mustn't depend on the order in which the files were marked.
+  files.sort()
+  files.dedup()
+
+  var is_marked = SideTable<FileId, Bool>.filled(atlas.tree.paths, false)
+  for file in files { is_marked[file] = true }
+  list = shortlist.pick(atlas, files)
+  lines = report.describe(atlas, list)
+  Marks { files, list, lines, is_marked }
+}
+
+pub fn Marks.count_among(self, files: [FileId]) -> Size { files.count(file => @is_marked[file]) }
