@@ -4,7 +4,8 @@ Maintainers of Heron, a made-up kernel
 BUILD SYSTEM
 M:	Grace Oduya <grace@example.org>
 S:	Maintained
-F:	**/Makefile
+F:	*/Makefile
+F:	Makefile
 F:	scripts/
 
 FILE SYSTEMS

@@ -13,7 +13,7 @@ fn section(title: Str) -> SectionId {
 }
 
 fn claim_by(title: Str, depth: Size) -> Claim {
-  specificity = Specificity { spelled_names: depth, depth, spelled_chars: 1, is_literal: true }
+  specificity = Specificity { spelled_names: depth, depth, is_literal: true, last_name_chars: 1 }
   Claim { section: section(title), pattern: 0, specificity }
 }
 

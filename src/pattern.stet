@@ -9,8 +9,9 @@ const wildcards = ascii_set("*?[")
 pub data Specificity {
   spelled_names: Size,  // The names between slashes that are more than wildcards.
   depth: Size,          // All of the names, apart from `**`.
-  spelled_chars: Size,
   is_literal: Bool,
+  // Only the last name counts, or a folder's claim would gain from the folder having a long name.
+  last_name_chars: Size,
 }
 
 pub Specificity is Ordered
@@ -63,8 +64,8 @@ fn specificity_of(path: Str) -> Specificity {
   Specificity {
     spelled_names: names.count(name => spelled_chars(name) > 0),
     depth: names.count(name => name != "**"),
-    spelled_chars: names.sum(name => spelled_chars(name)),
-    is_literal: names.all(name => name.find_in(wildcards) is none),
+    is_literal: path.find_in(wildcards) is none,
+    last_name_chars: spelled_chars(names.last() else ""),
   }
 }
 

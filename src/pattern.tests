@@ -56,6 +56,12 @@ test "a chip's files outrank the folders that they're scattered over" {
   expect parsed("drivers/*/*wm8350*").specificity > parsed("drivers/regulator/").specificity
 }
 
+test "the length of a folder's name doesn't decide" {
+  folder = each("fs", "Documentation")
+  expect parsed("{folder}/").specificity > parsed("**/Makefile").specificity
+  expect parsed("{folder}/*").specificity < parsed("*/Makefile").specificity
+}
+
 expect parsed("net").specificity == parsed("./net/").specificity
 
 table Name | text: Str {
