@@ -7,6 +7,7 @@ import screen_io { ScreenIo }
 import terminal
 import extra/term_ui as ui
 import ./atlas { Atlas }
+import ./browser { Browser }
 import ./maintainers { Maintainers }
 import ./marks { Marks }
 import ./report
@@ -66,11 +67,13 @@ fn load(options: Options) -> (Atlas, Marks) {
 }
 
 // The screen goes to the terminal even if standard output doesn't, so the list can be redirected.
-fn run_on_screen(edit marks: Marks) -> ui.Ending {
+fn run_on_screen(atlas: Atlas, edit browser: Browser) -> ui.Ending {
+  // With the mouse off, the terminal can still select an address to copy.
+  options = ui.Options { uses_mouse: false, uses_alt: false }
   (ending, received) = terminal.take_over_output(() => {
     terminal.full_screen(time_to_stop, screen => with ScreenIo = screen.io() {
-      ui.run(edit marks, (edit draft, edit provider) => with ui.View = edit provider {
-        view.show(draft)
+      ui.run(edit browser, options, (edit draft, edit provider) => with ui.View = edit provider {
+        view.show(atlas, edit draft)
       })
     })
   })
@@ -82,15 +85,15 @@ fn run_on_screen(edit marks: Marks) -> ui.Ending {
 
 fn main() -> u8 {
   options = cli.read<Options>("whoreviews") catch e { return cli.report(e) }
-  (_, changed) = load(options) catch e { return io.report(2, "whoreviews: {e.message}") }
-  var marks = changed
-  ending = run_on_screen(edit marks) catch e {
+  (atlas, marks) = load(options) catch e { return io.report(2, "whoreviews: {e.message}") }
+  var browser = Browser(atlas, marks)
+  ending = run_on_screen(atlas, edit browser) catch e {
     return io.report(1, "whoreviews: can't use the terminal: {e}")
   }
 
   if ending is :interrupted { return 130 }  // as a shell reports Ctrl-C
 
-  io.write_stdout(report.printable(marks.lines)) catch e {
+  io.write_stdout(report.printable(browser.marks.lines)) catch e {
     return io.report(1, "whoreviews: can't print the list: {e}")
   }
 

@@ -36,6 +36,13 @@ test "q puts the terminal back, and then prints the list" {
     .contains("<ann@example.org>\n  maintains NETWORKING (F: net/)\n  * net/socket.c\n")
 }
 
+test "what's printed follows the marks made on the screen" {
+  run_as_written()
+  Stdin.after(1s, "cjj\rjj q")
+  expect main() == 0
+  expect printed().contains("* fs/inode.c\n") and not printed().contains("Ann")
+}
+
 test "a changed file that isn't listed is still covered or reported" {
   run_as_written()
   Fs.files["changed"] = copy "./fs/new.c\nNEWS\n".bytes

@@ -25,3 +25,10 @@ pub fn Marks.new(atlas: Atlas, take files: List<FileId>) -> Marks {
 }
 
 pub fn Marks.count_among(self, files: [FileId]) -> Size { files.count(file => @is_marked[file]) }
+
+// Marks all of these files, or unmarks them if they're all marked already.
+pub fn Marks.toggled(self, atlas: Atlas, files: [FileId]) -> Marks {
+  if @count_among(files) < files.size { return Marks(atlas, @files + files) }
+  dropped = Set.of(files)
+  Marks(atlas, @files.filter(file => not dropped.has(file)))
+}

@@ -1,7 +1,10 @@
 // What the screen shows, and what each key does.
 import extra/term_ui as ui
-import extra/tui { Style }
+import extra/tui { Key, Run, Style }
+import ./atlas { Atlas }
+import ./browser { Browser }
 import ./marks { Marks }
+import ./places { Row }
 import ./report { Tone }
 
 table style_of(tone: Tone) -> Style {
@@ -9,15 +12,97 @@ table style_of(tone: Tone) -> Style {
   :heading => Style { bold: true }
   :pattern => Style { color: :cyan }
   :muted   => Style { dim: true }
-  :warning => Style { color: :red, bold: true }
+  :warning => Style { color: :red }
 }
 
-pub fn show(marks: Marks) {
-  ui.panel("Printed when you quit", () => {
-    lines = marks.lines
-    ui.scroll_list("report", lines.size, at => ui.text(lines[at].text, style_of(lines[at].tone)))
+const marked_style = Style { color: :green, bold: true }
+
+table Column | title: Str        | width: ui.Length | align: ui.Align {
+  mark       | ""                | :fixed(3)        | :left
+  label      | "Name"            | :fill            | :left
+  files      | "Files"           | :fixed(7)        | :right
+  unowned    | "Unowned"         | :fixed(7)        | :right
+  note       | "Looked after by" | :fill            | :left
+}
+
+pub fn show(atlas: Atlas, edit browser: Browser) {
+  listing(edit browser)
+  summary(atlas, browser.marks.value)
+  browsing_keys(atlas, edit browser)
+  if ui.is_pressed(:char('q'), help: "print and quit") { ui.quit() }
+  ui.key_help()
+}
+
+fn is_any_pressed(keys: [Key]) -> Bool { keys.any(key => ui.is_pressed(key)) }
+
+fn browsing_keys(atlas: Atlas, edit browser: Browser) {
+  if ui.is_pressed(:char('j')) { browser.select(browser.level.selected + 1) }
+  if ui.is_pressed(:char('k')) { browser.select(browser.level.selected - 1) }
+  if ui.is_pressed(:right, help: "open") or is_any_pressed([:enter, :char('l')]) {
+    browser.descend(atlas)
+  }
+
+  if ui.is_pressed(:left, help: "back") or is_any_pressed([:backspace, :escape, :char('h')]) {
+    browser.go_back(atlas)
+  }
+
+  if ui.is_pressed(:char(' '), help: "mark") { browser.toggle_mark(atlas) }
+  if ui.is_pressed(:char('c')) { browser.clear_marks(atlas) }
+  if ui.is_pressed(:char('u')) { browser.undo_marking(atlas) }
+}
+
+fn listing(edit browser: Browser) {
+  columns = Column.all.map(column => {
+    ui.TableColumn { title: column.title, width: column.width, align: column.align }
   })
 
-  if ui.is_pressed(:char('q'), help: "quit") { ui.quit() }
-  ui.key_help()
+  ui.panel(browser.trail().join(" › "), width: :fill, height: :fill, () => {
+    rows = browser.rows.value
+    selected = ui.table_list("rows", columns, rows.size, browser.level.selected, (row, column) => {
+      cell(rows[row], Column.all[column], browser.marks.value)
+    })
+
+    browser.select(selected)
+  })
+}
+
+fn cell(row: Row, column: Column, marks: Marks) {
+  is_file = row.place is :file(_)
+  is_abandoned = 0 < row.unowned and row.unowned == row.files.size
+  (text, style): (Text, Style) = match column {
+    :mark => mark_box(marks.count_among(row.files), row.files.size)
+    :label => (row.name, style_of(if is_file { :plain } else { :heading }))
+    :files => (if is_file { "" } else { row.files.size.with_commas() }, style_of(:plain))
+    :unowned => (if row.unowned == 0 { "" } else { row.unowned.with_commas() }, style_of(:warning))
+    :note => (row.note, style_of(if is_abandoned { :warning } else { :plain }))
+  }
+
+  ui.label(text, style, column.align)
+}
+
+fn mark_box(marked: Size, total: Size) -> (Text, Style) {
+  if marked == 0 { return ("[ ]", style_of(:muted)) }
+  (if marked == total { "[x]" } else { "[-]" }, marked_style)
+}
+
+// The names come last, since they're cut off if there are many.
+fn summary(atlas: Atlas, marks: Marks) {
+  if marks.files.is_empty() {
+    return ui.label("Mark the files that you changed, to see who to write to.", style_of(:muted))
+  }
+
+  var runs: List<Run> = [
+    Run { text: "{marks.files.size.with_commas()} marked", style: marked_style },
+  ]
+  if not marks.list.unowned.is_empty() {
+    text = ", {marks.list.unowned.size.with_commas()} unowned"
+    runs.push(Run { text, style: style_of(:warning) })
+  }
+
+  people = report.busiest_first(marks.list).map(recipient => recipient.person)
+  if not people.is_empty() {
+    runs.push(Run { text: ". Write to {places.names_of(atlas, people)}" })
+  }
+
+  ui.styled_text(runs, wraps: false)
 }

@@ -1,0 +1,61 @@
+// A Session runs the view with no terminal.
+import ./samples
+
+const down = "\x1b[B"
+const right = "\x1b[C"
+const left = "\x1b[D"
+
+fn type_into(atlas: Atlas, keys: Str, size: (Int, Int) = (80, 30)) -> (Browser, tui.Frame) {
+  var browser = Browser(atlas, Marks(atlas, [])), session = ui.Session.new(size)
+  session.send_keys(keys, uses_alt: false)
+  frame =
+    session.render((edit provider) => with ui.View = edit provider { show(atlas, edit browser) })
+  (browser, frame)
+}
+
+// Returns the words on the screen after these keys are typed, with one space between each two.
+fn screen_after(keys: Str) -> Text {
+  type_into(samples.example(), keys).1.text().words().list().join(" ")
+}
+
+fn names_after(keys: Str) -> Text {
+  type_into(samples.example(), keys).0.rows.value.map(row => row.name).join(", ")
+}
+
+test "folders come first, each with its counts and who looks after it" {
+  expect names_after("")
+    == "docs/, drivers/, fs/, include/, net/, scripts/, MAINTAINERS, Makefile, README"
+  expect screen_after("").contains("[ ] net/ 7 1 NETWORKING +2")
+  expect screen_after("").contains("[ ] README 1 nobody")
+}
+
+test "descending and coming back keeps the selection" {
+  expect screen_after("j{each("\r", "l", right)}{down}\r").contains("Folders › drivers › net")
+  expect names_after("j\rj\r{each("h", "\x7f", left)}h\r") == "block/, net/"
+}
+
+test "there's nothing above the top, past the ends or inside a file" {
+  expect names_after("hkk\r") == "net/, intro.md"
+  expect names_after("\rjjjj\r") == "net/, intro.md"
+}
+
+test "marking a file names its reviewer, and shows on its folder" {
+  expect screen_after("jj\rjj ").contains("[x] inode.c")
+  expect screen_after("jj\rjj h").contains("[-] fs/")
+  expect screen_after("jj\rjj h").contains("1 marked. Write to Femi Adler")
+  expect screen_after("jj\rjj  ").contains("Mark the files")
+}
+
+test "marking a folder marks all that's in it" {
+  expect screen_after("jj ").contains("4 marked, 1 unowned. Write to Femi Adler, Grace Oduya")
+}
+
+test "marking and clearing can be undone" {
+  expect screen_after("jj\rjj h c").contains("Mark the files")
+  expect screen_after("jj\rjj h ccu").contains("4 marked")
+  expect screen_after("jj\rjj h cuu").contains("1 marked")
+}
+
+test "an empty tree can be browsed" {
+  expect type_into(samples.atlas_of("", ""), "j \rhu").0.marks.files.is_empty()
+}
