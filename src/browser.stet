@@ -1,7 +1,9 @@
 // Where the contributor is and what she has marked. This module knows nothing about the screen.
 import ./atlas { Atlas }
+import ./details
 import ./marks { Marks }
 import ./places { Place, Row }
+import ./report { Line }
 import ./tree { FileId }
 
 pub data Level { place: Place, title: Text, selected: Size = 0 }
@@ -10,6 +12,7 @@ pub data Level { place: Place, title: Text, selected: Size = 0 }
 pub type Browser {
   pub readonly level: Level,
   pub readonly rows: Frozen<List<Row>>,
+  pub readonly details: Frozen<List<Line>>,  // These are about the selected row.
   pub readonly marks: Frozen<Marks>,
   above: List<Level> = [],
   earlier_marks: List<Frozen<List<FileId>>> = [],
@@ -17,16 +20,25 @@ pub type Browser {
 
 pub fn Browser.new(atlas: Atlas, take marks: Marks) -> Browser {
   level = Level { place: :folder(""), title: "Folders" }
-  Browser { level, rows: rows_at(atlas, level), marks: Frozen.of(marks) }
-}
+  var browser = Browser {
+    level,
+    rows: Frozen.of([]),
+    details: Frozen.of([]),
+    marks: Frozen.of(marks),
+  }
 
-fn rows_at(atlas: Atlas, level: Level) -> Frozen<List<Row>> {
-  Frozen.of(places.rows(atlas, level.place))
+  browser.show(atlas, level)
+  browser
 }
 
 fn Browser.show(edit self, atlas: Atlas, take level: Level) {
-  @rows = rows_at(atlas, level)
+  @rows = Frozen.of(places.rows(atlas, level.place))
   @level = level
+  @explain_selection(atlas)
+}
+
+fn Browser.explain_selection(edit self, atlas: Atlas) {
+  @details = Frozen.of(if @selected_row() is some(row) { details.describe(atlas, row) } else { [] })
 }
 
 pub fn Browser.trail(self) -> List<Text> { @above.map(level => level.title) + [@level.title] }
@@ -34,8 +46,10 @@ pub fn Browser.trail(self) -> List<Text> { @above.map(level => level.title) + [@
 pub fn Browser.selected_row(self) -> read Row? { @rows.value.get(@level.selected) }
 
 // The selection stops at either end of the list.
-pub fn Browser.select(edit self, at: Int) {
-  if 0 <= at < @rows.value.size { @level.selected = at }
+pub fn Browser.select(edit self, atlas: Atlas, at: Int) {
+  if at == @level.selected or not 0 <= at < @rows.value.size { return }
+  @level.selected = at
+  @explain_selection(atlas)
 }
 
 pub fn Browser.descend(edit self, atlas: Atlas) {

@@ -1,6 +1,7 @@
 // Puts a shortlist into words, for the screen and for printing.
 import printf
 import ./atlas { Atlas }
+import ./ownership { Claim, Exclusion }
 import ./shortlist { Recipient, Shortlist }
 import ./tree { FileId }
 
@@ -50,8 +51,7 @@ fn describe_recipient(
   for reason, files in by_reason {
     section = atlas.roster.sections[reason.section]
     role = section.role_of(person) else panic("a reason's section names the reviewer")
-    pattern = section.includes[reason.pattern].text
-    lines.push(Line(:pattern, "  {role.verb} {section.title} (F: {pattern})"))
+    lines.push(Line(:pattern, "  {role.verb} {cite_claim(atlas, reason)}"))
     for file in files {
       star = if listed_reviewers[file] == 1 { "*" } else { " " }
       lines.push(Line(:plain, "  {star} {atlas.tree.paths[file]}"))
@@ -75,12 +75,20 @@ pub fn why_unowned(atlas: Atlas, file: FileId) -> Text {
   require atlas.is_unowned(file)
 
   if atlas.owners[file].claims.first() is some(best) {
-    section = atlas.roster.sections[best.section]
-    "{section.title} names nobody (F: {section.includes[best.pattern].text})"
+    "{cite_claim(atlas, best)} names nobody"
   } else if atlas.owners[file].exclusions.first() is some(exclusion) {
-    section = atlas.roster.sections[exclusion.section]
-    "excluded from {section.title} (X: {section.excludes[exclusion.pattern].text})"
+    "excluded from {cite_exclusion(atlas, exclusion)}"
   } else {
     "claimed by no section"
   }
+}
+
+pub fn cite_claim(atlas: Atlas, cited: Claim) -> Text {
+  section = atlas.roster.sections[cited.section]
+  "{section.title} (F: {section.includes[cited.pattern].text})"
+}
+
+pub fn cite_exclusion(atlas: Atlas, cited: Exclusion) -> Text {
+  section = atlas.roster.sections[cited.section]
+  "{section.title} (X: {section.excludes[cited.pattern].text})"
 }

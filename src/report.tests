@@ -35,7 +35,7 @@ test "each unowned file has its cause" {
       claimed by no section
         README
         drivers/block/ramdisk.c
-      FLOPPY DRIVER names nobody (F: drivers/block/floppy.[ch])
+      FLOPPY DRIVER (F: drivers/block/floppy.[ch]) names nobody
         drivers/block/floppy.c
         drivers/block/floppy.h
       excluded from NETWORKING (X: net/radio/)

@@ -5,7 +5,7 @@ import ./atlas { Atlas }
 import ./browser { Browser }
 import ./marks { Marks }
 import ./places { Row }
-import ./report { Tone }
+import ./report { Line, Tone }
 
 table style_of(tone: Tone) -> Style {
   :plain   => Style {}
@@ -15,6 +15,7 @@ table style_of(tone: Tone) -> Style {
   :warning => Style { color: :red }
 }
 
+const side_by_side_columns = 120
 const marked_style = Style { color: :green, bold: true }
 
 table Column | title: Str        | width: ui.Length | align: ui.Align {
@@ -26,7 +27,7 @@ table Column | title: Str        | width: ui.Length | align: ui.Align {
 }
 
 pub fn show(atlas: Atlas, edit browser: Browser) {
-  listing(edit browser)
+  panes(atlas, edit browser)
   summary(atlas, browser.marks.value)
   browsing_keys(atlas, edit browser)
   if ui.is_pressed(:char('q'), help: "print and quit") { ui.quit() }
@@ -36,8 +37,8 @@ pub fn show(atlas: Atlas, edit browser: Browser) {
 fn is_any_pressed(keys: [Key]) -> Bool { keys.any(key => ui.is_pressed(key)) }
 
 fn browsing_keys(atlas: Atlas, edit browser: Browser) {
-  if ui.is_pressed(:char('j')) { browser.select(browser.level.selected + 1) }
-  if ui.is_pressed(:char('k')) { browser.select(browser.level.selected - 1) }
+  if ui.is_pressed(:char('j')) { browser.select(atlas, browser.level.selected + 1) }
+  if ui.is_pressed(:char('k')) { browser.select(atlas, browser.level.selected - 1) }
   if ui.is_pressed(:right, help: "open") or is_any_pressed([:enter, :char('l')]) {
     browser.descend(atlas)
   }
@@ -51,7 +52,31 @@ fn browsing_keys(atlas: Atlas, edit browser: Browser) {
   if ui.is_pressed(:char('u')) { browser.undo_marking(atlas) }
 }
 
-fn listing(edit browser: Browser) {
+fn panes(atlas: Atlas, edit browser: Browser) {
+  ui.with_size((columns, _) => if columns >= side_by_side_columns {
+    ui.row(height: :fill, () => {
+      listing(atlas, edit browser)
+      details_pane(browser.details.value, width: :percent(42), height: :fill)
+    })
+  } else {
+    listing(atlas, edit browser)
+    details_pane(browser.details.value, width: :fill, height: :percent(42))
+  })
+}
+
+fn details_pane(lines: [Line], width: ui.Length, height: ui.Length) {
+  ui.panel("Details", width: width, height: height, () => {
+    // The list is named after its heading, so that each row's details start from the top.
+    name = "details of {lines.first()?.text else ""}"
+    if ui.is_pressed(:char('J')) { ui.scroll_by(name, 1) }
+    if ui.is_pressed(:char('K')) { ui.scroll_by(name, -1) }
+    ui.scroll_list(name, lines.size, takes_focus: false, at => line(lines[at]))
+  })
+}
+
+fn line(shown: Line) { ui.text(shown.text, style_of(shown.tone)) }
+
+fn listing(atlas: Atlas, edit browser: Browser) {
   columns = Column.all.map(column => {
     ui.TableColumn { title: column.title, width: column.width, align: column.align }
   })
@@ -62,7 +87,7 @@ fn listing(edit browser: Browser) {
       cell(rows[row], Column.all[column], browser.marks.value)
     })
 
-    browser.select(selected)
+    browser.select(atlas, selected)
   })
 }
 

@@ -59,3 +59,14 @@ test "marking and clearing can be undone" {
 test "an empty tree can be browsed" {
   expect type_into(samples.atlas_of("", ""), "j \rhu").0.marks.files.is_empty()
 }
+
+test "the details follow the selection" {
+  expect screen_after("jj").contains("FILE SYSTEMS (F: fs/*): 2 files")
+  expect screen_after("jj\r{down}{down}").contains("1. FILE SYSTEMS (F: fs/*)")
+}
+
+test "long details scroll, and start from the top for the next row" {
+  expect not screen_after("j").contains("Excluded from")
+  expect screen_after("jJJJJJJJJJ").contains("Excluded from")
+  expect screen_after("jJJJJJJJJJjjj").contains("│net/")
+}
