@@ -6,34 +6,48 @@ import ./places { Place, Row }
 import ./report { Line }
 import ./tree { FileId }
 
+pub table Tab | title: Str   | key: Char {
+  folders     | "Folders"    | '1'
+  subsystems  | "Subsystems" | '2'
+  people      | "People"     | '3'
+}
+
+fn Tab.first_place(self) -> Place {
+  match self {
+    :folders => :folder(:everything, "")
+    :subsystems => :subsystems
+    :people => :people
+  }
+}
+
 pub data Level { place: Place, title: Text, selected: Size = 0 }
 
 // The screen copies this for every key, so whatever grows with the tree is Frozen.
 pub type Browser {
-  pub readonly level: Level,
-  pub readonly rows: Frozen<List<Row>>,
-  pub readonly details: Frozen<List<Line>>,  // These are about the selected row.
+  pub readonly tab: Tab = :folders,
+  pub readonly rows: Frozen<List<Row>> = Frozen.of([]),
+  pub readonly details: Frozen<List<Line>> = Frozen.of([]),  // These are about the selected row.
   pub readonly marks: Frozen<Marks>,
-  above: List<Level> = [],
+  trails: List<Trail>,  // There's one for each tab.
   earlier_marks: List<Frozen<List<FileId>>> = [],
 }
 
-pub fn Browser.new(atlas: Atlas, take marks: Marks) -> Browser {
-  level = Level { place: :folder(""), title: "Folders" }
-  var browser = Browser {
-    level,
-    rows: Frozen.of([]),
-    details: Frozen.of([]),
-    marks: Frozen.of(marks),
-  }
+type Trail { above: List<Level> = [], current: Level }
 
-  browser.show(atlas, level)
+pub fn Browser.new(atlas: Atlas, take marks: Marks) -> Browser {
+  trails =
+    Tab.all.map(tab => Trail { current: Level { place: tab.first_place(), title: tab.title } })
+  var browser = Browser { trails, marks: Frozen.of(marks) }
+  browser.list_rows(atlas)
   browser
 }
 
-fn Browser.show(edit self, atlas: Atlas, take level: Level) {
-  @rows = Frozen.of(places.rows(atlas, level.place))
-  @level = level
+fn Browser.trail(self) -> edit Trail { @trails[Int(@tab)] }
+
+pub fn Browser.level(self) -> read Level { @trail().current }
+
+fn Browser.list_rows(edit self, atlas: Atlas) {
+  @rows = Frozen.of(places.rows(atlas, @level().place))
   @explain_selection(atlas)
 }
 
@@ -41,14 +55,16 @@ fn Browser.explain_selection(edit self, atlas: Atlas) {
   @details = Frozen.of(if @selected_row() is some(row) { details.describe(atlas, row) } else { [] })
 }
 
-pub fn Browser.trail(self) -> List<Text> { @above.map(level => level.title) + [@level.title] }
+pub fn Browser.titles(self) -> List<Text> {
+  @trail().above.map(level => level.title) + [@level().title]
+}
 
-pub fn Browser.selected_row(self) -> read Row? { @rows.value.get(@level.selected) }
+pub fn Browser.selected_row(self) -> read Row? { @rows.value.get(@level().selected) }
 
 // The selection stops at either end of the list.
 pub fn Browser.select(edit self, atlas: Atlas, at: Int) {
-  if at == @level.selected or not 0 <= at < @rows.value.size { return }
-  @level.selected = at
+  if at == @level().selected or not 0 <= at < @rows.value.size { return }
+  @trail().current.selected = at
   @explain_selection(atlas)
 }
 
@@ -56,17 +72,29 @@ pub fn Browser.descend(edit self, atlas: Atlas) {
   row = @selected_row() else return
   if row.place is :file(_) { return }
   below = Level { place: row.place, title: row.name.trim_suffix("/") }
-  @above.push(@level)
-  @show(atlas, below)
+  edit trail = @trail()
+  trail.above.push(replace(edit trail.current, below))
+  @list_rows(atlas)
 }
 
 pub fn Browser.go_back(edit self, atlas: Atlas) {
-  if @above.pop() is some(level) { @show(atlas, level) }
+  edit trail = @trail()
+  trail.current = trail.above.pop() else return
+  @list_rows(atlas)
+}
+
+pub fn Browser.switch_to(edit self, atlas: Atlas, tab: Tab) {
+  @tab = tab
+  @list_rows(atlas)
+}
+
+pub fn Browser.switch_by(edit self, atlas: Atlas, step: Int) {
+  @switch_to(atlas, Tab.all[(Int(@tab) + step).floor_mod(Tab.all.size)])
 }
 
 pub fn Browser.toggle_mark(edit self, atlas: Atlas) {
   row = @selected_row() else return
-  @set_marks(@marks.value.toggled(atlas, row.files))
+  if row.place.can_be_marked() { @set_marks(@marks.value.toggled(atlas, row.files)) }
 }
 
 pub fn Browser.clear_marks(edit self, atlas: Atlas) { @set_marks(Marks(atlas, [])) }

@@ -1,14 +1,19 @@
 // Explains the selected row: who claims it, and by which pattern.
-import ./atlas { Atlas }
+import ./atlas { Atlas, matching_files }
+import ./maintainers { PersonId, SectionId }
 import ./ownership { Claim, Exclusion }
+import ./pattern { Pattern }
 import ./places { Row }
-import ./report { Line }
+import ./report { Line, Tone }
 import ./tree { FileId }
 
 pub fn describe(atlas: Atlas, row: Row) -> List<Line> {
   match row.place {
     :file(file) => describe_file(atlas, file)
-    :folder(path) => describe_folder(atlas, path, row.files)
+    :folder(_, path) => describe_folder(atlas, path, row.files)
+    :subsystem(section) => describe_subsystem(atlas, section)
+    :person(person) => describe_person(atlas, person, row.files)
+    :subsystems | :people => panic("a tab's first place isn't a row")
   }
 }
 
@@ -65,6 +70,46 @@ fn tally<K: Key + Copy>(heading: Line, counts: Map<K, Int>, name: fn(K) -> Text)
   var lines: List<Line> = [heading]
   for entry in counts.entry_list().sorted_by(other => -other.value) {
     lines.push(Line(:pattern, "  {name(entry.key)}: {entry.value.with_noun("file")}"))
+  }
+
+  lines
+}
+
+fn describe_subsystem(atlas: Atlas, id: SectionId) -> List<Line> {
+  section = atlas.roster.sections[id]
+  status = if section.status.is_empty() { "" } else { " ({section.status})" }
+  var lines: List<Line> = [Line(:heading, section.title + status)]
+  if section.people().is_empty() { lines.push(Line(:warning, "This section names nobody.")) }
+  lines += section.maintainers.map(one => Line(:plain, "M: {atlas.roster.people[one].address}"))
+  lines += section.reviewers.map(one => Line(:plain, "R: {atlas.roster.people[one].address}"))
+  lines += section.mailing_lists.map(list => Line(:plain, "L: {list}"))
+  lines += section.includes.map(pattern => pattern_line(atlas, "F", pattern))
+  lines += section.excludes.map(pattern => pattern_line(atlas, "X", pattern))
+  lines + section.unapplied.map(line => Line(:muted, "{line} (not applied)"))
+}
+
+fn pattern_line(atlas: Atlas, tag: Str, pattern: Pattern) -> Line {
+  count = matching_files(atlas.tree, pattern).size
+  tone: Tone = if count == 0 { :warning } else { :pattern }
+  Line(tone, "{tag}: {pattern.text} (matches {count.with_noun("file")})")
+}
+
+fn describe_person(atlas: Atlas, person: PersonId, files: [FileId]) -> List<Line> {
+  reviewed = files.count(file => atlas.owners[file].reviewers.has(person))
+  var lines: List<Line> = [
+    Line(:heading, atlas.roster.people[person].address),
+    Line(
+      :muted,
+      "Claims {files.size.with_noun("file")}, and ranks first for {reviewed.with_commas()}.",
+    ),
+  ]
+
+  for id in atlas.sections_of[person] {
+    section = atlas.roster.sections[id]
+    role = section.role_of(person) else panic("each of a person's sections names them")
+    lines.push(Line(:plain, "{role.verb} {section.title}"))
+    lines += section.includes.map(pattern => Line(:pattern, "  F: {pattern.text}"))
+    lines += section.excludes.map(pattern => Line(:pattern, "  X: {pattern.text}"))
   }
 
   lines

@@ -1,15 +1,14 @@
-import ./places { Place }
 import ./samples
 
-fn details_of(place: Place, name: Str) -> Text {
+fn details_of(folder: Str, name: Str) -> Text {
   atlas = samples.example()
-  rows = places.rows(atlas, place)
+  rows = places.rows(atlas, :folder(:everything, folder))
   row = rows.first_where(other => other.name == name) else panic("there's no row {name}")
   report.printable(describe(atlas, row))
 }
 
 test "a file's claims are ranked, each with its pattern" {
-  expect details_of(:folder("drivers/net/"), "wifi_pci.c") == """
+  expect details_of("drivers/net/", "wifi_pci.c") == """
     drivers/net/wifi_pci.c
     1. WIRELESS (F: drivers/net/wifi_*.c)
        Bo Okafor <bo@example.org>
@@ -21,13 +20,13 @@ test "a file's claims are ranked, each with its pattern" {
 }
 
 test "a file shows what excludes it, and why it's unowned" {
-  expect details_of(:folder("net/wireless/"), "scan.c")
+  expect details_of("net/wireless/", "scan.c")
     .ends_with("Excluded from NETWORKING (X: net/wireless/)\n")
-  expect details_of(:folder(""), "README") == "README\nUnowned: claimed by no section\n"
+  expect details_of("", "README") == "README\nUnowned: claimed by no section\n"
 }
 
 test "a folder counts its files by pattern" {
-  expect details_of(:folder(""), "net/") == """
+  expect details_of("", "net/") == """
     net/
     Unowned
       excluded from NETWORKING (X: net/radio/): 1 file

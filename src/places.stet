@@ -1,10 +1,22 @@
 // The places that a contributor can browse, and the rows that each one lists.
+import unicode
 import ./atlas { Atlas }
 import ./maintainers { PersonId, SectionId }
 import ./tree { FileId }
 
+// Which of a folder's files are shown.
+pub type Scope = everything | claimed_by(SectionId)
+
 // A folder's path ends in a slash, apart from the top's, which is empty.
-pub type Place = file(FileId) | folder(Text)
+pub type Place =
+  | file(FileId)
+  | folder(Scope, Text)
+  | subsystem(SectionId)
+  | person(PersonId)
+  | subsystems
+  | people
+
+pub fn Place.can_be_marked(self) -> Bool { self is :file(_) | :folder(_, _) }
 
 // `files` is all that the row stands for, and `note` says in a few words who looks after it.
 pub data Row { place: Place, name: Text, note: Text, files: List<FileId>, unowned: Size }
@@ -17,17 +29,56 @@ fn Row.new(atlas: Atlas, take place: Place, name: Str, note: Str, take files: Li
 pub fn rows(atlas: Atlas, place: Place) -> List<Row> {
   match place {
     :file(_) => []
-    :folder(folder) => folder_rows(atlas, folder)
+    :folder(scope, folder) => folder_rows(atlas, scope, folder)
+    :subsystem(section) => folder_rows(atlas, :claimed_by(section), "")
+    :person(person) => by_name(atlas.sections_of[person].map(id => subsystem_row(atlas, id)))
+    :subsystems => by_name(List.filled_by(atlas.roster.sections.size, at => {
+      subsystem_row(atlas, SectionId.at(atlas.roster.sections, at))
+    }))
+    :people => by_name(List.filled_by(atlas.roster.people.size, at => {
+      person_row(atlas, PersonId.at(atlas.roster.people, at))
+    }))
   }
 }
 
-fn folder_rows(atlas: Atlas, folder: Str) -> List<Row> {
-  atlas.tree.by_child(folder, atlas.tree.starting_with(folder))
-    .map(((name, files)) => {
-      if not name.ends_with("/") { return file_row(atlas, folder, files[0]) }
-      Row(atlas, :folder(folder + name), name, leaders_note(atlas, files), files)
-    })
-    .sorted_by(row => row.place is :file(_))
+fn by_name(take found: List<Row>) -> List<Row> {
+  found.sort_by(row => unicode.name_key(row.name))
+  found
+}
+
+fn subsystem_row(atlas: Atlas, id: SectionId) -> Row {
+  section = atlas.roster.sections[id]
+  Row(atlas, :subsystem(id), section.title, names_of(atlas, section.people()), atlas.files_of[id])
+}
+
+fn person_row(atlas: Atlas, id: PersonId) -> Row {
+  titles = atlas.sections_of[id].map(section => atlas.roster.sections[section].title).join(", ")
+  Row(atlas, :person(id), atlas.roster.people[id].name, titles, atlas.files_of_person(id))
+}
+
+fn files_below(atlas: Atlas, scope: Scope, folder: Str) -> List<FileId> {
+  match scope {
+    :everything => atlas.tree.starting_with(folder)
+    :claimed_by(id) => atlas.files_of[id].filter(file => atlas.tree.paths[file].starts_with(folder))
+  }
+}
+
+fn folder_rows(atlas: Atlas, scope: Scope, folder: Str) -> List<Row> {
+  var found = List<Row>()
+  for (name, files) in atlas.tree.by_child(folder, files_below(atlas, scope, folder)) {
+    // A narrower scope is sparse, so it skips the folders that would have only one row.
+    path = if scope is :everything { folder + name } else { atlas.tree.common_path(files) }
+    found.push(
+      if path.ends_with("/") {
+        Row(atlas, :folder(scope, path), path[folder.size..], leaders_note(atlas, files), files)
+      } else {
+        file_row(atlas, folder, files[0])
+      }
+    )
+  }
+
+  found.sort_by(row => row.place is :file(_))
+  found
 }
 
 fn file_row(atlas: Atlas, folder: Str, file: FileId) -> Row {

@@ -92,8 +92,25 @@ pub fn Tree.by_child(self, folder: Str, files: [FileId]) -> List<(Text, List<Fil
     .map(group => (copy child_name(folder, @paths[group[0]]), copy group))
 }
 
+// Returns the path of the only file, or of the deepest folder that holds them all, with its slash.
+// They have to be in order.
+pub fn Tree.common_path(self, files: [FileId]) -> Text {
+  require not files.is_empty()
+
+  first = @paths[files[0]]
+  last = @paths[files[files.size - 1]]
+  var common = ""
+  while common != first and child_name(common, first) == child_name(common, last) {
+    common += child_name(common, first)
+  }
+
+  common
+}
+
 // A folder's name keeps its slash.
 fn child_name(folder: Str, path: Str) -> Str {
+  from path
+
   rest = path[folder.size..]
   if rest.find('/') is some(slash) { rest[..slash + 1] } else { rest }
 }

@@ -35,6 +35,13 @@ test "a folder's files are split by child" {
   expect children.map(((name, files)) => "{name} {files.size}") == ["a.c 1", "a/ 2", "b 1"]
 }
 
+test "what files have in common is whole names" {
+  tree = tree_of("a/b/cé a/b/cè/d z")
+  expect tree.common_path(tree.files_at("a")) == "a/b/"
+  expect tree.common_path(tree.files_at("a/b/cè")) == "a/b/cè/d"
+  expect tree.common_path(tree.starting_with("")) == ""
+}
+
 table Piece | text: Str {
   a         | "a"
   dot       | "."

@@ -2,7 +2,7 @@
 import extra/term_ui as ui
 import extra/tui { Key, Run, Style }
 import ./atlas { Atlas }
-import ./browser { Browser }
+import ./browser { Browser, Tab }
 import ./marks { Marks }
 import ./places { Row }
 import ./report { Line, Tone }
@@ -27,6 +27,7 @@ table Column | title: Str        | width: ui.Length | align: ui.Align {
 }
 
 pub fn show(atlas: Atlas, edit browser: Browser) {
+  tab_bar(atlas, edit browser)
   panes(atlas, edit browser)
   summary(atlas, browser.marks.value)
   browsing_keys(atlas, edit browser)
@@ -36,9 +37,24 @@ pub fn show(atlas: Atlas, edit browser: Browser) {
 
 fn is_any_pressed(keys: [Key]) -> Bool { keys.any(key => ui.is_pressed(key)) }
 
+fn tab_bar(atlas: Atlas, edit browser: Browser) {
+  for tab in Tab.all {
+    if ui.is_pressed(:char(tab.key)) { browser.switch_to(atlas, tab) }
+  }
+
+  if ui.is_pressed(:tab) { browser.switch_by(atlas, 1) }
+  if ui.is_pressed(:tab, mods: :shift) { browser.switch_by(atlas, -1) }
+  runs = Tab.all.map(tab => {
+    is_shown = tab == browser.tab
+    Run { text: " {tab.key} {tab.title} ", style: Style { reverse: is_shown, bold: is_shown } }
+  })
+
+  ui.styled_text(runs, wraps: false)
+}
+
 fn browsing_keys(atlas: Atlas, edit browser: Browser) {
-  if ui.is_pressed(:char('j')) { browser.select(atlas, browser.level.selected + 1) }
-  if ui.is_pressed(:char('k')) { browser.select(atlas, browser.level.selected - 1) }
+  if ui.is_pressed(:char('j')) { browser.select(atlas, browser.level().selected + 1) }
+  if ui.is_pressed(:char('k')) { browser.select(atlas, browser.level().selected - 1) }
   if ui.is_pressed(:right, help: "open") or is_any_pressed([:enter, :char('l')]) {
     browser.descend(atlas)
   }
@@ -78,14 +94,24 @@ fn line(shown: Line) { ui.text(shown.text, style_of(shown.tone)) }
 
 fn listing(atlas: Atlas, edit browser: Browser) {
   columns = Column.all.map(column => {
-    ui.TableColumn { title: column.title, width: column.width, align: column.align }
+    title = if column is :note and browser.level().place is :people {
+      "Looks after"
+    } else {
+      column.title
+    }
+
+    ui.TableColumn { title, width: column.width, align: column.align }
   })
 
-  ui.panel(browser.trail().join(" › "), width: :fill, height: :fill, () => {
+  ui.panel(browser.titles().join(" › "), width: :fill, height: :fill, () => {
     rows = browser.rows.value
-    selected = ui.table_list("rows", columns, rows.size, browser.level.selected, (row, column) => {
-      cell(rows[row], Column.all[column], browser.marks.value)
-    })
+    selected = ui.table_list(
+      "rows",
+      columns,
+      rows.size,
+      browser.level().selected,
+      (row, column) => { cell(rows[row], Column.all[column], browser.marks.value) },
+    )
 
     browser.select(atlas, selected)
   })
@@ -95,6 +121,7 @@ fn cell(row: Row, column: Column, marks: Marks) {
   is_file = row.place is :file(_)
   is_abandoned = 0 < row.unowned and row.unowned == row.files.size
   (text, style): (Text, Style) = match column {
+    :mark if not row.place.can_be_marked() => ("", style_of(:plain))
     :mark => mark_box(marks.count_among(row.files), row.files.size)
     :label => (row.name, style_of(if is_file { :plain } else { :heading }))
     :files => (if is_file { "" } else { row.files.size.with_commas() }, style_of(:plain))

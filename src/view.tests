@@ -70,3 +70,33 @@ test "long details scroll, and start from the top for the next row" {
   expect screen_after("jJJJJJJJJJ").contains("Excluded from")
   expect screen_after("jJJJJJJJJJjjj").contains("│net/")
 }
+
+test "a subsystem shows its people and patterns" {
+  expect screen_after("2jjj").contains("KESTREL ETHERNET 3 Chen Wei, Dana Ruiz")
+  expect screen_after("2jjj").contains("R: Dana Ruiz <dana@example.org>")
+  expect screen_after("2jjj").contains("X: drivers/net/kestrel/firmware/ (matches 1 file)")
+  expect screen_after("2jj").contains("This section names nobody.")
+}
+
+test "a subsystem holds what it claims and doesn't exclude, without the folders on the way" {
+  expect names_after("2jjj\r") == "drivers/net/kestrel/, docs/net/kestrel.md"
+  expect names_after("2jjj\r\r") == "main.c, ring.c"
+}
+
+test "a person leads to their subsystems, and on to files that can be marked" {
+  expect names_after("3")
+    == "Ann Lindqvist, Bo Okafor, Chen Wei, Dana Ruiz, Femi Adler, Grace Oduya"
+  expect screen_after("3").contains("Claims 15 files, and ranks first for 9.")
+  expect names_after("3jjj\r") == "KESTREL ETHERNET, WIRELESS"
+  expect screen_after("3jjj\r\r\r ").contains("1 marked. Write to Chen Wei")
+}
+
+test "people and subsystems can't be marked" {
+  expect screen_after(each("2 ", "3 ")).contains("Mark the files")
+}
+
+test "each tab keeps its place" {
+  expect names_after("j\r2\r1") == "block/, net/"
+  expect names_after("j\r\t\t") == names_after("3")
+  expect names_after("j\r\t\x1b[Z") == "block/, net/"
+}
