@@ -10,6 +10,9 @@ pub table Tab | title: Str   | key: Char {
   folders     | "Folders"    | '1'
   subsystems  | "Subsystems" | '2'
   people      | "People"     | '3'
+  unowned     | "Unowned"    | '4'
+  marked      | "Marked"     | '5'
+  recipients  | "Recipients" | '6'
 }
 
 fn Tab.first_place(self) -> Place {
@@ -17,6 +20,9 @@ fn Tab.first_place(self) -> Place {
     :folders => :folder(:everything, "")
     :subsystems => :subsystems
     :people => :people
+    :unowned => :folder(:unowned, "")
+    :marked => :marked
+    :recipients => :report
   }
 }
 
@@ -47,7 +53,8 @@ fn Browser.trail(self) -> edit Trail { @trails[Int(@tab)] }
 pub fn Browser.level(self) -> read Level { @trail().current }
 
 fn Browser.list_rows(edit self, atlas: Atlas) {
-  @rows = Frozen.of(places.rows(atlas, @level().place))
+  @rows = Frozen.of(places.rows(atlas, @marks.files, @level().place))
+  if @selected_row() is none { @trail().current.selected = 0 }  // The list has shrunk.
   @explain_selection(atlas)
 }
 

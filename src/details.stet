@@ -13,7 +13,7 @@ pub fn describe(atlas: Atlas, row: Row) -> List<Line> {
     :folder(_, path) => describe_folder(atlas, path, row.files)
     :subsystem(section) => describe_subsystem(atlas, section)
     :person(person) => describe_person(atlas, person, row.files)
-    :subsystems | :people => panic("a tab's first place isn't a row")
+    :subsystems | :people | :marked | :report => panic("a tab's first place isn't a row")
   }
 }
 

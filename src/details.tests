@@ -2,7 +2,7 @@ import ./samples
 
 fn details_of(folder: Str, name: Str) -> Text {
   atlas = samples.example()
-  rows = places.rows(atlas, :folder(:everything, folder))
+  rows = places.rows(atlas, [], :folder(:everything, folder))
   row = rows.first_where(other => other.name == name) else panic("there's no row {name}")
   report.printable(describe(atlas, row))
 }

@@ -5,7 +5,7 @@ import ./maintainers { PersonId, SectionId }
 import ./tree { FileId }
 
 // Which of a folder's files are shown.
-pub type Scope = everything | claimed_by(SectionId)
+pub type Scope = everything | unowned | claimed_by(SectionId)
 
 // A folder's path ends in a slash, apart from the top's, which is empty.
 pub type Place =
@@ -15,6 +15,8 @@ pub type Place =
   | person(PersonId)
   | subsystems
   | people
+  | marked
+  | report
 
 pub fn Place.can_be_marked(self) -> Bool { self is :file(_) | :folder(_, _) }
 
@@ -26,9 +28,10 @@ fn Row.new(atlas: Atlas, take place: Place, name: Str, note: Str, take files: Li
   Row { place, name, note, files, unowned }
 }
 
-pub fn rows(atlas: Atlas, place: Place) -> List<Row> {
+pub fn rows(atlas: Atlas, marked: [FileId], place: Place) -> List<Row> {
   match place {
-    :file(_) => []
+    :file(_) | :report => []
+    :marked => marked.map(file => file_row(atlas, "", file))
     :folder(scope, folder) => folder_rows(atlas, scope, folder)
     :subsystem(section) => folder_rows(atlas, :claimed_by(section), "")
     :person(person) => by_name(atlas.sections_of[person].map(id => subsystem_row(atlas, id)))
@@ -59,6 +62,7 @@ fn person_row(atlas: Atlas, id: PersonId) -> Row {
 fn files_below(atlas: Atlas, scope: Scope, folder: Str) -> List<FileId> {
   match scope {
     :everything => atlas.tree.starting_with(folder)
+    :unowned => atlas.tree.starting_with(folder).filter(file => atlas.is_unowned(file))
     :claimed_by(id) => atlas.files_of[id].filter(file => atlas.tree.paths[file].starts_with(folder))
   }
 }

@@ -4,7 +4,7 @@ import extra/tui { Key, Run, Style }
 import ./atlas { Atlas }
 import ./browser { Browser, Tab }
 import ./marks { Marks }
-import ./places { Row }
+import ./places { Place, Row }
 import ./report { Line, Tone }
 
 table style_of(tone: Tone) -> Style {
@@ -28,7 +28,12 @@ table Column | title: Str        | width: ui.Length | align: ui.Align {
 
 pub fn show(atlas: Atlas, edit browser: Browser) {
   tab_bar(atlas, edit browser)
-  panes(atlas, edit browser)
+  if browser.level().place is :report {
+    report_pane(browser.marks.lines)
+  } else {
+    panes(atlas, edit browser)
+  }
+
   summary(atlas, browser.marks.value)
   browsing_keys(atlas, edit browser)
   if ui.is_pressed(:char('q'), help: "print and quit") { ui.quit() }
@@ -53,8 +58,6 @@ fn tab_bar(atlas: Atlas, edit browser: Browser) {
 }
 
 fn browsing_keys(atlas: Atlas, edit browser: Browser) {
-  if ui.is_pressed(:char('j')) { browser.select(atlas, browser.level().selected + 1) }
-  if ui.is_pressed(:char('k')) { browser.select(atlas, browser.level().selected - 1) }
   if ui.is_pressed(:right, help: "open") or is_any_pressed([:enter, :char('l')]) {
     browser.descend(atlas)
   }
@@ -90,6 +93,24 @@ fn details_pane(lines: [Line], width: ui.Length, height: ui.Length) {
   })
 }
 
+fn report_pane(lines: [Line]) {
+  ui.panel("This is printed when you quit", width: :fill, height: :fill, () => {
+    if lines.is_empty() { return ui.text(why_empty(:report), style_of(:muted)) }
+    if ui.is_pressed(:char('j')) { ui.scroll_by("report", 1) }
+    if ui.is_pressed(:char('k')) { ui.scroll_by("report", -1) }
+    ui.scroll_list("report", lines.size, at => line(lines[at]))
+  })
+}
+
+fn why_empty(place: Place) -> Str {
+  match place {
+    :marked | :report => "No file is marked. Press Space on a file or a folder to mark it."
+    :folder(:unowned, _) => "Every file has a reviewer."
+    :subsystem(_) => "This section claims no file in the tree."
+    else => "There's nothing here."
+  }
+}
+
 fn line(shown: Line) { ui.text(shown.text, style_of(shown.tone)) }
 
 fn listing(atlas: Atlas, edit browser: Browser) {
@@ -105,6 +126,10 @@ fn listing(atlas: Atlas, edit browser: Browser) {
 
   ui.panel(browser.titles().join(" › "), width: :fill, height: :fill, () => {
     rows = browser.rows.value
+    if rows.is_empty() {
+      return ui.text(why_empty(browser.level().place), style_of(:muted))
+    }
+
     selected = ui.table_list(
       "rows",
       columns,
@@ -114,6 +139,8 @@ fn listing(atlas: Atlas, edit browser: Browser) {
     )
 
     browser.select(atlas, selected)
+    if ui.is_pressed(:char('j')) { browser.select(atlas, selected + 1) }
+    if ui.is_pressed(:char('k')) { browser.select(atlas, selected - 1) }
   })
 }
 

@@ -100,3 +100,23 @@ test "each tab keeps its place" {
   expect names_after("j\r\t\t") == names_after("3")
   expect names_after("j\r\t\x1b[Z") == "block/, net/"
 }
+
+test "the unowned tab has only what nobody looks after" {
+  expect names_after("4")
+    == "drivers/block/, MAINTAINERS, README, docs/intro.md, fs/oldfs/super.c, net/radio/ax25.c"
+  expect screen_after("4\r").contains("FLOPPY DRIVER (F: drivers/block/floppy.[ch]) names nobody")
+}
+
+test "a file that's unmarked stays in the marked tab until it's left" {
+  expect screen_after("5").contains("No file is marked")
+  expect names_after(" 5jj ") == "docs/intro.md, docs/net/kestrel.md, docs/net/sockets.md"
+  expect names_after("\r\r j 5j 15") == "docs/net/kestrel.md"
+  expect screen_after("\r\r j 5j 15").contains("1. KESTREL ETHERNET")
+}
+
+test "the recipients tab shows what will be printed" {
+  expect screen_after("6 \r").contains("No file is marked")
+  expect screen_after("jj 6").contains("maintains FILE SYSTEMS (F: fs/*)")
+  expect not screen_after(" j j j j 6").contains("Nobody else")
+  expect screen_after(" j j j j 6" + each("j", down).repeat(40)).contains("Nobody else")
+}
