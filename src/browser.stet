@@ -3,6 +3,7 @@ import ./atlas { Atlas }
 import ./details
 import ./marks { Marks }
 import ./places { Place, Row }
+import ./query { Query }
 import ./report { Line }
 import ./tree { FileId }
 
@@ -26,10 +27,13 @@ fn Tab.first_place(self) -> Place {
   }
 }
 
-pub data Level { place: Place, title: Text, selected: Size = 0 }
+pub type Mode = browsing | typing_search
+
+pub data Level { place: Place, title: Text, selected: Size = 0, search: Text = "" }
 
 // The screen copies this for every key, so whatever grows with the tree is Frozen.
 pub type Browser {
+  pub mode: Mode = :browsing,
   pub readonly tab: Tab = :folders,
   pub readonly rows: Frozen<List<Row>> = Frozen.of([]),
   pub readonly details: Frozen<List<Line>> = Frozen.of([]),  // These are about the selected row.
@@ -53,7 +57,7 @@ fn Browser.trail(self) -> edit Trail { @trails[Int(@tab)] }
 pub fn Browser.level(self) -> read Level { @trail().current }
 
 fn Browser.list_rows(edit self, atlas: Atlas) {
-  @rows = Frozen.of(places.rows(atlas, @marks.files, @level().place))
+  @rows = Frozen.of(places.search(atlas, @marks.files, @level().place, Query(@level().search)))
   if @selected_row() is none { @trail().current.selected = 0 }  // The list has shrunk.
   @explain_selection(atlas)
 }
@@ -84,7 +88,17 @@ pub fn Browser.descend(edit self, atlas: Atlas) {
   @list_rows(atlas)
 }
 
+pub fn Browser.search(edit self, atlas: Atlas, typed: Str) {
+  if typed == @level().search { return }
+  edit level = @trail().current
+  level.search = typed
+  level.selected = 0
+  @list_rows(atlas)
+}
+
+// Clears the search if there is one, and otherwise goes up a level.
 pub fn Browser.go_back(edit self, atlas: Atlas) {
+  if not @level().search.is_empty() { return @search(atlas, "") }
   edit trail = @trail()
   trail.current = trail.above.pop() else return
   @list_rows(atlas)

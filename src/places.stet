@@ -2,6 +2,7 @@
 import unicode
 import ./atlas { Atlas }
 import ./maintainers { PersonId, SectionId }
+import ./query { Query }
 import ./tree { FileId }
 
 // Which of a folder's files are shown.
@@ -42,6 +43,26 @@ pub fn rows(atlas: Atlas, marked: [FileId], place: Place) -> List<Row> {
       person_row(atlas, PersonId.at(atlas.roster.people, at))
     }))
   }
+}
+
+// A search of a folder lists the files at any depth below it. Elsewhere it narrows the usual rows.
+pub fn search(atlas: Atlas, marked: [FileId], place: Place, query: Query) -> List<Row> {
+  if query.is_empty() { return rows(atlas, marked, place) }
+  match place {
+    :folder(scope, folder) => search_files(atlas, scope, folder, query)
+    :subsystem(section) => search_files(atlas, :claimed_by(section), "", query)
+    else => rows(atlas, marked, place).filter(row => {
+      query.matches(
+        if row.place is :person(id) { atlas.roster.people[id].address } else { row.name }
+      )
+    })
+  }
+}
+
+fn search_files(atlas: Atlas, scope: Scope, folder: Str, query: Query) -> List<Row> {
+  files_below(atlas, scope, folder)
+    .filter(file => query.matches(atlas.tree.paths[file][folder.size..]))
+    .map(file => file_row(atlas, folder, file))
 }
 
 fn by_name(take found: List<Row>) -> List<Row> {

@@ -2,9 +2,9 @@
 import extra/term_ui as ui
 import extra/tui { Key, Run, Style }
 import ./atlas { Atlas }
-import ./browser { Browser, Tab }
+import ./browser { Browser, Level, Tab }
 import ./marks { Marks }
-import ./places { Place, Row }
+import ./places { Row }
 import ./report { Line, Tone }
 
 table style_of(tone: Tone) -> Style {
@@ -16,6 +16,7 @@ table style_of(tone: Tone) -> Style {
 }
 
 const side_by_side_columns = 120
+const nothing_marked = "No file is marked. Press Space on a file or a folder to mark it."
 const marked_style = Style { color: :green, bold: true }
 
 table Column | title: Str        | width: ui.Length | align: ui.Align {
@@ -27,7 +28,7 @@ table Column | title: Str        | width: ui.Length | align: ui.Align {
 }
 
 pub fn show(atlas: Atlas, edit browser: Browser) {
-  tab_bar(atlas, edit browser)
+  tab_bar(browser.tab)
   if browser.level().place is :report {
     report_pane(browser.marks.lines)
   } else {
@@ -35,22 +36,47 @@ pub fn show(atlas: Atlas, edit browser: Browser) {
   }
 
   summary(atlas, browser.marks.value)
-  browsing_keys(atlas, edit browser)
-  if ui.is_pressed(:char('q'), help: "print and quit") { ui.quit() }
-  ui.key_help()
+  match browser.mode {
+    :browsing => {
+      tab_keys(atlas, edit browser)
+      browsing_keys(atlas, edit browser)
+      ui.key_help()
+    }
+    :typing_search => search_line(atlas, edit browser)
+  }
+}
+
+fn search_line(atlas: Atlas, edit browser: Browser) {
+  var typed = copy browser.level().search
+  ui.row(() => {
+    ui.label("/", style_of(:pattern))
+    if ui.text_input("search", edit typed, placeholder: "words to find, then Enter") {
+      browser.mode = :browsing
+    }
+  })
+
+  if ui.is_pressed(:escape) {
+    typed.clear()
+    browser.mode = :browsing
+  }
+
+  browser.search(atlas, typed)
 }
 
 fn is_any_pressed(keys: [Key]) -> Bool { keys.any(key => ui.is_pressed(key)) }
 
-fn tab_bar(atlas: Atlas, edit browser: Browser) {
+fn tab_keys(atlas: Atlas, edit browser: Browser) {
   for tab in Tab.all {
     if ui.is_pressed(:char(tab.key)) { browser.switch_to(atlas, tab) }
   }
 
   if ui.is_pressed(:tab) { browser.switch_by(atlas, 1) }
   if ui.is_pressed(:tab, mods: :shift) { browser.switch_by(atlas, -1) }
+}
+
+fn tab_bar(shown: Tab) {
   runs = Tab.all.map(tab => {
-    is_shown = tab == browser.tab
+    is_shown = tab == shown
     Run { text: " {tab.key} {tab.title} ", style: Style { reverse: is_shown, bold: is_shown } }
   })
 
@@ -69,6 +95,11 @@ fn browsing_keys(atlas: Atlas, edit browser: Browser) {
   if ui.is_pressed(:char(' '), help: "mark") { browser.toggle_mark(atlas) }
   if ui.is_pressed(:char('c')) { browser.clear_marks(atlas) }
   if ui.is_pressed(:char('u')) { browser.undo_marking(atlas) }
+  if browser.level().place is not :report and ui.is_pressed(:char('/'), help: "find") {
+    browser.mode = :typing_search
+  }
+
+  if ui.is_pressed(:char('q'), help: "print and quit") { ui.quit() }
 }
 
 fn panes(atlas: Atlas, edit browser: Browser) {
@@ -95,16 +126,17 @@ fn details_pane(lines: [Line], width: ui.Length, height: ui.Length) {
 
 fn report_pane(lines: [Line]) {
   ui.panel("This is printed when you quit", width: :fill, height: :fill, () => {
-    if lines.is_empty() { return ui.text(why_empty(:report), style_of(:muted)) }
+    if lines.is_empty() { return ui.text(nothing_marked, style_of(:muted)) }
     if ui.is_pressed(:char('j')) { ui.scroll_by("report", 1) }
     if ui.is_pressed(:char('k')) { ui.scroll_by("report", -1) }
     ui.scroll_list("report", lines.size, at => line(lines[at]))
   })
 }
 
-fn why_empty(place: Place) -> Str {
-  match place {
-    :marked | :report => "No file is marked. Press Space on a file or a folder to mark it."
+fn why_empty(level: Level) -> Str {
+  if not level.search.is_blank() { return "Nothing matches." }
+  match level.place {
+    :marked => nothing_marked
     :folder(:unowned, _) => "Every file has a reviewer."
     :subsystem(_) => "This section claims no file in the tree."
     else => "There's nothing here."
@@ -124,17 +156,18 @@ fn listing(atlas: Atlas, edit browser: Browser) {
     ui.TableColumn { title, width: column.width, align: column.align }
   })
 
-  ui.panel(browser.titles().join(" › "), width: :fill, height: :fill, () => {
+  var heading = browser.titles().join(" › ")
+  if not browser.level().search.is_empty() { heading += " › /{browser.level().search}" }
+  ui.panel(heading, width: :fill, height: :fill, () => {
     rows = browser.rows.value
-    if rows.is_empty() {
-      return ui.text(why_empty(browser.level().place), style_of(:muted))
-    }
+    if rows.is_empty() { return ui.text(why_empty(browser.level()), style_of(:muted)) }
 
     selected = ui.table_list(
       "rows",
       columns,
       rows.size,
       browser.level().selected,
+      takes_focus: browser.mode is not :typing_search,
       (row, column) => { cell(rows[row], Column.all[column], browser.marks.value) },
     )
 

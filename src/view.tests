@@ -120,3 +120,26 @@ test "the recipients tab shows what will be printed" {
   expect not screen_after(" j j j j 6").contains("Nobody else")
   expect screen_after(" j j j j 6" + each("j", down).repeat(40)).contains("Nobody else")
 }
+
+test "a search finds files at any depth, by all of its words in any case" {
+  expect names_after("/NET kes .c") == "drivers/net/kestrel/main.c, drivers/net/kestrel/ring.c"
+  expect names_after("\r/kes") == "net/kestrel.md"
+  expect names_after("4/net") == "net/radio/ax25.c"
+  expect screen_after("/zzz").contains("Nothing matches")
+}
+
+test "a search finds people by name or address, and subsystems by title" {
+  expect names_after("3/{each("ruiz", "dana@")}") == "Dana Ruiz"
+  expect names_after("2/net") == "KESTREL ETHERNET, NETWORKING"
+}
+
+test "keys are text while a search is typed, and commands again after Enter" {
+  expect screen_after(" /c2q u").contains("3 marked")
+  expect screen_after("/ipv4{down}\r 6").contains("* net/ipv4/udp.c")
+  expect screen_after("/ipv4\r{down} 6").contains("* net/ipv4/udp.c")
+}
+
+test "going back returns to a search, and then clears it" {
+  expect names_after("2/net\r\rh") == "KESTREL ETHERNET, NETWORKING"
+  expect names_after("\r/kes{each("\rh", "\x1b")}") == "net/, intro.md"
+}
