@@ -27,7 +27,7 @@ fn Tab.first_place(self) -> Place {
   }
 }
 
-pub type Mode = browsing | typing_search
+pub type Mode = browsing | typing_search | reading_help
 
 pub data Level { place: Place, title: Text, selected: Size = 0, search: Text = "" }
 

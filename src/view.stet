@@ -43,7 +43,33 @@ pub fn show(atlas: Atlas, edit browser: Browser) {
       ui.key_help()
     }
     :typing_search => search_line(atlas, edit browser)
+    :reading_help => help_dialog(edit browser)
   }
+}
+
+const help_text = """
+  ↑ ↓ k j      move, as do Page Up, Page Down, Home and End
+  → l Enter    open a folder, a subsystem or a person
+  ← h Esc      clear the search, or go back
+  1 to 6, Tab  switch tabs
+  /            find, at any depth below this folder
+  J K          scroll the details
+  Space        mark or unmark a file, or a whole folder
+  c            clear the marks
+  u            undo the last change to the marks
+  q            quit, and print the recipients
+  Ctrl-C       quit, and print nothing
+  """
+
+fn help_dialog(edit browser: Browser) {
+  ui.dialog("help", "Keys", width: :fixed(64), gap: 1, () => {
+    ui.text(help_text)
+    if ui.is_pressed(:escape, help: "close") or is_any_pressed([:enter, :char('?'), :char('q')]) {
+      browser.mode = :browsing
+    }
+
+    ui.key_help()
+  })
 }
 
 fn search_line(atlas: Atlas, edit browser: Browser) {
@@ -99,6 +125,7 @@ fn browsing_keys(atlas: Atlas, edit browser: Browser) {
     browser.mode = :typing_search
   }
 
+  if ui.is_pressed(:char('?'), help: "keys") { browser.mode = :reading_help }
   if ui.is_pressed(:char('q'), help: "print and quit") { ui.quit() }
 }
 
@@ -115,12 +142,12 @@ fn panes(atlas: Atlas, edit browser: Browser) {
 }
 
 fn details_pane(lines: [Line], width: ui.Length, height: ui.Length) {
-  ui.panel("Details", width: width, height: height, () => {
+  ui.panel("Details (J and K scroll)", width: width, height: height, () => {
     // The list is named after its heading, so that each row's details start from the top.
     name = "details of {lines.first()?.text else ""}"
     if ui.is_pressed(:char('J')) { ui.scroll_by(name, 1) }
     if ui.is_pressed(:char('K')) { ui.scroll_by(name, -1) }
-    ui.scroll_list(name, lines.size, takes_focus: false, at => line(lines[at]))
+    ui.scroll_list(name, lines.size, takes_focus: false, at => show_line(lines[at]))
   })
 }
 
@@ -129,7 +156,7 @@ fn report_pane(lines: [Line]) {
     if lines.is_empty() { return ui.text(nothing_marked, style_of(:muted)) }
     if ui.is_pressed(:char('j')) { ui.scroll_by("report", 1) }
     if ui.is_pressed(:char('k')) { ui.scroll_by("report", -1) }
-    ui.scroll_list("report", lines.size, at => line(lines[at]))
+    ui.scroll_list("report", lines.size, at => show_line(lines[at]))
   })
 }
 
@@ -143,7 +170,7 @@ fn why_empty(level: Level) -> Str {
   }
 }
 
-fn line(shown: Line) { ui.text(shown.text, style_of(shown.tone)) }
+fn show_line(line: Line) { ui.text(line.text, style_of(line.tone)) }
 
 fn listing(atlas: Atlas, edit browser: Browser) {
   columns = Column.all.map(column => {

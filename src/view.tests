@@ -5,11 +5,14 @@ const down = "\x1b[B"
 const right = "\x1b[C"
 const left = "\x1b[D"
 
+fn draw(atlas: Atlas, edit browser: Browser, edit session: ui.Session) -> tui.Frame {
+  session.render((edit provider) => with ui.View = edit provider { show(atlas, edit browser) })
+}
+
 fn type_into(atlas: Atlas, keys: Str, size: (Int, Int) = (80, 30)) -> (Browser, tui.Frame) {
   var browser = Browser(atlas, Marks(atlas, [])), session = ui.Session.new(size)
   session.send_keys(keys, uses_alt: false)
-  frame =
-    session.render((edit provider) => with ui.View = edit provider { show(atlas, edit browser) })
+  frame = draw(atlas, edit browser, edit session)
   (browser, frame)
 }
 
@@ -142,4 +145,34 @@ test "keys are text while a search is typed, and commands again after Enter" {
 test "going back returns to a search, and then clears it" {
   expect names_after("2/net\r\rh") == "KESTREL ETHERNET, NETWORKING"
   expect names_after("\r/kes{each("\rh", "\x1b")}") == "net/, intro.md"
+}
+
+test "the help lists the keys, and closing it does nothing else" {
+  expect screen_after("?").contains("undo")
+  expect screen_after("\r? {each("?", "q", "\x1b")}") == screen_after("\r")
+}
+
+type Side = Int where 1 <= it <= 130
+type Choices = List<u8> where it.size <= 40
+
+test "whatever keys are pressed, the report accounts for just the marked files" (
+  columns: Side,
+  choices: Choices,
+) {
+  atlas = samples.example()
+  var browser = Browser(atlas, Marks(atlas, []))
+  var session = ui.Session.new((columns, 1 + columns / 6))
+  _ = draw(atlas, edit browser, edit session)
+  for choice in choices {
+    events = session.active_events().filter(event => event is not :key(:char('q'), _))
+    session.send_event(events[choice % events.size])
+    _ = draw(atlas, edit browser, edit session)
+
+    expect browser.rows.value.is_empty() == (browser.selected_row() is none)
+    reported = browser.marks.lines
+      .filter(line => line.tone is :plain and line != Line.blank())
+      .map(line => line.text[4..])
+    expect Set.of(reported.map(path => copy path)).keys().sorted()
+      == browser.marks.files.map(file => atlas.tree.paths[file])
+  }
 }
