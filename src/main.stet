@@ -18,11 +18,15 @@ import ./view
 data Options {
   paths: cli.FileOrDash,     // the tree's files, one on each line, or - for standard input
   maintainers: cli.File,     // a maintainers file in the Linux kernel's format
-  changed: cli.FileOrDash?,  // start with the paths in FILE marked, or - for standard input
+  changed: cli.FileOrDash?,  // start with the paths in FILE marked
+  ignored: List<Text>,       // leave out this section's claims, as for one that claims everything
 }
 
 Options is cli.Cli {
-  paths as "PATHS", maintainers as "MAINTAINERS", changed as "-c --changed FILE"
+  paths as "PATHS",
+  maintainers as "MAINTAINERS",
+  changed as "-c --changed FILE",
+  ignored as "--ignore TITLE"
 }
 
 // How long the program has to finish after a signal such as SIGTERM.
@@ -34,14 +38,23 @@ fn read_input(path: Path?) -> List<u8> {
   io.reader_or_stdin(path).read_all() catch e { fail BadInput { message: "{e}" } }
 }
 
-fn read_maintainers(file: cli.File) -> Maintainers {
+fn read_maintainers(file: cli.File, ignored: [Text]) -> Maintainers {
   text = read_input(file.path()).utf8_lossy()
-  roster = maintainers.parse(text) catch e {
+  var roster = maintainers.parse(text) catch e {
     fail BadInput { message: "{file}, line {e.number}: {e.problem.message}" }
   }
 
   if roster.sections.is_empty() {
     fail BadInput { message: "{file} has no sections, so it isn't a maintainers file" }
+  }
+
+  for title in ignored {
+    if not roster.ignore(title) { fail BadInput { message: "{file} has no section {title}" } }
+  }
+
+  unapplied = roster.sections.sum(section => section.unapplied.size)
+  if unapplied > 0 {
+    Log.line("whoreviews: warning: N: and K: lines aren't applied, and {file} has {unapplied}")
   }
 
   roster
@@ -52,7 +65,7 @@ fn load(options: Options) -> (Atlas, Marks) {
     fail BadInput { message: "only one of PATHS and --changed can be standard input" }
   }
 
-  roster = read_maintainers(options.maintainers)
+  roster = read_maintainers(options.maintainers, options.ignored)
   listed = tree.parse_paths(read_input(options.paths.path()))
   changed = if options.changed is some(file) {
     tree.parse_paths(read_input(file.path()))

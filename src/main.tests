@@ -97,3 +97,25 @@ test "standard input can't be both lists" {
   Env.arguments = ["-", "MAINTAINERS", "-c", "-"]
   expect main() == 2 and has_logged("only one of")
 }
+
+test "ignoring a catch-all section shows what's unowned without it" {
+  run_as_written()
+  is_ignored = each(false, true)
+  Fs.files["MAINTAINERS"] = copy "THE REST\nM: lee@example.org\nF: *\nF: */".bytes
+  if is_ignored { Env.arguments.extend(["--ignore", "the rest"]) }
+  Stdin.after(1s, "q")
+  expect main() == 0
+  expect printed().contains("Unowned") == is_ignored and printed().contains("lee@") != is_ignored
+}
+
+test "a title that no section has can't be ignored" {
+  Env.arguments.extend(["--ignore", "THE RSET"])
+  expect main() == 2 and has_logged("THE RSET")
+}
+
+test "it warns of claims that it doesn't apply" {
+  run_as_written()
+  Fs.files["MAINTAINERS"].extend("N: wifi\nK: wifi_\n")
+  Stdin.after(1s, "q")
+  expect main() == 0 and has_logged("N: and K: lines aren't applied")
+}

@@ -52,6 +52,19 @@ fn Section.add(edit self, person: PersonId, role: Role) {
   if @maintainers.has(person) { @reviewers.retain(other => other != person) }
 }
 
+// Drops the claims of every section that has this title. Returns false if none has it.
+pub fn Maintainers.ignore(edit self, title: Str) -> Bool {
+  var was_found = false
+  for edit section in @sections {
+    if unicode.name_key(section.title) != unicode.name_key(title) { continue }
+    section.includes.clear()
+    section.status = "ignored"
+    was_found = true
+  }
+
+  was_found
+}
+
 type Reader {
   found: Maintainers = Maintainers {},
   ids: Map<Text, PersonId> = Map(),
