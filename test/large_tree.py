@@ -1,0 +1,62 @@
+#!/usr/bin/env python3
+"""Browses and marks a tree of over 100,000 files, and checks the list against the rules."""
+import random
+import time
+from pathlib import Path
+
+from session import Session
+
+AREAS, DRIVERS, FILES, PEOPLE = 100, 40, 25, 2500
+rng = random.Random(1)
+sections = []
+reviewers = {}
+
+
+def add_section(*patterns):
+    people = rng.sample(range(PEOPLE), rng.randint(1, 3))
+    addresses = [f"Person {person} <p{person}@example.org>" for person in people]
+    lines = [f"SECTION {len(sections)}", *(f"M: {address}" for address in addresses), *patterns]
+    sections.append("\n".join(lines))
+    return set(addresses)
+
+
+for area in range(AREAS):
+    top = f"drivers/area{area}"
+    area_people = add_section(f"F: {top}/", f"X: {top}/old/")
+    reviewers[f"{top}/old/gone.c"] = set()
+    reviewers[f"{top}/chip{area}-core.c"] = add_section(f"F: drivers/*/*chip{area}-*")
+    reviewers[f"{top}/bus/{area}/port{area}.c"] = add_section(f"F: **/bus/*/port{area}.c")
+    for driver in range(DRIVERS):
+        folder = f"{top}/driver{driver}"
+        driver_people = add_section(f"F: {folder}/", f"X: {folder}/*.bin")
+        reviewers[f"{folder}/firmware.bin"] = area_people
+        for file in range(FILES):
+            reviewers[f"{folder}/file{file}.c"] = driver_people
+
+Path("MAINTAINERS").write_text("\n\n".join(sections))
+Path("paths").write_text("\n".join(reviewers))
+
+session = Session('"$PROGRAM" paths MAINTAINERS')
+for keys, word in [
+    ("", "quit"),
+    ("2", "Person"),
+    ("3", "Claims"),
+    ("4\r", "gone.c"),
+    ("1/chip77\r", "core.c"),
+    ("h ", "marked"),
+]:
+    start = time.monotonic()
+    session.press(keys, until=word)
+    print(f"{keys!r} took {time.monotonic() - start:.2f} s")
+
+*recipients, unowned, _legend = session.finish("q").split("\n\n")
+listed = {paragraph.splitlines()[0] for paragraph in recipients}
+assert len(listed) == len(recipients), "someone is listed twice"
+
+reported = {line.strip() for line in unowned.splitlines() if line.startswith("    ")}
+assert reported == {path for path, people in reviewers.items() if not people}
+
+covering = [people & listed for people in reviewers.values() if people]
+assert all(covering), "a file has no reviewer on the list"
+needed = set().union(*(people for people in covering if len(people) == 1))
+assert needed == listed, "someone could be removed"
