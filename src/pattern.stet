@@ -51,10 +51,10 @@ pub fn Pattern.matches(self, path: Str) -> Bool {
   }
 }
 
-// The leading slash ties the glob to the top of the tree. Backslashes and braces mean nothing
-// special in a maintainers file, so they're escaped.
+// The leading slash ties the glob to the top of the tree. Backslashes, braces and parentheses mean
+// nothing special in a maintainers file, so they're escaped.
 fn compile(path: Str) -> glob.Pattern? {
-  escaped = path.replace(`\`, `\\`).replace(`{`, `\{`).replace(`}`, `\}`)
+  escaped = path.replace(`\`, `\\`).replace(`{`, `\{`).replace(`}`, `\}`).replace(`(`, `\(`)
   options = glob.Options { max_pattern_bytes: system.no_limit }
   glob.Pattern.read("/{escaped}", options) catch _ { return none }
 }

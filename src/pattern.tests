@@ -34,7 +34,8 @@ test "two stars cross any number of folders" {
   expect matching("fs/**/*.c", "fs/a.c fs/x/y/b.c fs/x/c.h net/d.c") == "fs/a.c fs/x/y/b.c"
 }
 
-test "braces and backslashes are ordinary characters" {
+test "braces, parentheses and backslashes are ordinary characters" {
+  expect matching("a+(b)*", "ab.c a+(b).c") == "a+(b).c"
   expect matching(`{a,b}*`, `a.c {a,b}.c`) == `{a,b}.c`
   expect matching(`a\*`, `a* a\b`) == `a\b`
 }
