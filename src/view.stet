@@ -1,4 +1,5 @@
 // What the screen shows, and what each key does.
+import unicode
 import extra/term_ui as ui
 import extra/tui { Key, Run, Style }
 import ./atlas { Atlas }
@@ -21,10 +22,10 @@ const marked_style = Style { color: :green, bold: true }
 
 table Column | title: Str        | width: ui.Length | align: ui.Align {
   mark       | ""                | :fixed(3)        | :left
-  label      | "Name"            | :fill            | :left
+  label      | "Name"            | :weighted(3)     | :left
   files      | "Files"           | :fixed(7)        | :right
   unowned    | "Unowned"         | :fixed(7)        | :right
-  note       | "Looked after by" | :fill            | :left
+  note       | "Looked after by" | :weighted(2)     | :left
 }
 
 pub fn show(atlas: Atlas, edit browser: Browser) {
@@ -210,13 +211,21 @@ fn cell(row: Row, column: Column, marks: Marks) {
   (text, style): (Text, Style) = match column {
     :mark if not row.place.can_be_marked() => ("", style_of(:plain))
     :mark => mark_box(marks.count_among(row.files), row.files.size)
-    :label => (row.name, style_of(if is_file { :plain } else { :heading }))
+    :label if is_file => return path_label(row.name)
+    :label => (row.name, style_of(:heading))
     :files => (if is_file { "" } else { row.files.size.with_commas() }, style_of(:plain))
     :unowned => (if row.unowned == 0 { "" } else { row.unowned.with_commas() }, style_of(:warning))
     :note => (row.note, style_of(if is_abandoned { :warning } else { :plain }))
   }
 
   ui.label(text, style, column.align)
+}
+
+// A path that doesn't fit loses its start, since its end is what tells it from its neighbors.
+fn path_label(path: Str) {
+  ui.with_size(height: :fixed(1), (columns, _) => {
+    ui.label(unicode.truncate_start(path, columns))
+  })
 }
 
 fn mark_box(marked: Size, total: Size) -> (Text, Style) {

@@ -176,3 +176,9 @@ test "whatever keys are pressed, the report accounts for just the marked files" 
       == browser.marks.files.map(file => atlas.tree.paths[file])
   }
 }
+
+test "a long path loses its start, and keeps its file's name" {
+  atlas = samples.atlas_of("", "drivers/net/ethernet/a_long_vendor/a_long_chip/netdev.c")
+  row = type_into(atlas, "4").1.text().lines()[3]
+  expect row.contains("[ ] …") and row.contains("/a_long_chip/netdev.c ")
+}
