@@ -16,3 +16,20 @@
 4. Nobody on the list could be removed without leaving one of my files uncovered.
 5. The reason beside a name is true: that person's section claims that file by that pattern.
 6. A file is called unowned only if no section that names someone claims it.
+
+## Other rules
+- A maintainer (`M:`) and a reviewer (`R:`) cover a file equally. Between two people who would cover
+  as much, the earlier section's is picked, and within a section, a maintainer before a reviewer.
+- A mailing list (`L:`) and a status (`S:`) are shown, but own nothing and change no ranking.
+- One e-mail address, in any case, is one person, shown by the first name given for it. Someone with
+  no address is known by what's written. A tag that's empty or `-` is skipped, as is an unknown tag.
+- Blank lines, `#` comments and underlines don't end a section. Any other unindented prose does.
+- Paths and patterns are case-sensitive. `./` and doubled slashes are dropped, git's quoting is
+  undone, and a listed path that has others below it is a folder.
+- Each path in `--changed` is a file, and is added to the tree if it isn't there.
+- Marking a folder in the Unowned tab, or inside a subsystem, marks only the files that it has there.
+- The list doesn't depend on the order of marking, and starts with whoever has the most files. With
+  no marks, nothing is printed. Marks aren't saved.
+- It exits with 2 for input that can't be read, a tag before any title, a malformed pattern, a
+  maintainers file with no sections, or an `--ignore` that names no section. It exits with 1 if it
+  can't use the terminal or print, and with 130 after Ctrl-C.
