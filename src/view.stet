@@ -214,7 +214,8 @@ fn cell(row: Row, column: Column, marks: Marks) {
     :label if is_file => return path_label(row.name)
     :label => (row.name, style_of(:heading))
     :files => (if is_file { "" } else { row.files.size.with_commas() }, style_of(:plain))
-    :unowned => (if row.unowned == 0 { "" } else { row.unowned.with_commas() }, style_of(:warning))
+    :unowned if row.unowned == 0 => ("", style_of(:plain))
+    :unowned => (row.unowned.with_commas(), style_of(:warning))
     :note => (row.note, style_of(if is_abandoned { :warning } else { :plain }))
   }
 
