@@ -51,10 +51,11 @@ pub fn Pattern.matches(self, path: Str) -> Bool {
   }
 }
 
-// The leading slash ties the glob to the top of the tree. Backslashes, braces and parentheses mean
-// nothing special in a maintainers file, so they're escaped.
+// The leading slash ties the glob to the top of the tree. The escaped characters mean nothing
+// special in a maintainers file, but a glob would act on them or refuse them.
 fn compile(path: Str) -> glob.Pattern? {
-  escaped = path.replace(`\`, `\\`).replace(`{`, `\{`).replace(`}`, `\}`).replace(`(`, `\(`)
+  var escaped = copy path
+  for char in `\{} (|`.chars { escaped = escaped.replace("{char}", "\\{char}") }
   options = glob.Options { max_pattern_bytes: system.no_limit }
   glob.Pattern.read("/{escaped}", options) catch _ { return none }
 }

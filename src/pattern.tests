@@ -34,9 +34,11 @@ test "two stars cross any number of folders" {
   expect matching("fs/**/*.c", "fs/a.c fs/x/y/b.c fs/x/c.h net/d.c") == "fs/a.c fs/x/y/b.c"
 }
 
-test "braces, parentheses and backslashes are ordinary characters" {
+test "braces, parentheses, bars and backslashes are ordinary characters" {
+  expect matching("a|b*", "a b.c a|b.c") == "a|b.c"
   expect matching("a+(b)*", "ab.c a+(b).c") == "a+(b).c"
   expect matching(`{a,b}*`, `a.c {a,b}.c`) == `{a,b}.c`
+  expect parsed(`{a, b}*`).matches(`{a, b}.c`)
   expect matching(`a\*`, `a* a\b`) == `a\b`
 }
 
@@ -79,15 +81,19 @@ table Wildcard | text: Str {
   one          | "?"
   starts       | "a*"
   ends         | "*b"
+  either       | "[ab]"
+  other        | "[!a]*"
   deep         | "**"
 }
 
 table model_matches_name(wildcard: Wildcard, name: Name) -> Bool {
-  :star or :deep          | _   => true
-  :a or :one or :starts   | :a  => true
-  :one or :ends           | :b  => true
-  :ab or :starts or :ends | :ab => true
-  _                       | _   => false
+  :star or :deep          | _             => true
+  :a or :one or :starts   | :a            => true
+  :one or :ends           | :b            => true
+  :ab or :starts or :ends | :ab           => true
+  :either                 | :a or :b      => true
+  :other                  | :b or :hidden => true
+  _                       | _             => false
 }
 
 // Says whether the wildcards use up exactly these names.
@@ -118,5 +124,51 @@ test "matching agrees with a model" (parts: Parts, is_folder: Bool, paths: List<
 
     // Nothing outranks naming the file itself.
     if expected and pattern.text != path { expect pattern.specificity < parsed(path).specificity }
+  }
+}
+
+const letters = `ab1é]|(\`
+
+// What each piece of a name matches, out of `letters`, was worked out by hand.
+table Piece   | text: Str      | members: Str {
+  star        | "*"            | letters
+  any_one     | "?"            | letters
+  a           | "a"            | "a"
+  accented    | "é"            | "é"
+  close       | "]"            | "]"
+  bar         | "|"            | "|"
+  parenthesis | "("            | "("
+  backslash   | `\`            | `\`
+  only_a      | "[a]"          | "a"
+  pair        | "[aé]"         | "aé"
+  span        | "[a-z]"        | "ab"
+  wide_span   | "[b-ü]"        | "b|é"
+  not_a       | "[!a]"         | `b1é]|(\`
+  not_span    | "[^a-z]"       | `1é]|(\`
+  with_close  | "[]a]"         | "]a"
+  not_close   | "[!]]"         | `ab1é|(\`
+  with_class  | "[[:digit:]b]" | "1b"
+  escaped     | `[|(\]`        | `|(\`
+  backward    | "[z-a]"        | ""
+}
+
+fn model_matches_chars(pieces: [Piece], chars: [Char]) -> Bool {
+  first = pieces.first() else return chars.is_empty()
+  if first is :star and model_matches_chars(pieces[1..], chars) { return true }
+  char = chars.first() else return false
+  first.members.char_list().has(char)
+    and model_matches_chars(if first is :star { pieces } else { pieces[1..] }, chars[1..])
+}
+
+type Pieces = List<Piece> where 1 <= it.size <= 4
+
+test "matching within a name agrees with a model" (pieces: Pieces) {
+  pattern = parsed("top/" + pieces.map(piece => piece.text).join(""))
+  var names: List<Text> = [""]
+  for _ in 0..3 {
+    names = names.flat_map(name => letters.char_list().map(letter => "{name}{letter}"))
+    for name in names {
+      expect pattern.matches("top/{name}") == model_matches_chars(pieces, name.char_list())
+    }
   }
 }
