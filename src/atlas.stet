@@ -48,7 +48,7 @@ fn find_owners(roster: Maintainers, tree: Tree) -> SideTable<FileId, Ownership> 
   var exclusions = SideTable<FileId, List<Exclusion>>.filled(tree.paths, [])
   for id: SectionId, section in roster.sections {
     for at, pattern in section.includes {
-      found = Claim { section: id, pattern: at, specificity: pattern.specificity }
+      found = Claim { section: id, pattern: at }
       for file in matching_files(tree, pattern) { claims[file].push(found) }
     }
 

@@ -25,7 +25,9 @@ fn describe_file(atlas: Atlas, file: FileId) -> List<Line> {
   }
 
   for one in owners.claims {
-    rank = 1 + owners.claims.count(other => other.specificity > one.specificity)
+    rank = 1 + owners.claims.count(
+      other => other.specificity(atlas.roster) > one.specificity(atlas.roster)
+    )
     lines.push(Line(:pattern, "{rank}. {report.cite_claim(atlas, one)}"))
     people = atlas.roster.sections[one.section].people()
     if owners.leading.has(one) {

@@ -4,7 +4,7 @@ import ./pattern { Specificity }
 
 // `pattern` is a position among the section's includes for a claim, and among its excludes for an
 // exclusion.
-pub data Claim { section: SectionId, pattern: Size, specificity: Specificity }
+pub data Claim { section: SectionId, pattern: Size }
 pub data Exclusion { section: SectionId, pattern: Size }
 
 pub data Ownership {
@@ -26,6 +26,17 @@ spec fn named_by(roster: Maintainers, section: SectionId) -> [PersonId] {
   }
 }
 
+spec fn rank(roster: Maintainers, one: Claim) -> Specificity {
+  section = roster.sections.get(Int(one.section)) else return Specificity {}
+  if section.includes.get(one.pattern) is some(found) { found.specificity } else { Specificity {} }
+}
+
+pub fn Claim.specificity(self, roster: Maintainers) -> read Specificity {
+  from roster
+
+  roster.sections[@section].includes[@pattern].specificity
+}
+
 pub fn decide(roster: Maintainers, matched: [Claim], exclusions: [Exclusion]) -> Ownership {
   // A claim stands unless its own section excludes the file, and no claim is made up.
   claim every one in matched {
@@ -37,7 +48,7 @@ pub fn decide(roster: Maintainers, matched: [Claim], exclusions: [Exclusion]) ->
   // No claim ranks ahead of a more specific one.
   claim every later in 0..result.claims.size {
     every earlier in 0..later {
-      result.claims[earlier].specificity >= result.claims[later].specificity
+      rank(roster, result.claims[earlier]) >= rank(roster, result.claims[later])
     }
   }
 
@@ -46,7 +57,7 @@ pub fn decide(roster: Maintainers, matched: [Claim], exclusions: [Exclusion]) ->
   claim every one in result.claims {
     result.leading.has(one)
       == (named_by(roster, one.section).size > 0 and every other in result.claims {
-        named_by(roster, other.section).size == 0 or other.specificity <= one.specificity
+        named_by(roster, other.section).size == 0 or rank(roster, other) <= rank(roster, one)
       })
   }
 
@@ -64,9 +75,9 @@ pub fn decide(roster: Maintainers, matched: [Claim], exclusions: [Exclusion]) ->
     == every one in result.claims { named_by(roster, one.section).size == 0 }
 
   var claims = matched.filter(one => exclusions.all(exclusion => exclusion.section != one.section))
-  claims.sort_with((a, b) => a.specificity > b.specificity)
+  claims.sort_with((a, b) => a.specificity(roster) > b.specificity(roster))
   staffed = claims.filter(one => not roster.sections[one.section].people().is_empty())
-  leading = staffed.filter(one => one.specificity == staffed[0].specificity)
+  leading = staffed.filter(one => one.specificity(roster) == staffed[0].specificity(roster))
   reviewers = people_behind(roster, leading)
   prove if not staffed.is_empty() {
     leading.has(staffed[0]) and reviewers.has(named_by(roster, staffed[0].section)[0])

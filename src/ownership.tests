@@ -1,9 +1,7 @@
 fn example() -> Maintainers {
-  maintainers.parse(
-    "WIDE\nM: ann\nNARROW\nR: cy\nM: bo\nORPHAN\nS: Orphan\nRIVAL\nM: di\nR: bo"
-  ) catch _ {
-    panic("the example is malformed")
-  }
+  sections = ["WIDE\nM: ann", "NARROW\nR: cy\nM: bo", "ORPHAN\nS: Orphan", "RIVAL\nM: di\nR: bo"]
+  text = sections.map(heading => "{heading}\nF: a/\nF: a/b/\nF: a/b/c/\n").join("")
+  maintainers.parse(text) catch _ { panic("the example is malformed") }
 }
 
 fn section(title: Str) -> SectionId {
@@ -13,8 +11,7 @@ fn section(title: Str) -> SectionId {
 }
 
 fn claim_by(title: Str, depth: Size) -> Claim {
-  specificity = Specificity { spelled_names: depth, depth, is_literal: true, last_name_chars: 1 }
-  Claim { section: section(title), pattern: 0, specificity }
+  Claim { section: section(title), pattern: depth - 1 }
 }
 
 fn exclusion_by(title: Str) -> Exclusion { Exclusion { section: section(title), pattern: 0 } }

@@ -7,11 +7,11 @@ const wildcards = ascii_set("*?[")
 
 // A greater value is more specific. The fields are compared in order.
 pub data Specificity {
-  spelled_names: Size,  // The names between slashes that are more than wildcards.
-  depth: Size,          // All of the names, apart from `**`.
-  is_literal: Bool,
+  spelled_names: Size = 0,  // The names between slashes that are more than wildcards.
+  depth: Size = 0,          // All of the names, apart from `**`.
+  is_literal: Bool = false,
   // Only the last name counts, or a folder's claim would gain from the folder having a long name.
-  last_name_chars: Size,
+  last_name_chars: Size = 0,
 }
 
 pub Specificity is Ordered
