@@ -10,7 +10,8 @@
   sections, wildcards and exclusions. Its regular expressions (`N:` and `K:`) aren't applied.
 
 ## Rules that must always hold
-1. The most specific claim on a file ranks first.
+1. The most specific claim on a file ranks first. A pattern that matches only some of what another
+   could outranks it, whatever else is in the tree.
 2. An exclusion takes a file away from its own section, and from no other.
 3. Every file that I mark has a reviewer on the list, or is reported as unowned.
 4. Nobody on the list could be removed without leaving one of my files uncovered.

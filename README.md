@@ -61,13 +61,22 @@ The regular expressions of `N:` and `K:` aren't applied, and you get a warning i
 | `fs/**/*.c` | C files at any depth below fs |
 
 A file's *reviewers* are the people behind its most specific claim that names anyone, and behind any
-claim that ties with it. A file with no reviewers is *unowned*. To find the more specific of two
-patterns, the first of these that differs decides:
+claim that ties with it. A file with no reviewers is *unowned*.
 
-1. More of its names, between slashes, are more than wildcards: `net/ipv4/` beats `net/*/*`.
-2. It's deeper, not counting `**`: `net/*` beats `net/`.
-3. It has no wildcards: `net/tcp.c` beats `net/tcp*`.
-4. It spells out more of its last name: `net/tcp*` beats `net/*.c`.
+A pattern that matches only some of the paths that another could is the more specific, with one
+exception that's given at the end. A file's own path beats any other pattern. Otherwise a folder such
+as `net/` is read as `net/**/*`, and the first of these that differs decides:
+
+1. More of its names, between slashes, spell out a character: `net/ipv4/` beats `net/*/*`.
+2. It's deeper, not counting `**`: `net/*/*` beats `net/`.
+3. It has no `**`: `net/*` beats `net/`, and `fs/*.c` beats `fs/**/*.c`.
+4. Name by name from the last, the name
+   - has no wildcards: `*/Makefile` beats `*/Make*`
+   - spells out more: `net/tcp*` beats `net/*.c`
+   - needs more characters: `tcp.?` beats `tcp.*`
+   - allows fewer in their places: `tcp.[ch]` beats `tcp.?`
+   - has a `*` at fewer of its ends, and then in fewer places: `tcp*` beats `*tcp*`.
+5. It has a `**` at fewer of its ends, and then in fewer places: `net/` beats `**/net/`.
 
 ## What's proved, and what's tested
 
@@ -89,3 +98,6 @@ Only tested: reading the files, matching and measuring patterns, gathering each 
 screen and its keys, and the wording of the list, with its stars. Matching and ownership are compared
 with simple models, and a script checks the built program's list on a tree of over 100,000 files.
 Lookups by id are checked at run time.
+
+Known gap: two patterns that differ only in where their stars stand can be misjudged, if two
+wildcards beside a star match everything between them. `*a*[!a]a` ties with the wider `*a[!a]*a`.

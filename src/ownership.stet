@@ -1,6 +1,6 @@
 // Decides who looks after one file, given the patterns that match it.
 import ./maintainers { Maintainers, PersonId, SectionId }
-import ./pattern { Specificity }
+import ./specificity { Specificity }
 
 // `pattern` is a position among the section's includes for a claim, and among its excludes for an
 // exclusion.
@@ -31,6 +31,18 @@ spec fn rank(roster: Maintainers, one: Claim) -> Specificity {
   if section.includes.get(one.pattern) is some(found) { found.specificity } else { Specificity {} }
 }
 
+spec fn is_ranked(roster: Maintainers, claims: [Claim]) -> Bool {
+  every later in 0..claims.size {
+    every earlier in 0..later { rank(roster, claims[earlier]) >= rank(roster, claims[later]) }
+  }
+}
+
+spec fn leads(roster: Maintainers, claims: [Claim], one: Claim) -> Bool {
+  named_by(roster, one.section).size > 0 and every other in claims {
+    named_by(roster, other.section).size == 0 or rank(roster, other) <= rank(roster, one)
+  }
+}
+
 pub fn Claim.specificity(self, roster: Maintainers) -> read Specificity {
   from roster
 
@@ -46,20 +58,11 @@ pub fn decide(roster: Maintainers, matched: [Claim], exclusions: [Exclusion]) ->
   claim every one in result.claims { matched.has(one) }
 
   // No claim ranks ahead of a more specific one.
-  claim every later in 0..result.claims.size {
-    every earlier in 0..later {
-      rank(roster, result.claims[earlier]) >= rank(roster, result.claims[later])
-    }
-  }
+  claim is_ranked(roster, result.claims)
 
   // A claim leads if it names someone, and no claim that names someone is more specific.
   claim every one in result.leading { result.claims.has(one) }
-  claim every one in result.claims {
-    result.leading.has(one)
-      == (named_by(roster, one.section).size > 0 and every other in result.claims {
-        named_by(roster, other.section).size == 0 or rank(roster, other) <= rank(roster, one)
-      })
-  }
+  claim every one in result.claims { result.leading.has(one) == leads(roster, result.claims, one) }
 
   // The reviewers are exactly the people behind the leading claims.
   claim every one in result.leading {
@@ -76,11 +79,10 @@ pub fn decide(roster: Maintainers, matched: [Claim], exclusions: [Exclusion]) ->
 
   var claims = matched.filter(one => exclusions.all(exclusion => exclusion.section != one.section))
   claims.sort_with((a, b) => a.specificity(roster) > b.specificity(roster))
-  staffed = claims.filter(one => not roster.sections[one.section].people().is_empty())
-  leading = staffed.filter(one => one.specificity(roster) == staffed[0].specificity(roster))
+  leading = leaders(roster, claims)
   reviewers = people_behind(roster, leading)
-  prove if not staffed.is_empty() {
-    leading.has(staffed[0]) and reviewers.has(named_by(roster, staffed[0].section)[0])
+  prove if not leading.is_empty() {
+    leading.has(leading[0]) and reviewers.has(named_by(roster, leading[0].section)[0])
   }
 
   Ownership {
@@ -101,6 +103,21 @@ pub fn Ownership.reason_for(self, roster: Maintainers, person: PersonId) -> Clai
   }
 
   @leading.first_where(one => roster.sections[one.section].people().has(person))
+}
+
+fn leaders(roster: Maintainers, claims: [Claim]) -> List<Claim> {
+  proved require is_ranked(roster, claims)
+  claim every one in result { claims.has(one) }
+  claim every one in claims { result.has(one) == leads(roster, claims, one) }
+  claim result.is_empty() == every one in claims { named_by(roster, one.section).size == 0 }
+
+  staffed = claims.filter(one => not roster.sections[one.section].people().is_empty())
+  best = staffed.first() else return []
+  prove claims.has(best) and named_by(roster, best.section).size > 0
+  prove every one in staffed { rank(roster, one) <= rank(roster, best) }
+  found = staffed.filter(one => one.specificity(roster) >= best.specificity(roster))
+  prove found.has(best)
+  found
 }
 
 fn people_behind(roster: Maintainers, claims: [Claim]) -> List<PersonId> {

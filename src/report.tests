@@ -29,6 +29,19 @@ test "a file that two of them review has no star" {
   expect report_on(atlas, "a b s").starts_with("ann\n  maintains A (F: [as])\n  * a\n    s\n\nbo\n")
 }
 
+test "the narrower pattern's maintainer is picked, whichever section comes first" {
+  (narrow, wide, path) = each(
+    ("fs/*.c", "fs/**/*.c", "fs/a.c"),
+    ("net/tcp.[ch]", "net/tcp.*", "net/tcp.c"),
+    ("arch/arm/mach-omap*/io.c", "arch/arm/mach-*/io.c", "arch/arm/mach-omap2/io.c"),
+    ("net/ipv4/", "net/ip*/**/*", "net/ipv4/tcp.c"),
+  )
+  first = "WIDE\nM: ann\nF: {wide}\n"
+  second = "NARROW\nM: bo\nF: {narrow}\n"
+  atlas = samples.atlas_of(each(first + second, second + first), path)
+  expect report_on(atlas, path).starts_with("bo\n  maintains NARROW (F: {narrow})\n  * {path}\n\n*")
+}
+
 test "each unowned file has its cause" {
   expect report_on(samples.example(), "README drivers/block net/radio") == """
     Unowned
