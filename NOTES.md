@@ -25,6 +25,12 @@
 - One e-mail address, in any case, is one person, shown by the first name given for it. Someone with
   no address is known by what's written. A tag that's empty or `-` is skipped, as is an unknown tag.
 - Blank lines, `#` comments and underlines don't end a section. Any other unindented prose does.
+- A line such as `X:Y BUS`, with no space after its colon, is a title if it has no `@` and shows two
+  of three signs: it follows a blank line, it's in capitals, it has several words. Otherwise it's a
+  tag. With any one sign, there's a warning that says how it was read.
+- There's also a warning for what may be a title but is read as more of the section above: after a
+  blank line, `X: Y BUS`, `#9 BUS` or indented prose. Indented tags right below a title are skipped
+  as an introduction's are, with a warning unless they come before the first section.
 - Paths and patterns are case-sensitive. `./` and doubled slashes are dropped, git's quoting is
   undone, and a listed path that has others below it is a folder.
 - Each path in `--changed` is a file, and is added to the tree if it isn't there.

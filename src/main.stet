@@ -44,6 +44,10 @@ fn read_maintainers(file: cli.File, ignored: [Text]) -> Maintainers {
     fail BadInput { message: "{file}, line {e.number}: {e.problem.message}" }
   }
 
+  for doubt in roster.doubts {
+    Log.line("whoreviews: warning: {file}, line {doubt.number}: {doubt.kind.doubt}")
+  }
+
   if roster.sections.is_empty() {
     fail BadInput { message: "{file} has no sections, so it isn't a maintainers file" }
   }

@@ -119,3 +119,19 @@ test "it warns of claims that it doesn't apply" {
   Stdin.after(1s, "q")
   expect main() == 0 and has_logged("N: and K: lines aren't applied")
 }
+
+test "a title that looks like an exclusion starts its own section, with a warning" {
+  run_as_written()
+  Fs.files["MAINTAINERS"] = copy "NET\nM: ann\nF: net/\n\nX:Y BUS\nF: bus/\nX: net/".bytes
+  Fs.files["changed"] = copy "net/a.c\nbus/b.c".bytes
+  Stdin.after(1s, "q")
+  expect main() == 0 and has_logged("line 5: this line is read as a title")
+  expect printed().contains("ann\n  maintains NET (F: net/)\n  * net/a.c\n\n")
+  expect printed().contains("Unowned\n  X:Y BUS (F: bus/) names nobody\n    bus/b.c\n")
+}
+
+test "a plain maintainers file gives no warning" {
+  run_as_written()
+  Stdin.after(1s, "q")
+  expect main() == 0 and not has_logged("warning")
+}

@@ -25,7 +25,20 @@ pub data Section {
   unapplied: List<Text> = [],
 }
 
-pub data Maintainers { sections: List<Section> = [], people: List<Person> = [] }
+pub table LineKind | doubt: LogLine {
+  title            | "this line is read as a title (if it is a tag, put a space after its colon)"
+  tag              | "this line is read as a tag, though it looks like a section's title"
+  skipped          | "this line is skipped, though it looks like a section's title or first tag"
+}
+
+// Misreading a title would give one section another's claims and exclusions, so any doubt is kept.
+pub data Doubt { number: Int, kind: LineKind }
+
+pub data Maintainers {
+  sections: List<Section> = [],
+  people: List<Person> = [],
+  doubts: List<Doubt> = [],
+}
 
 pub table Problem | message: LogLine {
   no_title        | "this line comes before any section's title"
@@ -70,33 +83,77 @@ type Reader {
   ids: Map<Text, PersonId> = Map(),
   // The latest line of prose, which becomes a title only if a tagged line follows it.
   title: Text? = none,
+  follows_blank: Bool = true,
 }
 
 pub fn parse(text: Str) -> Maintainers {
   var reader = Reader {}
   for index, line in text.trim_prefix("\u{feff}").lines() {
-    reader.add_line(line) catch problem { fail InvalidLine { number: index + 1, problem } }
+    number = index + 1
+    reader.add_line(number, line) catch problem { fail InvalidLine { number, problem } }
   }
 
   reader.found
 }
 
-fn Reader.add_line(edit self, line: Str) {
+fn Reader.add_line(edit self, number: Int, line: Str) {
+  // A line can only change the latest section, and not even that once a title has come after it.
+  claim @found.sections.size >= old @found.sections.size
+  claim every at, section in old @found.sections {
+    identical(@found.sections[at], section)
+      or (at == old @found.sections.size - 1 and old @title is none)
+  }
+
+  // A title waits for its first tag, which starts a new section.
+  claim if old @title is not none {
+    @title is not none or @found.sections.size == old @found.sections.size + 1
+  }
+
   content = line.trim()
-  is_underline = content.bytes.all(byte => byte is '-' | '=')
-  if content.is_empty() or content.starts_with("#") or is_underline { return }
+  (kind, is_doubtful) = @classify(line)
+  if is_doubtful { @found.doubts.push(Doubt { number, kind }) }
+  @follows_blank = content.is_empty()
+  match kind {
+    :skipped => {}
+    :title => @title = content
+    :tag => {
+      if @title.take() is some(title) { @found.sections.push(Section { title }) }
+      @add_tag(content[0], content[2..].trim())
+    }
+  }
+}
+
+// Returns how to read the line, and whether its writer may have meant something else.
+fn Reader.classify(self, line: Str) -> (LineKind, Bool) {
+  content = line.trim()
+  if content.bytes.all(byte => byte is '-' | '=') { return (:skipped, false) }  // or it's blank
+
+  has_tag = content.bytes is ['A'..='Z', ':', ..]
+  has_begun = not @found.sections.is_empty()
+  is_in_section = has_begun and @title is none
+  could_start_section = is_in_section and @follows_blank
+  if content.starts_with("#") {
+    return (:skipped, could_start_section and content.bytes is [_, '0'..='9' | 'A'..='Z', ..])
+  }
 
   // An introduction explains the tags in indented lines, which only count inside a section.
-  is_indented = line[0].is_space()
-  is_in_section = @title is none and not @found.sections.is_empty()
-  if is_indented and not is_in_section { return }
-
-  if content.bytes is ['A'..='Z', ':', ..] {
-    if @title.take() is some(title) { @found.sections.push(Section { title }) }
-    @add_tag(content[0], content[2..].trim())
-  } else if not is_indented {
-    @title = content
+  if line[0].is_space() {
+    if not has_tag { return (:skipped, could_start_section) }
+    return if is_in_section { (:tag, false) } else { (:skipped, has_begun) }
   }
+
+  if not has_tag { return (:title, false) }
+  signs = title_signs(content[2..].trim(), @follows_blank)
+  if content.size == 2 or content[2].is_space() { return (:tag, could_start_section and signs > 1) }
+  (if signs > 1 { :title } else { :tag }, signs > 0)
+}
+
+// `X:Y BUS` and `F:net/` begin alike, so this counts the signs that what follows the colon is the
+// rest of a title. An e-mail address rules that out.
+fn title_signs(rest: Str, follows_blank: Bool) -> Size {
+  if rest.has('@') { return 0 }
+  is_in_capitals = rest == rest.upper_ascii() and rest != rest.lower_ascii()
+  [follows_blank, is_in_capitals, rest.words().count() > 1].count(is_sign => is_sign)
 }
 
 fn Reader.add_tag(edit self, tag: u8, value: Str) {

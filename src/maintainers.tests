@@ -43,7 +43,7 @@ test "an introduction and its headings aren't sections" {
     F: video/
     """)
   expect found.sections.map(section => section.title) == ["SOUND", "VIDEO"]
-  expect found.people.is_empty()
+  expect found.people.is_empty() and found.doubts.is_empty()
 }
 
 test "one address is one person, however it's written" {
@@ -76,6 +76,98 @@ test "an empty value names nobody and claims nothing" {
 
 expect parse("\nF: net/") fails InvalidLine { number: 2, problem: :no_title }
 expect parse("A\nF: a\nX: [[:no:]]") fails InvalidLine { number: 3, problem: :bad_pattern }
+
+// Says what becomes of a line that's put between two sections' tags, and what's doubted.
+fn reading_of(line: Str) -> Text {
+  found = parse("NET\nF: net/\n{line}\nF: bus/") catch _ { return "refused" }
+  titles = found.sections.map(section => section.title).join(", ")
+  titles + found.doubts.map(doubt => " ({doubt.kind.name} at {doubt.number}?)").join("")
+}
+
+test reading_of {
+  "X:Y BUS"                     => "NET, X:Y BUS (title at 3?)"
+  "\nX:Y"                       => "NET, X:Y (title at 4?)"
+  "\nM:N threads"               => "NET, M:N threads (title at 4?)"
+  "F:README"                    => "NET (tag at 3?)"
+  "S:Odd Fixes"                 => "NET (tag at 3?)"
+  "\nF:fs/"                     => "NET (tag at 4?)"
+  "\nX: Y BUS"                  => "NET (tag at 4?)"
+  "\n BUS"                      => "NET (skipped at 4?)"
+  "\n#9 BUS"                    => "NET (skipped at 4?)"
+  "BUS\n X: bus/old/"           => "NET, BUS (skipped at 4?)"
+  "X:fs/"                       => "NET"
+  "\nM:ANN LEE <ANN@X>"         => "NET"
+  "F: README"                   => "NET"
+  "\n# A COMMENT\n\nX: fs/"     => "NET"
+  "S: Maintained\n  but slowly" => "NET"
+}
+
+table Title        | text: Str {
+  plain            | "NET"
+  prose            | "Sound cards"
+  like_exclusion   | "X:Y BUS"
+  like_claim       | "F:1 CARS"
+  like_person      | "M:N THREADS"
+  like_unknown_tag | "I:O PORTS"
+  with_colon       | "NFS: X: SERVER"
+  one_letter       | "X"
+}
+
+table Tag | letter: Str | value: Str {
+  ann     | "M"         | "Ann <ann@x>"
+  bo      | "R"         | "bo@x"
+  net     | "F"         | "net/"
+  spaced  | "F"         | "my docs/*.[ch]"
+  not_net | "X"         | "net/"
+  not_bus | "X"         | "bus"
+  status  | "S"         | "Odd Fixes"
+  web     | "W"         | "https://x"
+}
+
+table Spacing | text: Str {
+  tab         | "\t"
+  space       | " "
+  tight       | ""
+}
+
+// What may come between any two lines.
+table Padding       | text: Str {
+  nothing           | "\n"
+  windows           | "\r\n"
+  comment           | "\n# X: net/\n"
+  underline         | "\n---\n"
+  blank_and_comment | "\n \n# and\n"
+}
+
+data WrittenTag { tag: Tag, spacing: Spacing, padding: Padding }
+type WrittenTags = List<WrittenTag> where 1 <= it.size <= 4
+data WrittenSection { follows_blank: Bool, title: Title, padding: Padding, tags: WrittenTags }
+
+test "each section reads back with its own lines, and no others" (written: List<WrittenSection>) {
+  var text = ""
+  for section in written {
+    if section.follows_blank { text.add("\n") }
+    text.add(section.title.text + section.padding.text)
+    for line in section.tags {
+      text.add("{line.tag.letter}:{line.spacing.text}{line.tag.value}{line.padding.text}")
+    }
+  }
+
+  found = parse(text)
+  expect found.sections.map(section => section.title)
+    == written.map(section => copy section.title.text)
+  for at, section in found.sections {
+    tags = written[at].tags.map(line => line.tag)
+    expect section.includes.map(pattern => pattern.text) == values_of(tags, "F")
+    expect section.excludes.map(pattern => pattern.text) == values_of(tags, "X")
+    expect names(found, section.maintainers) == if tags.has(:ann) { "Ann" } else { "" }
+    expect names(found, section.reviewers) == if tags.has(:bo) { "bo@x" } else { "" }
+  }
+}
+
+fn values_of(tags: [Tag], letter: Str) -> List<Text> {
+  tags.filter(tag => tag.letter == letter).map(tag => copy tag.value)
+}
 
 table Start | text: Str {
   title     | ""
