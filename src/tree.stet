@@ -6,6 +6,9 @@ pub type FileId = index of Tree.paths
 
 // The paths are sorted, so a folder's files are next to each other.
 pub type Tree { pub readonly paths: List<Text> }
+  claim every later in 0..@paths.size {
+    every earlier in 0..later { @paths[earlier] < @paths[later] }
+  }
 
 // Reads one path from each line, as `git ls-files` or `find` prints them.
 pub fn parse_paths(listing: [u8]) -> List<Text> {
@@ -61,26 +64,83 @@ fn unquote(line: Str) -> Text? {
 // A listed path that has others below it is a folder, and is left out. Those in `files` are all
 // kept, since a change can replace a file with a folder of the same name.
 pub fn Tree.new(listed: [Text], files: [Text] = []) -> Tree {
-  everything = Tree { paths: listed.sorted() }
-  var paths = everything.paths.filter(path => everything.starting_with("{path}/").is_empty())
+  claim every path in files { result.paths.has(path) }
+  claim every path in result.paths { listed.has(path) or files.has(path) }
+  claim every path in listed {
+    result.paths.has(path) or any other in listed { is_below(other, path) }
+  }
+
+  everything = Tree.of(copy listed)
+  var paths = everything.paths.filter(path => not everything.is_folder(path))
   paths.extend(files)
+  Tree.of(paths)
+}
+
+fn Tree.of(take paths: List<Text>) -> Tree {
+  claim every path in old paths { result.paths.has(path) }
+  claim every path in result.paths { (old paths).has(path) }
+
   paths.sort()
   paths.dedup()
   Tree { paths }
 }
 
+spec fn is_below(path: [u8], folder: [u8]) -> Bool { path.starts_with(folder + ['/']) }
+
+fn Tree.is_folder(self, path: Str) -> Bool {
+  claim if result {
+    any other in @paths { is_below(other, path) }
+  }
+
+  below = @starting_with("{path}/")
+  prove if not below.is_empty() { below.has(below[0]) and is_below(@paths[below[0]], path) }
+  not below.is_empty()
+}
+
 pub fn Tree.starting_with(self, prefix: Str) -> List<FileId> {
+  // The search misses no file, and finds no other.
+  claim every file: FileId {
+    result.has(file) == (@paths.get(Int(file)) is some(path) and path.starts_with(prefix))
+  }
+
+  start = @paths.partition_point(path => path < prefix)
+  prove every at in 0..start { not @paths[at].starts_with(prefix) } by {
+    prefix_sorts_first(prefix, @paths[at])
+  }
+
   var files = List<FileId>()
-  for at in @paths.partition_point(path => path < prefix)..@paths.size {
-    if not @paths[at].starts_with(prefix) { break }
+  for at in start..@paths.size {
+    invariant every file: FileId { files.has(file) == (start <= Int(file) < at) }
+    invariant every earlier in start..at { @paths[earlier].starts_with(prefix) }
+
+    if not @paths[at].starts_with(prefix) {
+      prove every later in at..@paths.size { not @paths[later].starts_with(prefix) } by {
+        prefix_has_no_gaps(prefix, @paths[at], @paths[later])
+      }
+
+      break
+    }
+
     files.push(FileId.at(@paths, at))
   }
 
   files
 }
 
+proof fn prefix_sorts_first(prefix: Str, path: Str) {
+  claim if path.starts_with(prefix) { prefix <= path }
+}
+
+// In sorted order, the paths that have a prefix are next to each other.
+proof fn prefix_has_no_gaps(prefix: Str, middle: Str, last: Str) {
+  require prefix <= middle <= last
+  claim if last.starts_with(prefix) { middle.starts_with(prefix) }
+}
+
 // Returns the file that has this path, or all that's in the folder that has it.
 pub fn Tree.files_at(self, path: Str) -> List<FileId> {
+  claim if @paths.has(path) { result is [file] and @paths.get(Int(file)) == path }
+
   at = @paths.partition_point(other => other < path)
   if @paths.get(at) == path { [FileId.at(@paths, at)] } else { @starting_with("{path}/") }
 }
