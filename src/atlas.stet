@@ -1,4 +1,6 @@
 // Who looks after each file in the tree. It's worked out once, so that browsing only looks it up.
+part proofs/atlas
+
 import ./maintainers { Maintainers, PersonId, SectionId }
 import ./ownership { Claim, Exclusion, Ownership }
 import ./pattern { Pattern }
@@ -11,6 +13,42 @@ pub type Atlas {
   // The files that each section claims and doesn't exclude, in order, whoever outranks it.
   pub readonly files_of: SideTable<SectionId, List<FileId>>,
   pub readonly sections_of: SideTable<PersonId, List<SectionId>>,
+}
+  // What's held for each file is just what the patterns say about its path.
+  claim @owners.size == @tree.paths.size
+  claim every file: FileId, path in @tree.paths { describes(@roster, path, @owners[file]) }
+
+spec fn describes(roster: Maintainers, path: Str, owners: Ownership) -> Bool {
+  (every one: Claim { owners.claims.has(one) == stands(roster, one, path) })
+    and (every one: Exclusion { owners.exclusions.has(one) == cancels(roster, one, path) })
+    and owners.follows_from_claims(roster)
+}
+
+// A claim stands if its pattern matches, and no exclusion of its own section does.
+pub spec fn stands(roster: Maintainers, one: Claim, path: Str) -> Bool {
+  section = roster.sections.get(Int(one.section)) else return false
+  matches_at(section.includes, one.pattern, path) and not any_matches(section.excludes, path)
+}
+
+pub spec fn cancels(roster: Maintainers, one: Exclusion, path: Str) -> Bool {
+  section = roster.sections.get(Int(one.section)) else return false
+  matches_at(section.excludes, one.pattern, path) and any_matches(section.includes, path)
+}
+
+pub spec fn has_no_owner(roster: Maintainers, path: Str) -> Bool {
+  every id: SectionId, section in roster.sections {
+    ownership.named_by(roster, id).size == 0
+      or not any_matches(section.includes, path)
+      or any_matches(section.excludes, path)
+  }
+}
+
+spec fn matches_at(patterns: [Pattern], at: Int, path: Str) -> Bool {
+  0 <= at < patterns.size and patterns[at].matches(path)
+}
+
+spec fn any_matches(patterns: [Pattern], path: Str) -> Bool {
+  any at in 0..patterns.size { matches_at(patterns, at, path) }
 }
 
 pub fn Atlas.new(take roster: Maintainers, take tree: Tree) -> Atlas {
@@ -30,7 +68,14 @@ pub fn Atlas.new(take roster: Maintainers, take tree: Tree) -> Atlas {
   Atlas { roster, tree, owners, files_of, sections_of }
 }
 
-pub fn Atlas.is_unowned(self, file: FileId) -> Bool { @owners[file].reviewers.is_empty() }
+pub fn Atlas.is_unowned(self, file: FileId) -> Bool {
+  // Nobody is passed over: any section that claims an unowned file is one that names nobody.
+  claim @tree.paths.get(Int(file)) is some(path) and result == has_no_owner(@roster, path)
+
+  found = @owners[file]
+  proof unowned_means_unclaimed(@roster, @tree.paths[file], found)
+  found.reviewers.is_empty()
+}
 
 // The files that any of this person's sections claims, in order.
 pub fn Atlas.files_of_person(self, person: PersonId) -> List<FileId> {
@@ -40,28 +85,75 @@ pub fn Atlas.files_of_person(self, person: PersonId) -> List<FileId> {
 }
 
 pub fn matching_files(tree: Tree, pattern: Pattern) -> List<FileId> {
+  claim every file: FileId {
+    result.has(file) == (tree.paths.get(Int(file)) is some(path) and pattern.matches(path))
+  }
+
   tree.starting_with(pattern.prefix).filter(file => pattern.matches(tree.paths[file]))
 }
 
 fn find_owners(roster: Maintainers, tree: Tree) -> SideTable<FileId, Ownership> {
+  claim result.size == tree.paths.size
+  claim every file: FileId, path in tree.paths { describes(roster, path, result[file]) }
+
   var claims = SideTable<FileId, List<Claim>>.filled(tree.paths, [])
   var exclusions = SideTable<FileId, List<Exclusion>>.filled(tree.paths, [])
   for id: SectionId, section in roster.sections {
+    invariant has_claims(roster, tree, claims, Int(id), 0)
+    invariant has_exclusions(roster, tree, exclusions, Int(id), 0)
+
     for at, pattern in section.includes {
-      found = Claim { section: id, pattern: at }
-      for file in matching_files(tree, pattern) { claims[file].push(found) }
+      invariant has_claims(roster, tree, claims, Int(id), at)
+
+      add_to_matches(edit claims, tree, pattern, Claim { section: id, pattern: at })
     }
 
     for at, pattern in section.excludes {
-      found = Exclusion { section: id, pattern: at }
-      for file in matching_files(tree, pattern) { exclusions[file].push(found) }
+      invariant has_exclusions(roster, tree, exclusions, Int(id), at)
+
+      add_to_matches(edit exclusions, tree, pattern, Exclusion { section: id, pattern: at })
     }
   }
 
   var owners = SideTable<FileId, Ownership>.filled(tree.paths, ownership.decide(roster, [], []))
-  for file: FileId, _ in tree.paths {
-    owners[file] = ownership.decide(roster, claims[file], exclusions[file])
+  for file: FileId, path in tree.paths {
+    invariant owners.size == tree.paths.size
+    invariant every done: FileId, _ in tree.paths {
+      Int(done) >= file or describes(roster, tree.paths[done], owners[done])
+    }
+
+    found = ownership.decide(roster, claims[file], exclusions[file])
+    proof decided_rightly(roster, path, claims[file], exclusions[file], found)
+    owners[file] = found
   }
 
   owners
+}
+
+fn add_to_matches<T: Equal + Copy + Owned>(
+  edit found: SideTable<FileId, List<T>>,
+  tree: Tree,
+  pattern: Pattern,
+  added: T,
+) {
+  proved require found.size == tree.paths.size
+  claim found.size == tree.paths.size
+  claim every file: FileId, path in tree.paths {
+    every one: T {
+      found[file].has(one)
+        == ((old found)[file].has(one) or (one == added and pattern.matches(path)))
+    }
+  }
+
+  files = matching_files(tree, pattern)
+  for done, file in files {
+    invariant found.size == tree.paths.size
+    invariant every id: FileId, _ in tree.paths {
+      every one: T {
+        found[id].has(one) == ((old found)[id].has(one) or (one == added and files[..done].has(id)))
+      }
+    }
+
+    found[file].push(added)
+  }
 }

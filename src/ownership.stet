@@ -18,7 +18,7 @@ pub data Ownership {
   exclusions: List<Exclusion>,
 }
 
-spec fn named_by(roster: Maintainers, section: SectionId) -> [PersonId] {
+pub spec fn named_by(roster: Maintainers, section: SectionId) -> [PersonId] {
   if roster.sections.get(Int(section)) is some(found) {
     found.maintainers + found.reviewers
   } else {
@@ -43,6 +43,23 @@ spec fn leads(roster: Maintainers, claims: [Claim], one: Claim) -> Bool {
   }
 }
 
+pub spec fn Ownership.follows_from_claims(self, roster: Maintainers) -> Bool {
+  // No claim ranks ahead of a more specific one.
+  is_ranked(roster, @claims)
+    // A claim leads if it names someone, and no claim that names someone is more specific.
+    and (every one in @leading { @claims.has(one) })
+    and (every one in @claims { @leading.has(one) == leads(roster, @claims, one) })
+    // The reviewers are exactly the people behind the leading claims.
+    and (every one in @leading {
+      every person in named_by(roster, one.section) { @reviewers.has(person) }
+    })
+    and (every person in @reviewers {
+      any one in @leading { named_by(roster, one.section).has(person) }
+    })
+    // A file that someone looks after is never called unowned.
+    and (@reviewers.size == 0) == every one in @claims { named_by(roster, one.section).size == 0 }
+}
+
 pub fn Claim.specificity(self, roster: Maintainers) -> read Specificity {
   from roster
 
@@ -57,25 +74,13 @@ pub fn decide(roster: Maintainers, matched: [Claim], exclusions: [Exclusion]) ->
 
   claim every one in result.claims { matched.has(one) }
 
-  // No claim ranks ahead of a more specific one.
-  claim is_ranked(roster, result.claims)
-
-  // A claim leads if it names someone, and no claim that names someone is more specific.
-  claim every one in result.leading { result.claims.has(one) }
-  claim every one in result.claims { result.leading.has(one) == leads(roster, result.claims, one) }
-
-  // The reviewers are exactly the people behind the leading claims.
-  claim every one in result.leading {
-    every person in named_by(roster, one.section) { result.reviewers.has(person) }
+  // An exclusion is kept if its section had a claim for it to cancel.
+  claim every exclusion: Exclusion {
+    result.exclusions.has(exclusion)
+      == (exclusions.has(exclusion) and any one in matched { one.section == exclusion.section })
   }
 
-  claim every person in result.reviewers {
-    any one in result.leading { named_by(roster, one.section).has(person) }
-  }
-
-  // A file that someone looks after is never called unowned.
-  claim result.reviewers.is_empty()
-    == every one in result.claims { named_by(roster, one.section).size == 0 }
+  claim result.follows_from_claims(roster)
 
   var claims = matched.filter(one => exclusions.all(exclusion => exclusion.section != one.section))
   claims.sort_with((a, b) => a.specificity(roster) > b.specificity(roster))

@@ -40,6 +40,9 @@ pub fn Pattern.parse(text: Str) -> Pattern? {
 }
 
 pub fn Pattern.matches(self, path: Str) -> Bool {
+  claim never panics
+  claim if result { path.starts_with(@prefix) }
+
   rest = path.strip_prefix(@prefix) else return false
   match @matcher {
     :file_or_folder => rest.is_empty() or rest.starts_with("/")
