@@ -43,6 +43,10 @@ pub spec fn has_no_owner(roster: Maintainers, path: Str) -> Bool {
   }
 }
 
+pub spec fn is_unclaimed(roster: Maintainers, path: Str) -> Bool {
+  every _: SectionId, section in roster.sections { not any_matches(section.includes, path) }
+}
+
 spec fn matches_at(patterns: [Pattern], at: Int, path: Str) -> Bool {
   0 <= at < patterns.size and patterns[at].matches(path)
 }

@@ -2,6 +2,7 @@
 import printf
 import ./atlas { Atlas }
 import ./ownership { Claim, Exclusion }
+import ./reasons { Entry }
 import ./shortlist { Recipient, Shortlist }
 import ./tree { FileId }
 
@@ -18,13 +19,8 @@ pub fn printable(lines: [Line]) -> Text {
 
 // This is empty if no file is marked.
 pub fn describe(atlas: Atlas, list: Shortlist) -> List<Line> {
-  var listed_reviewers = Map<FileId, Int>()
-  for recipient in list.recipients {
-    for file in recipient.files { listed_reviewers.increment(file) }
-  }
-
-  var paragraphs =
-    busiest_first(list).map(recipient => describe_recipient(atlas, recipient, listed_reviewers))
+  entries = reasons.explain(atlas, Shortlist { ..list, recipients: busiest_first(list) })
+  var paragraphs = entries.map(entry => describe_entry(atlas, entry))
   if not list.unowned.is_empty() { paragraphs.push(describe_unowned(atlas, list.unowned)) }
   if not list.recipients.is_empty() {
     paragraphs.push([Line(:muted, "* Nobody else on this list reviews this file.")])
@@ -34,27 +30,18 @@ pub fn describe(atlas: Atlas, list: Shortlist) -> List<Line> {
 }
 
 pub fn busiest_first(list: Shortlist) -> List<Recipient> {
+  claim is_permutation(result, list.recipients)
+
   list.recipients.sorted_by(recipient => (-recipient.files.size, recipient.person))
 }
 
-fn describe_recipient(
-  atlas: Atlas,
-  recipient: Recipient,
-  listed_reviewers: Map<FileId, Int>,
-) -> List<Line> {
-  person = recipient.person
-  by_reason = recipient.files.group_by(file => {
-    atlas.owners[file].reason_for(atlas.roster, person) else panic("a reviewer has a leading claim")
-  })
-
-  var lines: List<Line> = [Line(:heading, atlas.roster.people[person].address)]
-  for reason, files in by_reason {
-    section = atlas.roster.sections[reason.section]
-    role = section.role_of(person) else panic("a reason's section names the reviewer")
+fn describe_entry(atlas: Atlas, entry: Entry) -> List<Line> {
+  var lines: List<Line> = [Line(:heading, atlas.roster.people[entry.person].address)]
+  for (role, reason), duties in entry.duties.group_by(duty => (duty.role, duty.reason)) {
     lines.push(Line(:pattern, "  {role.verb} {cite_claim(atlas, reason)}"))
-    for file in files {
-      star = if listed_reviewers[file] == 1 { "*" } else { " " }
-      lines.push(Line(:plain, "  {star} {atlas.tree.paths[file]}"))
+    for duty in duties {
+      star = if duty.is_starred { "*" } else { " " }
+      lines.push(Line(:plain, "  {star} {atlas.tree.paths[duty.file]}"))
     }
   }
 
@@ -72,14 +59,10 @@ fn describe_unowned(atlas: Atlas, files: [FileId]) -> List<Line> {
 }
 
 pub fn why_unowned(atlas: Atlas, file: FileId) -> Text {
-  require atlas.is_unowned(file)
-
-  if atlas.owners[file].claims.first() is some(best) {
-    "{cite_claim(atlas, best)} names nobody"
-  } else if atlas.owners[file].exclusions.first() is some(exclusion) {
-    "excluded from {cite_exclusion(atlas, exclusion)}"
-  } else {
-    "claimed by no section"
+  match reasons.why_unowned(atlas, file) {
+    :names_nobody(best) => "{cite_claim(atlas, best)} names nobody"
+    :excluded(exclusion) => "excluded from {cite_exclusion(atlas, exclusion)}"
+    :unclaimed => "claimed by no section"
   }
 }
 

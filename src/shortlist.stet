@@ -1,5 +1,5 @@
 // Picks a short list of people who between them review every marked file.
-import ./atlas { Atlas }
+import ./atlas { Atlas, has_no_owner }
 import ./maintainers { PersonId }
 import ./tree { FileId }
 
@@ -10,7 +10,7 @@ pub data Shortlist { recipients: List<Recipient> = [], unowned: List<FileId> = [
 // The marked files that each person reviews.
 type Duties = Map<PersonId, List<FileId>>
 
-spec fn reviewers(atlas: Atlas, file: FileId) -> [PersonId] {
+pub spec fn reviewers(atlas: Atlas, file: FileId) -> [PersonId] {
   if atlas.owners.items.get(Int(file)) is some(found) { found.reviewers } else { [] }
 }
 
@@ -43,11 +43,21 @@ pub fn pick(atlas: Atlas, marked: [FileId]) -> Shortlist {
 
   // Only a marked file that has no reviewer is reported as unowned.
   claim every file in result.unowned { marked.has(file) and reviewers(atlas, file).size == 0 }
+  claim every file in result.unowned {
+    atlas.tree.paths.get(Int(file)) is some(path) and has_no_owner(atlas.roster, path)
+  }
 
   // Nobody is asked about a file that isn't marked, or that isn't theirs.
   claim every recipient in result.recipients {
     every file in recipient.files {
       marked.has(file) and reviewers(atlas, file).has(recipient.person)
+    }
+  }
+
+  // Everyone on the list has all of the marked files that they review.
+  claim every recipient in result.recipients {
+    every file in marked {
+      if reviewers(atlas, file).has(recipient.person) { recipient.files.has(file) }
     }
   }
 

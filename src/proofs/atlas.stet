@@ -93,3 +93,22 @@ proof fn unowned_means_unclaimed(roster: Maintainers, path: Str, owners: Ownersh
     }
   }
 }
+
+pub proof fn no_match_means_unclaimed(roster: Maintainers, path: Str, owners: Ownership) {
+  require describes(roster, path, owners)
+  claim if owners.claims.size == 0 and owners.exclusions.size == 0 { is_unclaimed(roster, path) }
+
+  prove every id: SectionId, section in roster.sections {
+    every at in 0..section.includes.size {
+      owners.claims.has(Claim { section: id, pattern: at })
+        == (matches_at(section.includes, at, path) and not any_matches(section.excludes, path))
+    }
+  }
+
+  prove every id: SectionId, section in roster.sections {
+    every at in 0..section.excludes.size {
+      owners.exclusions.has(Exclusion { section: id, pattern: at })
+        == (matches_at(section.excludes, at, path) and any_matches(section.includes, path))
+    }
+  }
+}
