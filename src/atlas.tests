@@ -28,7 +28,8 @@ test "the atlas agrees with a model" (sections: List<samples.SmallSection>) {
     }
 
     for id: PersonId, person in atlas.roster.people {
-      is_theirs = expected.any(((at, _)) => sections[at].people.any(who => who.name == person.name))
+      is_theirs =
+        expected.any(((at, _)) => sections[at].people().any(who => who.name == person.name))
       expect atlas.files_of_person(id).has(file) == is_theirs
     }
   }

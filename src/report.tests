@@ -1,4 +1,5 @@
-import ./samples
+import ./marks { Marks }
+import ./samples { SmallSection, Who, model_reviewers, small_title }
 
 fn report_on(atlas: Atlas, paths: Str) -> Text {
   printable(describe(atlas, shortlist.pick(atlas, samples.files(atlas, paths))))
@@ -60,4 +61,80 @@ test "each unowned file has its cause" {
 test "a name or a path can't control the terminal or add a line" {
   atlas = samples.atlas_of("A\nM: ann\x1b[2J\nF: a/", `"a/b\nc"`)
   expect report_on(atlas, "a").starts_with("ann�[2J\n  maintains A (F: a/)\n  * a/b�c\n")
+}
+
+fn model_reason(sections: [SmallSection], person: Who, path: Str) -> Text {
+  leading = samples.model_leading(sections, path)
+  (at, glob) = leading.filter(((other, _)) => sections[other].people().has(person))[0]
+  verb = if sections[at].maintainers.has(person) { "maintains" } else { "reviews" }
+  "{verb} {small_title(at)} (F: {glob.text})"
+}
+
+fn model_cause(sections: [SmallSection], path: Str) -> Text {
+  if samples.model_claims(sections, path) is [(at, glob), ..] {
+    return "{small_title(at)} (F: {glob.text}) names nobody"
+  }
+
+  at = sections.find_where(section => section.includes.any(glob => glob.matches(path)))
+    else return "claimed by no section"
+
+  exclusion = sections[at].excludes.filter(glob => glob.matches(path))[0]
+  "excluded from {small_title(at)} (X: {exclusion.text})"
+}
+
+// Puts each line below the first mention of its heading.
+fn model_paragraph(title: Str, lines: [(Text, Text)]) -> Text {
+  var text = "{title}\n"
+  for at, (heading, _) in lines {
+    if lines[..at].any(earlier => earlier.0 == heading) { continue }
+    text.add("  {heading}\n")
+    for (other, line) in lines {
+      if other == heading { text.add("  {line}\n") }
+    }
+  }
+
+  text
+}
+
+// Many lists are right, so this takes the names from the program, and works out all the rest.
+fn model_report(sections: [SmallSection], marked: [Text], listed: [Who]) -> Text {
+  var paragraphs = List<Text>(), sizes = List<Int>()
+  for person in listed {
+    theirs = marked.filter(path => model_reviewers(sections, path).has(person.name))
+    lines = theirs.map(path => {
+      sharing = listed.count(other => model_reviewers(sections, path).has(other.name))
+      (model_reason(sections, person, path), "{if sharing == 1 { "*" } else { " " }} {path}")
+    })
+
+    expect lines.any(line => line.1.starts_with("*"))  // Otherwise this person could be removed.
+    paragraphs.push(model_paragraph(person.name, lines))
+    sizes.push(theirs.size)
+  }
+
+  expect sizes.reversed().is_sorted()
+  uncovered = marked.filter(
+    path => not listed.any(person => model_reviewers(sections, path).has(person.name))
+  )
+  expect uncovered.all(path => model_reviewers(sections, path).is_empty())
+  if not uncovered.is_empty() {
+    causes = uncovered.map(path => (model_cause(sections, path), "  {path}"))
+    paragraphs.push(model_paragraph("Unowned", causes))
+  }
+
+  if not listed.is_empty() {
+    paragraphs.push("* Nobody else on this list reviews this file.\n")
+  }
+
+  paragraphs.join("\n")
+}
+
+test "the printed list agrees with a model, however the files are marked" (
+  sections: List<SmallSection>,
+  is_marked: [Bool; 5],
+) {
+  atlas = samples.small_atlas(sections)
+  files = atlas.tree.starting_with("").filter(file => is_marked[Int(file)])
+  printed = printable(Marks(atlas, files.reversed() + files).lines)
+  listed = printed.lines().filter_map(line => Who.from_name(line))
+  expect printed == model_report(sections, files.map(file => atlas.tree.paths[file]), listed)
 }

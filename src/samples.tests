@@ -21,32 +21,53 @@ pub fn files(atlas: Atlas, paths: Str) -> List<FileId> {
 pub const small_paths = ["a/b/x.c", "a/b/y.h", "a/z.c", "ab/w.c", "top"]
 
 // How each pattern ranks and what it matches were worked out by hand.
-pub table Glob | text: Str | rank: Int | paths: Str {
-  everything   | "**"      | 0         | "a/b/x.c a/b/y.h a/z.c ab/w.c top"
-  any_folder   | "*/"      | 1         | "a/b/x.c a/b/y.h a/z.c ab/w.c"
-  below_a      | "a/"      | 2         | "a/b/x.c a/b/y.h a/z.c"
-  bare_a       | "a"       | 2         | "a/b/x.c a/b/y.h a/z.c"
-  in_a         | "a/*"     | 3         | "a/z.c"
-  sources      | "*/*.c"   | 4         | "a/z.c ab/w.c"
-  below_b      | "a/b/"    | 5         | "a/b/x.c a/b/y.h"
-  headers      | "a/b/*.h" | 6         | "a/b/y.h"
-  x            | "a/b/x.c" | 7         | "a/b/x.c"
-  w            | "ab/w.c"  | 7         | "ab/w.c"
-  top          | "top"     | 7         | "top"
+pub table Glob | text: Str    | rank: Int | paths: Str {
+  everything   | "**"         | 0         | "a/b/x.c a/b/y.h a/z.c ab/w.c top"
+  any_folder   | "*/"         | 1         | "a/b/x.c a/b/y.h a/z.c ab/w.c"
+  below_any_a  | "a*/**/*"    | 2         | "a/b/x.c a/b/y.h a/z.c ab/w.c"
+  below_a      | "a/"         | 3         | "a/b/x.c a/b/y.h a/z.c"
+  bare_a       | "a"          | 3         | "a/b/x.c a/b/y.h a/z.c"
+  in_a         | "a/*"        | 4         | "a/z.c"
+  sources      | "*/*.c"      | 5         | "a/z.c ab/w.c"
+  deep_sources | "a/**/*.c"   | 6         | "a/b/x.c a/z.c"
+  a_sources    | "a/*.c"      | 7         | "a/z.c"
+  below_b      | "a/b/"       | 8         | "a/b/x.c a/b/y.h"
+  dotted       | "a/b/*.*"    | 9         | "a/b/x.c a/b/y.h"
+  code         | "a/b/*.[ch]" | 10        | "a/b/x.c a/b/y.h"
+  headers      | "a/b/*.h"    | 11        | "a/b/y.h"
+  any_y        | "a/b/y.*"    | 11        | "a/b/y.h"
+  x            | "a/b/x.c"    | 12        | "a/b/x.c"
+  w            | "ab/w.c"     | 12        | "ab/w.c"
+  top          | "top"        | 12        | "top"
 }
+
+pub fn Glob.matches(self, path: Str) -> Bool { @paths.words().has(path) }
 
 pub type Who = ann | bo | cy | di | ed
 pub type FewPeople = List<Who> where it.size <= 3
 pub type FewGlobs = List<Glob> where it.size <= 2
-pub data SmallSection { people: FewPeople, includes: FewGlobs, exclude: Glob? }
 
-// Each section's title is its position.
+pub data SmallSection {
+  maintainers: FewPeople,
+  reviewers: FewPeople,
+  includes: FewGlobs,
+  excludes: FewGlobs,
+}
+
+pub fn SmallSection.people(self) -> List<Who> { @maintainers + @reviewers }
+
+// Every other title begins as an exclusion does.
+pub fn small_title(at: Int) -> Text {
+  if at % 2 == 0 { "{at}" } else { "X:Y BUS {at}" }
+}
+
 pub fn small_atlas(sections: [SmallSection]) -> Atlas {
   var text = ""
   for at, section in sections {
-    text.add("{at}\nS: Maintained\n")
-    for person in section.people { text.add("M: {person.name}\n") }
-    if section.exclude is some(glob) { text.add("X: {glob.text}\n") }
+    text.add("{small_title(at)}\nS: Maintained\n")
+    for person in section.reviewers { text.add("R: {person.name}\n") }
+    for person in section.maintainers { text.add("M: {person.name}\n") }
+    for glob in section.excludes { text.add("X: {glob.text}\n") }
     for glob in section.includes { text.add("F: {glob.text}\n") }
   }
 
@@ -57,21 +78,24 @@ pub fn small_atlas(sections: [SmallSection]) -> Atlas {
 pub fn model_claims(sections: [SmallSection], path: Str) -> List<(Int, Glob)> {
   var claims = List<(Int, Glob)>()
   for at, section in sections {
-    if section.exclude is some(glob) and glob.paths.words().has(path) { continue }
+    if section.excludes.any(glob => glob.matches(path)) { continue }
     for glob in section.includes {
-      if glob.paths.words().has(path) { claims.push((at, glob)) }
+      if glob.matches(path) { claims.push((at, glob)) }
     }
   }
 
   claims.sorted_by(((_, glob)) => -glob.rank)
 }
 
+pub fn model_leading(sections: [SmallSection], path: Str) -> List<(Int, Glob)> {
+  staffed = model_claims(sections, path).filter(((at, _)) => not sections[at].people().is_empty())
+  staffed.filter(((_, glob)) => glob.rank == staffed[0].1.rank)
+}
+
 pub fn model_reviewers(sections: [SmallSection], path: Str) -> Set<Text> {
-  staffed = model_claims(sections, path).filter(((at, _)) => not sections[at].people.is_empty())
   var names = Set<Text>()
-  for (at, glob) in staffed {
-    if glob.rank < staffed[0].1.rank { break }
-    for person in sections[at].people { names.add(person.name) }
+  for (at, _) in model_leading(sections, path) {
+    for person in sections[at].people() { names.add(person.name) }
   }
 
   names
