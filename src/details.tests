@@ -42,3 +42,17 @@ test "a folder counts its files by pattern" {
 
     """
 }
+
+test "the ranks on the screen agree with a model" (sections: List<samples.SmallSection>) {
+  atlas = samples.small_atlas(sections)
+  for file: FileId, path in atlas.tree.paths {
+    claims = samples.model_claims(sections, path)
+    expected = claims.map(((at, glob)) => {
+      place = 1 + claims.count(((_, other)) => other.rank > glob.rank)
+      "{place}. {samples.small_title(at)} (F: {glob.text})"
+    })
+
+    shown = describe_file(atlas, file).filter(line => line.tone is :pattern)
+    expect shown.map(line => line.text) == expected
+  }
+}

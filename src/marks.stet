@@ -13,6 +13,12 @@ pub type Marks {
 }
 
 pub fn Marks.new(atlas: Atlas, take files: List<FileId>) -> Marks {
+  // The list and its lines are for just these files, each taken once.
+  claim every file: FileId { result.files.has(file) == (old files).has(file) }
+  claim every at in 1..result.files.size { result.files[at - 1] < result.files[at] }
+  claim result.list == shortlist.pick(atlas, result.files)
+  claim result.lines == report.describe(atlas, result.list)
+
   // The list mustn't depend on the order in which the files were marked.
   files.sort()
   files.dedup()
@@ -28,6 +34,11 @@ pub fn Marks.count_among(self, files: [FileId]) -> Size { files.count(file => @i
 
 // Marks all of these files, or unmarks them if they're all marked already.
 pub fn Marks.toggled(self, atlas: Atlas, files: [FileId]) -> Marks {
+  // No other mark is lost or added.
+  claim every file: FileId {
+    files.has(file) or result.files.has(file) == @files.has(file)
+  }
+
   if @count_among(files) < files.size { return Marks(atlas, @files + files) }
   dropped = Set.of(files)
   Marks(atlas, @files.filter(file => not dropped.has(file)))

@@ -10,6 +10,7 @@ AREAS, DRIVERS, FILES, PEOPLE = 100, 40, 25, 2500
 rng = random.Random(1)
 sections = []
 reviewers = {}
+reasons = {}
 
 
 def add_section(*patterns):
@@ -17,21 +18,25 @@ def add_section(*patterns):
     addresses = [f"Person {person} <p{person}@example.org>" for person in people]
     lines = [f"SECTION {len(sections)}", *(f"M: {address}" for address in addresses), *patterns]
     sections.append("\n".join(lines))
-    return set(addresses)
+    return set(addresses), f"  maintains {lines[0]} ({patterns[0]})"
+
+
+def add_file(path, section):
+    reviewers[path], reasons[path] = section
 
 
 for area in range(AREAS):
     top = f"drivers/area{area}"
-    area_people = add_section(f"F: {top}/", f"X: {top}/old/")
+    area_section = add_section(f"F: {top}/", f"X: {top}/old/")
     reviewers[f"{top}/old/gone.c"] = set()
-    reviewers[f"{top}/chip{area}-core.c"] = add_section(f"F: drivers/*/*chip{area}-*")
-    reviewers[f"{top}/bus/{area}/port{area}.c"] = add_section(f"F: **/bus/*/port{area}.c")
+    add_file(f"{top}/chip{area}-core.c", add_section(f"F: drivers/*/*chip{area}-*"))
+    add_file(f"{top}/bus/{area}/port{area}.c", add_section(f"F: **/bus/*/port{area}.c"))
     for driver in range(DRIVERS):
         folder = f"{top}/driver{driver}"
-        driver_people = add_section(f"F: {folder}/", f"X: {folder}/*.bin")
-        reviewers[f"{folder}/firmware.bin"] = area_people
+        driver_section = add_section(f"F: {folder}/", f"X: {folder}/*.bin")
+        add_file(f"{folder}/firmware.bin", area_section)
         for file in range(FILES):
-            reviewers[f"{folder}/file{file}.c"] = driver_people
+            add_file(f"{folder}/file{file}.c", driver_section)
 
 Path("MAINTAINERS").write_text("\n\n".join(sections))
 Path("paths").write_text("\n".join(reviewers))
@@ -60,3 +65,19 @@ covering = [people & listed for people in reviewers.values() if people]
 assert all(covering), "a file has no reviewer on the list"
 needed = set().union(*(people for people in covering if len(people) == 1))
 assert needed == listed, "someone could be removed"
+
+printed = []
+for paragraph in recipients:
+    person, *lines = paragraph.splitlines()
+    for line in lines:
+        if line.startswith("  maintains "):
+            reason = line
+        else:
+            printed.append((person, reason, line))
+
+expected = [
+    (person, reasons[path], f"  {'*' if len(people & listed) == 1 else ' '} {path}")
+    for path, people in reviewers.items()
+    for person in people & listed
+]
+assert sorted(printed) == sorted(expected), "a file, a reason or a star is wrong"
