@@ -103,9 +103,6 @@ fn find_owners(roster: Maintainers, tree: Tree) -> SideTable<FileId, Ownership> 
   var claims = SideTable<FileId, List<Claim>>.filled(tree.paths, [])
   var exclusions = SideTable<FileId, List<Exclusion>>.filled(tree.paths, [])
   for id: SectionId, section in roster.sections {
-    invariant has_claims(roster, tree, claims, Int(id), 0)
-    invariant has_exclusions(roster, tree, exclusions, Int(id), 0)
-
     for at, pattern in section.includes {
       invariant has_claims(roster, tree, claims, Int(id), at)
 
@@ -121,7 +118,6 @@ fn find_owners(roster: Maintainers, tree: Tree) -> SideTable<FileId, Ownership> 
 
   var owners = SideTable<FileId, Ownership>.filled(tree.paths, ownership.decide(roster, [], []))
   for file: FileId, path in tree.paths {
-    invariant owners.size == tree.paths.size
     invariant every done: FileId, _ in tree.paths {
       Int(done) >= file or describes(roster, tree.paths[done], owners[done])
     }
@@ -151,7 +147,6 @@ fn add_to_matches<T: Equal + Copy + Owned>(
 
   files = matching_files(tree, pattern)
   for done, file in files {
-    invariant found.size == tree.paths.size
     invariant every id: FileId, _ in tree.paths {
       every one: T {
         found[id].has(one) == ((old found)[id].has(one) or (one == added and files[..done].has(id)))

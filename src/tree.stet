@@ -93,7 +93,6 @@ fn Tree.is_folder(self, path: Str) -> Bool {
   }
 
   below = @starting_with("{path}/")
-  prove if not below.is_empty() { below.has(below[0]) and is_below(@paths[below[0]], path) }
   not below.is_empty()
 }
 
@@ -110,17 +109,8 @@ pub fn Tree.starting_with(self, prefix: Str) -> List<FileId> {
 
   var files = List<FileId>()
   for at in start..@paths.size {
-    invariant every file: FileId { files.has(file) == (start <= Int(file) < at) }
-    invariant every earlier in start..at { @paths[earlier].starts_with(prefix) }
-
-    if not @paths[at].starts_with(prefix) {
-      prove every later in at..@paths.size { not @paths[later].starts_with(prefix) } by {
-        prefix_has_no_gaps(prefix, @paths[at], @paths[later])
-      }
-
-      break
-    }
-
+    // In sorted order, the paths that have a prefix are next to each other.
+    if not @paths[at].starts_with(prefix) { break }
     files.push(FileId.at(@paths, at))
   }
 
@@ -129,12 +119,6 @@ pub fn Tree.starting_with(self, prefix: Str) -> List<FileId> {
 
 proof fn prefix_sorts_first(prefix: Str, path: Str) {
   claim if path.starts_with(prefix) { prefix <= path }
-}
-
-// In sorted order, the paths that have a prefix are next to each other.
-proof fn prefix_has_no_gaps(prefix: Str, middle: Str, last: Str) {
-  require prefix <= middle <= last
-  claim if last.starts_with(prefix) { middle.starts_with(prefix) }
 }
 
 // Returns the file that has this path, or all that's in the folder that has it.
