@@ -56,6 +56,8 @@ spec fn any_matches(patterns: [Pattern], path: Str) -> Bool {
 }
 
 pub fn Atlas.new(take roster: Maintainers, take tree: Tree) -> Atlas {
+  claim identical(result.roster, old roster) and identical(result.tree, old tree)
+
   owners = find_owners(roster, tree)
   var files_of = SideTable<SectionId, List<FileId>>.filled(roster.sections, [])
   for file: FileId, _ in tree.paths {

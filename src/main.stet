@@ -77,9 +77,29 @@ fn load(options: Options) -> (Atlas, Marks) {
     []
   }
 
-  // A change may add or delete a file, which needs a reviewer even though it isn't listed.
+  mark_changes(roster, listed, changed)
+}
+
+// A change may add or delete a file, which needs a reviewer even though it isn't listed.
+fn mark_changes(take roster: Maintainers, listed: [Text], changed: [Text]) -> (Atlas, Marks) {
+  // The marked files are exactly the changed ones.
+  claim every path in changed {
+    any file in result.1.files { result.0.tree.paths.get(Int(file)) == path }
+  }
+
+  claim every file in result.1.files {
+    result.0.tree.paths.get(Int(file)) is some(path) and changed.has(path)
+  }
+
   atlas = Atlas(roster, Tree(listed, files: changed))
-  marks = Marks(atlas, changed.flat_map(path => atlas.tree.files_at(path)))
+  files = changed.flat_map(path => atlas.tree.files_at(path))
+  prove every path in changed {
+    atlas.tree.files_at(path) is [file]
+      and files.has(file)
+      and atlas.tree.paths.get(Int(file)) == path
+  }
+
+  marks = Marks(atlas, files)
   (atlas, marks)
 }
 

@@ -185,3 +185,13 @@ test "any text is read or refused" (lines: List<(Start, Text)>) {
     expect section.people().all(person => not found.people[person].address.is_empty())
   }
 }
+
+test "ignoring a title drops the claims of its sections, and nothing else" {
+  var found = parse("A\nM: ann\nF: a\nB\nM: bo\nF: b\nX: b/c\na\nF: d\nAB\nF: e")
+  before = copy found
+  expect found.ignore("A")
+  expect found.sections.map(section => section.includes.size) == [0, 1, 0, 1]
+  expect found.sections[1].excludes.size == 1
+  expect found.sections.map(section => section.people())
+    == before.sections.map(section => section.people())
+}

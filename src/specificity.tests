@@ -27,7 +27,8 @@ test "how a pattern is written doesn't matter" {
   expect measure(".") == measure("**")
 }
 
-test "where neither is wider, the name that's nearer the file decides, or they tie" {
+test "where neither is wider, a fixed depth and then the name nearer the file decide, or they tie" {
+  expect measure("net/*/*.c") > measure("net/**/*/tcp*")
   expect measure("*/net/tun.c") > measure("drivers/*/tun.c")
   expect measure("net/tc*") == measure("net/*.c")
 }
