@@ -8,15 +8,19 @@
   maintainer of the folder above, each for a file of their own.
 - **Which maintainers file?** The spec names no format. This reads the Linux kernel's, which has
   sections, wildcards and exclusions. Its regular expressions (`N:` and `K:`) aren't applied.
+- **Is `X:Y BUS` a title or an exclusion?** The format can't say. It's judged by its looks, as below,
+  with a warning. Refusing the file would stop a contributor who can't change it.
 
 ## Rules that must always hold
 1. The most specific claim on a file ranks first. A pattern that matches only some of what another
-   could outranks it, whatever else is in the tree.
+   could outranks it, whatever else is in the tree. README.md gives the one known gap.
 2. An exclusion takes a file away from its own section, and from no other.
 3. Every file that I mark has a reviewer on the list, or is reported as unowned.
 4. Nobody on the list could be removed without leaving one of my files uncovered.
 5. The reason beside a name is true: that person's section claims that file by that pattern.
 6. A file is called unowned only if no section that names someone claims it.
+7. Each person on the list is shown all of my files that they review, and a file has a star exactly
+   if nobody else on the list reviews it.
 
 ## Other rules
 - A maintainer (`M:`) and a reviewer (`R:`) cover a file equally. Between two people who would cover

@@ -51,6 +51,8 @@ such as Linux's THE REST hides. In a checkout, with the program on your PATH as 
 It has the Linux kernel's format, as in example/MAINTAINERS. A section is a title and then tagged
 lines: `M:` and `R:` name people, `F:` claims files, and `X:` excludes files from that section alone.
 The regular expressions of `N:` and `K:` aren't applied, and you get a warning if there are any.
+A line that could be either a title or a tag, such as `X:Y BUS`, gets a warning that says how it was
+read. Warnings go to standard error before the screen opens, so you see them when you quit.
 
 | Pattern | Matches |
 |-|-|
@@ -63,8 +65,8 @@ The regular expressions of `N:` and `K:` aren't applied, and you get a warning i
 A file's *reviewers* are the people behind its most specific claim that names anyone, and behind any
 claim that ties with it. A file with no reviewers is *unowned*.
 
-A pattern that matches only some of the paths that another could is the more specific, with one
-exception that's given at the end. A file's own path beats any other pattern. Otherwise a folder such
+A pattern that matches only some of the paths that another could is the more specific, apart from
+the known gap below. A file's own path beats any other pattern. Otherwise a folder such
 as `net/` is read as `net/**/*`, and the first of these that differs decides:
 
 1. More of its names, between slashes, spell out a character: `net/ipv4/` beats `net/*/*`.
@@ -80,24 +82,46 @@ as `net/` is read as `net/**/*`, and the first of these that differs decides:
 
 ## What's proved, and what's tested
 
-Proved, given which patterns match a file and how specific each is (src/ownership.stet):
+The proofs begin with the sections and paths as they were read, and take as given whether one pattern
+matches one path, and how specific it is. They end at the data behind the list, before it's worded.
 
-- No claim ranks ahead of a more specific one.
-- A claim stands exactly when its own section doesn't exclude the file.
-- A file's reviewers are exactly as defined above, so it's unowned only if no claim names anyone.
-- The reason found for a reviewer is one of the claims that give the file its reviewers, and its
-  section names that person.
+Proved, of each file (src/atlas.stet, src/ownership.stet):
 
-Proved, given each file's reviewers (src/shortlist.stet):
+- Its claims are exactly the `F:` patterns that match it, in sections whose own `X:` patterns don't.
+- No claim ranks ahead of one that measures as more specific.
+- Its reviewers are exactly as defined above. It's unowned exactly if no section that names someone
+  has a claim on it.
 
+Proved, of the list (src/marks.stet, src/shortlist.stet, src/reasons.stet):
+
+- It's made for just the marked files, and marking or unmarking some files leaves the rest alone.
 - Every marked file has a reviewer on the list, or else has none and is among the unowned.
 - Nobody on the list could be removed without leaving a marked file with no reviewer on it. A
   different, shorter list may still exist.
+- Each person has all of the marked files that they review, and no others.
+- Each reason is one of the claims that give the file its reviewers, and its section names that
+  person in that role.
+- A file has a star exactly if nobody else on the list reviews it.
+- The cause that's found for an unowned file is true of the patterns that match it.
 
-Only tested: reading the files, matching and measuring patterns, gathering each file's matches, the
-screen and its keys, and the wording of the list, with its stars. Matching and ownership are compared
-with simple models, and a script checks the built program's list on a tree of over 100,000 files.
-Lookups by id are checked at run time.
+Proved, of reading (src/tree.stet, src/maintainers.stet, src/main.stet):
 
-Known gap: two patterns that differ only in where their stars stand can be misjudged, if two
-wildcards beside a star match everything between them. `*a*[!a]a` ties with the wider `*a[!a]*a`.
+- The tree has each changed path, and each listed path that has no other below it, and none that
+  wasn't given. The files that start out marked are exactly the changed paths.
+- Once a line has been read as a title, no line changes a section above it.
+
+Only tested:
+
+- **That the narrower pattern measures as more specific.** Every pair of 1,400 short names, and of
+  300 short paths, is compared by what the two really match. There's a known gap: two patterns that
+  differ only in where their stars stand can be misjudged, if two neighboring wildcards match
+  everything between them. `*a*[!a]a` ties with the wider `*a[!a]*a`.
+- **Matching,** against models that draw wildcards and sets.
+- **Reading the files,** with which lines are titles and who is the same person. Drawn maintainers
+  files have to read back section by section. `--ignore` and git's quoting have fixed examples.
+- **Wording, grouping and printing the list.** All of its text is compared with a model on drawn
+  projects, and a script checks the built program's names, reasons and stars on over 100,000 files.
+- **The screen and its keys,** with what each subsystem and person holds, and undo.
+
+Checked at run time: lookups by id, and that each recipient has a reason and a role to cite. The
+proofs are about calls that return, so they don't rule out a panic there.
