@@ -62,6 +62,11 @@ test "one address is one person, however it's written" {
   )
 }
 
+test "a name that's only given later is still shown" {
+  found = parse("A\nM: ann@x\nB\nM: Ann <ann@x>\nC\nM: Annie <ann@x>")
+  expect found.people == [Person { name: "Ann", address: "Ann <ann@x>" }]
+}
+
 test "namesakes, and people with no address, are kept apart" {
   found = parse("A\nM: Ann <a@x>\nM: Ann <a@y>\nM: <b@x>\nM: @cy\nM: Di <>\nM: Ed <>")
   expect found.people.map(person => person.address).join(", ")

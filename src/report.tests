@@ -30,6 +30,17 @@ test "a file that two of them review has no star" {
   expect report_on(atlas, "a b s").starts_with("ann\n  maintains A (F: [as])\n  * a\n    s\n\nbo\n")
 }
 
+test "someone whose address is written in two ways is listed once" {
+  atlas = samples.atlas_of("A\nM: Ann <ann@x>\nF: a\nB\nM: ann@x (Ann Lee)\nF: b", "a\nb")
+  expect report_on(atlas, "a b")
+    .starts_with("Ann <ann@x>\n  maintains A (F: a)\n  * a\n  maintains B (F: b)\n  * b\n\n*")
+}
+
+test "two people who have no address aren't taken for each other" {
+  atlas = samples.atlas_of("A\nM: Ann <unknown>\nF: a\nB\nM: Bo <unknown>\nF: b", "a\nb")
+  expect report_on(atlas, "b").starts_with("Bo <unknown>\n  maintains B (F: b)\n")
+}
+
 test "the narrower pattern's maintainer is picked, whichever section comes first" {
   (narrow, wide, path) = each(
     ("fs/*.c", "fs/**/*.c", "fs/a.c"),
