@@ -1,3 +1,5 @@
+import ./samples
+
 fn names(found: Maintainers, people: [PersonId]) -> Text {
   people.map(person => found.people[person].name).join(", ")
 }
@@ -71,6 +73,57 @@ test "namesakes, and people with no address, are kept apart" {
   found = parse("A\nM: Ann <a@x>\nM: Ann <a@y>\nM: <b@x>\nM: @cy\nM: Di <>\nM: Ed <>")
   expect found.people.map(person => person.address).join(", ")
     == "Ann <a@x>, Ann <a@y>, b@x, @cy, Di <>, Ed <>"
+}
+
+// Ways to write a person, with a place for their name and for their address.
+table Form          | text: Str {
+  usual             | "NAME <EMAIL>"
+  bare              | "EMAIL"
+  bracketed         | "<EMAIL>"
+  name_after        | "EMAIL (NAME)"
+  unbracketed       | "NAME EMAIL"
+  in_parentheses    | "NAME (EMAIL)"
+  padded            | "NAME < EMAIL >"
+  unclosed          | "NAME <EMAIL"
+  link              | "NAME <mailto:EMAIL>"
+  with_comma        | "EMAIL, for NAME"
+  bracket_in_name   | `"NAME <3" <EMAIL>`
+  address_in_name   | `"NAME, once old@x" <EMAIL>`
+  address_in_remark | "NAME <EMAIL> (copy list@x)"
+  with_handle       | "@NAME EMAIL"
+  name_only         | "NAME"
+  empty_brackets    | "NAME <>"
+  placeholder       | "NAME <unknown>"
+}
+
+table Mailbox | email: Str {
+  ann         | "ann@x"
+  other_ann   | "ann@y"
+  tagged      | "ann+net@x"
+}
+
+data Mention { form: Form, name: samples.Who, mailbox: Mailbox, is_in_capitals: Bool }
+
+fn Mention.written(self) -> Text {
+  email = if @is_in_capitals { @mailbox.email.upper_ascii() } else { copy @mailbox.email }
+  @form.text.replace("NAME", @name.name).replace("EMAIL", email)
+}
+
+fn Mention.known_by(self) -> Text {
+  if @form.text.contains("EMAIL") { copy @mailbox.email } else { @written() }
+}
+
+test "people are told apart by their address, or else by all that's written" (
+  mentions: List<Mention>,
+) {
+  found = parse(mentions.map(mention => "TITLE\nM: {mention.written()}\n").join(""))
+  ids = found.sections.map(section => section.maintainers[0])
+  for at, mention in mentions {
+    expect found.people[ids[at]].address.lower_ascii().contains(mention.known_by())
+    for other in 0..at {
+      expect (ids[at] == ids[other]) == (mention.known_by() == mentions[other].known_by())
+    }
+  }
 }
 
 test "an empty value names nobody and claims nothing" {
