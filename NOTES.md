@@ -26,8 +26,11 @@
 - A maintainer (`M:`) and a reviewer (`R:`) cover a file equally. Between two people who would cover
   as much, the earlier section's is picked, and within a section, a maintainer before a reviewer.
 - A mailing list (`L:`) and a status (`S:`) are shown, but own nothing and change no ranking.
-- One e-mail address, in any case, is one person, shown by the first name given for it. Someone with
-  no address is known by what's written. A tag that's empty or `-` is skipped, as is an unknown tag.
+- One e-mail address, in any case and with or without angle brackets, is one person. They're shown
+  by the first line that has the form `Name <address>`, or else by their first line.
+- A line names one person. If it has several addresses, the first in angle brackets is theirs.
+  Someone with no address, such as `Ann <unknown>`, is known by all that's written.
+- A tag that's empty or `-` is skipped, as is an unknown tag.
 - Blank lines, `#` comments and underlines don't end a section. Any other unindented prose does.
 - A line such as `X:Y BUS`, with no space after its colon, is a title if it has no `@` and shows two
   of three signs: it follows a blank line, it's in capitals, it has several words. Otherwise it's a

@@ -178,23 +178,39 @@ fn Reader.add_tag(edit self, tag: u8, value: Str) {
 
 // Two lines name the same person if they have the same e-mail address, whatever its case.
 fn Reader.identify(edit self, written: Str) -> PersonId {
-  (before, bracketed) = written.cut('<')
-  email = (bracketed else written).cut('>').0.trim()
-  key = unicode.name_key(if email.is_empty() { written } else { email })
-  if @ids.get(key) is some(known) { return known }
+  email = find_email(written)
+  key = unicode.name_key(email else written)
+  person = Person(written, email)
+  if @ids.get(key) is some(known) {
+    if person.has_name() and not @found.people[known].has_name() { @found.people[known] = person }
+    return known
+  }
 
-  name = before.trim().trim_chars("\"")
-  @found.people.push(
-    if bracketed is none or email.is_empty() {
-      Person { name: written, address: written }
-    } else if name.is_empty() {
-      Person { name: email, address: email }
-    } else {
-      Person { name, address: "{before.trim()} <{email}>" }
-    }
-  )
-
+  @found.people.push(person)
   id = PersonId.at(@found.people, @found.people.size - 1)
   @ids[key] = id
   id
 }
+
+const around_email = ascii_set(" \t<>(),;:\"")
+
+// Returns the line's only address, or else the first that's in angle brackets.
+fn find_email(written: Str) -> Str? {
+  from written
+
+  emails = written.split_in(around_email).filter(word => word.find('@') is some(at) and at > 0)
+  if emails is [only] { return only }
+  emails.first_where(email => written.contains("<{email}>"))
+}
+
+// Only `Name <address>` says which part is the name, so any other form is shown as it was written.
+fn Person.new(written: Str, found: Str?) -> Person {
+  as_written = Person { name: written, address: written }
+  email = found else return as_written
+  (before, some(_)) = written.cut_text("<{email}>") else return as_written
+  name = before.trim().trim_chars("\"")
+  if name.is_empty() { return Person { name: email, address: email } }
+  Person { name, address: "{before.trim()} <{email}>" }
+}
+
+fn Person.has_name(self) -> Bool { @name != @address }
