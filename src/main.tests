@@ -28,6 +28,8 @@ fn printed() -> Text {
 
 fn has_logged(words: Str) -> Bool { Log.lines.any(line => line.contains(words)) }
 
+fn latin1(text: Str) -> List<u8> { text.char_list().map(char => u8(Int(char))) }
+
 test "q puts the terminal back, and then prints the list" {
   run_as_written()  // If the q were lost, the program would rightly keep running.
   Stdin.after(1s, "q")
@@ -128,6 +130,17 @@ test "a title that looks like an exclusion starts its own section, with a warnin
   expect main() == 0 and has_logged("line 5: this line is read as a title")
   expect printed().contains("ann\n  maintains NET (F: net/)\n  * net/a.c\n\n")
   expect printed().contains("Unowned\n  X:Y BUS (F: bus/) names nobody\n    bus/b.c\n")
+}
+
+test "a pattern that isn't UTF-8 claims and excludes just the paths that have its bytes" {
+  run_as_written()
+  Fs.files["MAINTAINERS"] = latin1("ALL\nM: lee\nF: */\nX: café/\nCAFE\nM: ann\nF: café/*.c")
+  Fs.files["changed"] = latin1("café/a.c\ncafé/b.h\ncafè/c.c")
+  Stdin.after(1s, "q")
+  expect main() == 0
+  expect printed().contains("lee\n  maintains ALL (F: */)\n  * caf�/c.c\n\n")
+  expect printed().contains("ann\n  maintains CAFE (F: caf�/*.c)\n  * caf�/a.c\n\n")
+  expect printed().contains("Unowned\n  excluded from ALL (X: caf�/)\n    caf�/b.h\n\n")
 }
 
 test "a plain maintainers file gives no warning" {
