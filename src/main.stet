@@ -4,6 +4,7 @@
 import cli
 import io
 import screen_io { ScreenIo }
+import system
 import terminal
 import extra/term_ui as ui
 import ./atlas { Atlas }
@@ -39,7 +40,8 @@ fn read_input(path: Path?) -> List<u8> {
 }
 
 fn read_maintainers(file: cli.File, ignored: [Text]) -> Maintainers {
-  text = read_input(file.path()).utf8_lossy()
+  // This is decoded as paths are, so that a pattern that isn't UTF-8 can still match one.
+  text = system.decode_file_name(read_input(file.path()))
   var roster = maintainers.parse(text) catch e {
     fail BadInput { message: "{file}, line {e.number}: {e.problem.message}" }
   }
