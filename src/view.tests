@@ -117,6 +117,11 @@ test "a file that's unmarked stays in the marked tab until it's left" {
   expect screen_after("\r\r j 5j 15").contains("1. KESTREL ETHERNET")
 }
 
+test "marks that an undo brings back are shown in the marked tab" {
+  expect names_after(" c5u") == "docs/intro.md, docs/net/kestrel.md, docs/net/sockets.md"
+  expect screen_after(" c5u").contains("[x] docs/intro.md")
+}
+
 test "the recipients tab shows what will be printed" {
   expect screen_after("6 \r").contains("No file is marked")
   expect screen_after("jj 6").contains("maintains FILE SYSTEMS (F: fs/*)")
