@@ -1,4 +1,6 @@
 // A Session runs the view with no terminal.
+import ./details
+import ./query { Query }
 import ./samples
 
 const down = "\x1b[B"
@@ -179,6 +181,48 @@ test "whatever keys are pressed, the report accounts for just the marked files" 
       .map(line => line.text[4..])
     expect Set.of(reported.map(path => copy path)).keys().sorted()
       == browser.marks.files.map(file => atlas.tree.paths[file])
+  }
+}
+
+table Move   | keys: Str {
+  next       | "j"
+  open       | "l"
+  back       | "h"
+  mark       | " "
+  clear      | "c"
+  undo       | "u"
+  find       | "/net\r"
+  to_folders | "1"
+  to_unowned | "4"
+  to_marked  | "5"
+}
+
+type Moves = List<Move> where it.size <= 30
+
+test "whatever is marked or undone, the rows and details are up to date" (moves: Moves) {
+  atlas = samples.example()
+  var browser = Browser(atlas, Marks(atlas, samples.files(atlas, "README net/ipv4")))
+  var session = ui.Session.new((80, 12))
+  for move in moves {
+    selected = copy browser.selected_row()?.name
+    session.send_keys(move.keys, uses_alt: false)
+    _ = draw(atlas, edit browser, edit session)
+
+    // Only the marked tab has rows to spare, for files that have just been unmarked.
+    level = browser.level()
+    current = browser.rows.value.filter(row => {
+      level.place is not :marked or browser.marks.files.has(row.files[0])
+    })
+
+    expect current == places.search(atlas, browser.marks.files, level.place, Query(level.search))
+    if browser.selected_row() is some(row) {
+      expect browser.details.value == details.describe(atlas, row)
+    }
+
+    // Space acts on the selected row, so a change of marks mustn't move the selection.
+    if move is :mark | :clear | :undo and selected is some(name) {
+      expect browser.selected_row()?.name == name
+    }
   }
 }
 
