@@ -42,6 +42,8 @@
   undone, and a listed path that has others below it is a folder.
 - Each path in `--changed` is a file, and is added to the tree if it isn't there.
 - Marking a folder in the Unowned tab, or inside a subsystem, marks only the files that it has there.
+- The Marked tab has every marked file. One that's unmarked there keeps its row until the tab is
+  left or its search changes.
 - The list doesn't depend on the order of marking, and starts with whoever has the most files. With
   no marks, nothing is printed. Marks aren't saved.
 - It exits with 2 for input that can't be read, a tag before any title, a malformed pattern, a

@@ -127,5 +127,17 @@ fn Browser.set_marks(edit self, take marks: Marks) {
 }
 
 pub fn Browser.undo_marking(edit self, atlas: Atlas) {
-  if @earlier_marks.pop() is some(files) { @marks = Frozen.of(Marks(atlas, files.into_owned())) }
+  files = @earlier_marks.pop() else return
+  @marks = Frozen.of(Marks(atlas, files.into_owned()))
+  if @level().place is :marked { @add_marked_rows(atlas) }
+}
+
+// The rows of unmarked files stay, so that the selection can stay on its file.
+fn Browser.add_marked_rows(edit self, atlas: Atlas) {
+  selected = copy @selected_row()?.place
+  var files = (@marks.files + @rows.value.flat_map(row => row.files)).sorted()
+  files.dedup()
+  @rows = Frozen.of(places.search(atlas, files, :marked, Query(@level().search)))
+  @trail().current.selected = @rows.value.find_where(row => row.place == selected) else 0
+  @explain_selection(atlas)
 }
