@@ -143,6 +143,13 @@ test "a pattern that isn't UTF-8 claims and excludes just the paths that have it
   expect printed().contains("Unowned\n  excluded from ALL (X: caf�/)\n    caf�/b.h\n\n")
 }
 
+test "the first section's maintainer isn't skipped without a warning" {
+  run_as_written()
+  Fs.files["MAINTAINERS"] = copy "NET\n M: ann\nF: net/".bytes
+  Stdin.after(1s, "q")
+  expect main() == 0 and has_logged("line 2: this line is skipped")
+}
+
 test "a plain maintainers file gives no warning" {
   run_as_written()
   Stdin.after(1s, "q")
