@@ -223,6 +223,30 @@ test "each section reads back with its own lines, and no others" (written: List<
   }
 }
 
+test "each tag of a section is read or warned of, wherever the section is" (
+  has_introduction: Bool,
+  sections: List<List<(Bool, Padding)>>,
+) {
+  var text = if has_introduction { "The tags are\n\n\tF: files\n" } else { "" }
+  var numbers = List<Int>()  // Each tag claims the number of its line.
+  for tags in sections {
+    text.add("TITLE\n")
+    for (is_indented, padding) in tags {
+      number = text.count("\n") + 1
+      numbers.push(number)
+      text.add("{if is_indented { " " } else { "" }}F: {number}{padding.text}")
+    }
+
+    text.add("S: Maintained\n")
+  }
+
+  found = parse(text)
+  claimed =
+    found.sections.flat_map(section => section.includes.filter_map(one => one.text.to_int()))
+  warned = found.doubts.map(doubt => doubt.number)
+  expect sections.is_empty() or (claimed + warned).sorted() == numbers
+}
+
 fn values_of(tags: [Tag], letter: Str) -> List<Text> {
   tags.filter(tag => tag.letter == letter).map(tag => copy tag.value)
 }
