@@ -36,8 +36,8 @@
   of three signs: it follows a blank line, it's in capitals, it has several words. Otherwise it's a
   tag. With any one sign, there's a warning that says how it was read.
 - There's also a warning for what may be a title but is read as more of the section above: after a
-  blank line, `X: Y BUS`, `#9 BUS` or indented prose. Indented tags right below a title are skipped
-  as an introduction's are, with a warning unless they come before the first section.
+  blank line, `X: Y BUS`, `#9 BUS` or indented prose. Indented tags right below a title are skipped,
+  with a warning unless they're an introduction's, which ends before the first section's title.
 - Paths and patterns are case-sensitive. `./` and doubled slashes are dropped, git's quoting is
   undone, and a listed path that has others below it is a folder.
 - Each path in `--changed` is a file, and is added to the tree if it isn't there.

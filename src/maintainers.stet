@@ -115,7 +115,11 @@ fn Reader.add_line(edit self, number: Int, line: Str) {
   @follows_blank = content.is_empty()
   match kind {
     :skipped => {}
-    :title => @title = content
+    :title => {
+      // What was skipped has turned out to be an introduction, which is no cause for a warning.
+      if @found.sections.is_empty() { @found.doubts.retain(doubt => doubt.kind is not :skipped) }
+      @title = content
+    }
     :tag => {
       if @title.take() is some(title) { @found.sections.push(Section { title }) }
       @add_tag(content[0], content[2..].trim())
@@ -129,8 +133,7 @@ fn Reader.classify(self, line: Str) -> (LineKind, Bool) {
   if content.bytes.all(byte => byte is '-' | '=') { return (:skipped, false) }  // or it's blank
 
   has_tag = content.bytes is ['A'..='Z', ':', ..]
-  has_begun = not @found.sections.is_empty()
-  is_in_section = has_begun and @title is none
+  is_in_section = not @found.sections.is_empty() and @title is none
   could_start_section = is_in_section and @follows_blank
   if content.starts_with("#") {
     return (:skipped, could_start_section and content.bytes is [_, '0'..='9' | 'A'..='Z', ..])
@@ -139,7 +142,7 @@ fn Reader.classify(self, line: Str) -> (LineKind, Bool) {
   // An introduction explains the tags in indented lines, which only count inside a section.
   if line[0].is_space() {
     if not has_tag { return (:skipped, could_start_section) }
-    return if is_in_section { (:tag, false) } else { (:skipped, has_begun) }
+    return if is_in_section { (:tag, false) } else { (:skipped, true) }
   }
 
   if not has_tag { return (:title, false) }
