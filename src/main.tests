@@ -61,6 +61,13 @@ test "a changed file is reported even if a folder has its name" {
   expect printed().contains("* scripts/release.sh\n") and printed().contains("    scripts\n")
 }
 
+test "a folder among the changed paths isn't taken for a file without a warning" {
+  run_as_written()
+  Fs.files["changed"] = copy "net/wireless/\n".bytes
+  Stdin.after(1s, "q")
+  expect main() == 0 and has_logged("net/wireless") and has_logged("is a folder")
+}
+
 test "Ctrl-C isn't a success, and prints no list" {
   run_as_written()
   Stdin.after(1s, "\x03")
