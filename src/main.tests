@@ -68,6 +68,20 @@ test "a folder among the changed paths isn't taken for a file without a warning"
   expect main() == 0 and has_logged("net/wireless") and has_logged("is a folder")
 }
 
+test "a changed path is warned of exactly if files below it are left unmarked" {
+  run_as_written()
+  listed = samples.example_paths.lines()
+  names = listed[each(0..listed.size)].split('/').list()
+  path = names[..each(1..=names.size)].join("/")
+  below = listed.filter(other => other.starts_with("{path}/"))
+  are_all_changed = each(false, true)
+  changed = if are_all_changed { "{path}\n{below.join("\n")}" } else { "./{path}/" }
+  Fs.files["changed"] = changed.into_bytes()
+  Stdin.after(1s, "q")
+  expect main() == 0
+  expect has_logged("is a folder") == (not below.is_empty() and not are_all_changed)
+}
+
 test "Ctrl-C isn't a success, and prints no list" {
   run_as_written()
   Stdin.after(1s, "\x03")
