@@ -40,7 +40,8 @@
   with a warning unless they're an introduction's, which ends before the first section's title.
 - Paths and patterns are case-sensitive. `./` and doubled slashes are dropped, git's quoting is
   undone, and a listed path that has others below it is a folder.
-- Each path in `--changed` is a file, and is added to the tree if it isn't there.
+- Each path in `--changed` is a file, and is added to the tree if it isn't there. There's a warning
+  if the tree has files below it that weren't also given.
 - Marking a folder in the Unowned tab, or inside a subsystem, marks only the files that it has there.
 - The Marked tab has every marked file. One that's unmarked there keeps its row until the tab is
   left or its search changes.

@@ -79,7 +79,15 @@ fn load(options: Options) -> (Atlas, Marks) {
     []
   }
 
-  mark_changes(roster, listed, changed)
+  (atlas, marks) = mark_changes(roster, listed, changed)
+  for path in changed {
+    below = atlas.tree.starting_with("{path}/")
+    if marks.count_among(below) < below.size {
+      Log.line("whoreviews: warning: {path} is a folder, but --changed marks it as one file")
+    }
+  }
+
+  (atlas, marks)
 }
 
 // A change may add or delete a file, which needs a reviewer even though it isn't listed.
