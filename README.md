@@ -29,7 +29,10 @@ Look around, and press `q` to print the list:
 redirected. `--ignore TITLE` leaves out a section's claims, which shows the gaps that a catch-all
 such as Linux's THE REST hides. In a checkout, with the program on your PATH as `whoreviews`:
 
-    git ls-files | whoreviews - MAINTAINERS --changed <(git diff --name-only HEAD) > to.txt
+    git ls-files | whoreviews - MAINTAINERS --changed <(git diff --name-only --no-renames HEAD) > to.txt
+
+Run that from the top of the checkout. Without `--no-renames`, git leaves out a moved file's old
+path, and whoever looked after it there isn't listed.
 
 ## Keys
 
