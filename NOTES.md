@@ -7,9 +7,25 @@
   always be whoever claims the whole tree. So a list can hold both a driver's maintainer and the
   maintainer of the folder above, each for a file of their own.
 - **Which maintainers file?** The spec names no format. This reads the Linux kernel's, which has
-  sections, wildcards and exclusions. Its regular expressions (`N:` and `K:`) aren't applied.
+  sections, wildcards and exclusions. Its regular expressions (`N:` and `K:`) aren't applied, so a
+  file that only they claim is called unowned or goes to a wider section. There's a warning.
 - **Is `X:Y BUS` a title or an exclusion?** The format can't say. It's judged by its looks, as below,
   with a warning. Refusing the file would stop a contributor who can't change it.
+- **Should slips in the maintainers file be warned of?** These are misread with no warning, and can
+  put the wrong person on the list. A warning for each would also fire on some files that are right.
+  - A mistyped tag, such as `f: doc/`, is a title, and takes the lines below it.
+  - A title such as `R: bindings` or `# Bus` isn't one, so its lines join the section above.
+  - A first section whose tags are all indented is skipped as an introduction.
+  - `M: Ann <ann@x>, Bo <bo@x>` names only Ann.
+  - `F: a/ b/` and `X: a/ # old` are each one pattern, with spaces in it.
+- **Should `F: app/[id]/page.tsx` claim the file of that very name?** Its brackets are read as a set,
+  as in a shell, so it doesn't, and there's no warning. Trees that use such names have to write
+  `[[]id]`. The alternative is for every pattern to match its own spelling too.
+- **Should a folder in `--changed` mark its files?** It's taken as one file, since git lists a file
+  that a folder has replaced. So a pattern such as `vendor/lib/` doesn't claim it. There's a warning
+  if the tree has files below it, but none for a submodule, or a new folder from `git status`.
+- **Is the known gap in ranking worth closing?** README.md describes it. It has only been seen with
+  a negated set beside a star, and closing it takes an exact test of which pattern is the wider.
 
 ## Rules that must always hold
 1. The most specific claim on a file ranks first. A pattern that matches only some of what another

@@ -64,13 +64,14 @@ read. Warnings go to standard error before the screen opens, so you see them whe
 | `net/?cp*.[ch]` | as in a shell, within one name |
 | `*/net/` | everything below a net that's in any top folder |
 | `fs/**/*.c` | C files at any depth below fs |
+| `app/[[]id]/` | everything below a folder that's named `[id]`, which `app/[id]/` doesn't match |
 
 A file's *reviewers* are the people behind its most specific claim that names anyone, and behind any
 claim that ties with it. A file with no reviewers is *unowned*.
 
 A pattern that matches only some of the paths that another could is the more specific, apart from
-the known gap below. A file's own path beats any other pattern. Otherwise a folder such
-as `net/` is read as `net/**/*`, and the first of these that differs decides:
+the known gap below. A file's own path, if it has no wildcards, beats any other pattern. Otherwise a
+folder such as `net/` is read as `net/**/*`, and the first of these that differs decides:
 
 1. More of its names, between slashes, spell out a character: `net/ipv4/` beats `net/*/*`.
 2. It's deeper, not counting `**`: `net/*/*` beats `net/`.
@@ -116,15 +117,17 @@ Proved, of reading (src/tree.stet, src/maintainers.stet, src/main.stet):
 Only tested:
 
 - **That the narrower pattern measures as more specific.** Every pair of 1,400 short names, and of
-  300 short paths, is compared by what the two really match. There's a known gap: two patterns that
-  differ only in where their stars stand can be misjudged, if two neighboring wildcards match
-  everything between them. `*a*[!a]a` ties with the wider `*a[!a]*a`.
+  300 short paths, is compared by what the two really match. There's a known gap: if the parts on
+  either side of a star together allow every character, as in `a*[!a]`, a pattern can tie with a
+  wider one, or lose to it. `*a*[!a]a` ties with the wider `*a[!a]*a`.
 - **Matching,** against models that draw wildcards and sets.
 - **Reading the files,** with which lines are titles and who is the same person. Drawn maintainers
-  files have to read back section by section. `--ignore` and git's quoting have fixed examples.
+  files have to read back section by section and person by person. `--ignore`, git's quoting and
+  text that isn't UTF-8 have fixed examples.
 - **Wording, grouping and printing the list.** All of its text is compared with a model on drawn
   projects, and a script checks the built program's names, reasons and stars on over 100,000 files.
-- **The screen and its keys,** with what each subsystem and person holds, and undo.
+- **The screen and its keys,** with what each subsystem and person holds, that Space does mark or
+  unmark the selected files, and undo.
 
 Checked at run time: lookups by id, and that each recipient has a reason and a role to cite. The
 proofs are about calls that return, so they don't rule out a panic there.
