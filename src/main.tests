@@ -30,6 +30,23 @@ fn has_logged(words: Str) -> Bool { Log.lines.any(line => line.contains(words)) 
 
 fn latin1(text: Str) -> List<u8> { text.char_list().map(char => u8(Int(char))) }
 
+// Runs the program with these lines in --changed, presses q, and returns the list.
+fn run_with_changed(lines: Str) -> Text {
+  run_as_written()
+  Fs.files["changed"] = copy lines.bytes
+  Stdin.after(1s, "q")
+  expect main() == 0
+  printed()
+}
+
+fn load_changed(lines: Str) -> (Atlas, Marks) {
+  Fs.files["changed"] = copy lines.bytes
+  load(cli.read<Options>("whoreviews"))
+}
+
+// Returns the list without opening the screen, so that one test can compare several.
+fn list_for(lines: Str) -> Text { report.printable(load_changed(lines).1.lines) }
+
 test "q puts the terminal back, and then prints the list" {
   run_as_written()  // If the q were lost, the program would rightly keep running.
   Stdin.after(1s, "q")
@@ -61,11 +78,69 @@ test "a changed file is reported even if a folder has its name" {
   expect printed().contains("* scripts/release.sh\n") and printed().contains("    scripts\n")
 }
 
-test "a folder among the changed paths isn't taken for a file without a warning" {
-  run_as_written()
-  Fs.files["changed"] = copy "net/wireless/\n".bytes
+const legend = "* Nobody else on this list reviews this file.\n"
+
+test "a changed folder goes to the reviewer of its files" {
+  changed = each("net/wireless/", "net/wireless", "net/wireless\nnet/wireless/scan.c")
+  expect run_with_changed(changed) == """
+    Bo Okafor <bo@example.org>
+      maintains WIRELESS (F: net/wireless/)
+      * net/wireless/core.c
+      * net/wireless/scan.c
+
+    {legend}
+    """
+  expect Log.lines.is_empty()
+}
+
+test "a dot marks the whole tree, and a blank line nothing" {
+  expect list_for(each(".", "./", ".\n{samples.example_paths}")) == list_for(samples.example_paths)
+  expect list_for("\n \n\r\n\"\"\n") == ""
+}
+
+test "a changed folder has the files that the change adds to it" {
+  lines: List<Text> = ["drivers/net/kestrel/", "drivers/net/kestrel/new.c"]
+  expect run_with_changed(each(lines, lines.reversed()).join("\n")) == """
+    Chen Wei <chen@example.org>
+      maintains KESTREL ETHERNET (F: drivers/net/kestrel/)
+      * drivers/net/kestrel/main.c
+      * drivers/net/kestrel/new.c
+      * drivers/net/kestrel/ring.c
+
+    Ann Lindqvist <ann@example.org>
+      maintains NETWORKING (F: drivers/net/)
+      * drivers/net/kestrel/firmware/blob.bin
+
+    {legend}
+    """
+}
+
+test "a path with a final slash isn't a file that a folder replaced" {
+  expect run_with_changed("scripts/\nscripts/release.sh") == """
+    Grace Oduya <grace@example.org>
+      maintains BUILD SYSTEM (F: scripts/)
+      * scripts/release.sh
+
+    {legend}
+    """
+}
+
+test "a changed folder with no files is refused" {
+  Fs.files["changed"] = copy "net/socket.c\nnet/mesh/\n".bytes
   Stdin.after(1s, "q")
-  expect main() == 0 and has_logged("net/wireless") and has_logged("is a folder")
+  expect main() == 2 and Stdout.out.is_empty()
+  expect has_logged("net/mesh/") and has_logged("list its files")
+}
+
+test "a new folder is accepted along with a file of its own" {
+  expect run_with_changed("net/socket.c\nnet/mesh/\nnet/mesh/route.c") == """
+    Ann Lindqvist <ann@example.org>
+      maintains NETWORKING (F: net/)
+      * net/mesh/route.c
+      * net/socket.c
+
+    {legend}
+    """
 }
 
 test "a changed path is warned of exactly if files below it are left unmarked" {
