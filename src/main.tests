@@ -143,6 +143,92 @@ test "a new folder is accepted along with a file of its own" {
     """
 }
 
+test "each of the example's folders gives the list that its files do" {
+  listed = samples.example_paths.lines()
+  names = listed[each(0..listed.size)].split('/').list()
+  path = names[..each(1..=names.size)].join("/")
+  files = listed.filter(other => other == path or other.starts_with("{path}/"))
+  expect list_for(each("{path}", "./{path}/")) == list_for(files.join("\n"))
+  expect Log.lines.is_empty()
+}
+
+// `a.c` sorts between the file `a` and the folder `a/`.
+table Name | text: Str {
+  a        | "a"
+  longer   | "a.c"
+}
+
+type Names = List<Name> where it.size <= 3
+data DrawnPath { names: Names, has_final_slash: Bool }
+type DrawnPaths = List<DrawnPath> where it.size <= 6
+
+fn join_names(names: [Name]) -> Text { names.map(name => name.text).join("/") }
+
+fn listing_of(paths: [DrawnPath]) -> Text {
+  paths
+    .map(path => {
+      "."
+        + path.names.map(name => "/{name.text}").join("")
+        + if path.has_final_slash { "/" } else { "" }
+    })
+    .join("\n")
+}
+
+fn model_below(files: [Names], folder: [Name]) -> List<Names> {
+  files.filter(file => file.size > folder.size and file[..folder.size] == folder)
+}
+
+// Returns the tree's files. The deepest changes are settled first, since those above depend on
+// them.
+fn model_tree(listed: [Names], changed: [DrawnPath]) -> List<Names> {
+  var files = listed.filter(names => not names.is_empty() and model_below(listed, names).is_empty())
+  var given = List<Names>()
+  for change in changed.sorted_by(other => -other.names.size) {
+    below = model_below(files, change.names)
+    is_file = if change.has_final_slash {
+      below.is_empty() and files.has(change.names)
+    } else {
+      not change.names.is_empty() and below.all(file => given.has(file))
+    }
+
+    if is_file {
+      files.push(change.names)
+      given.push(change.names)
+    }
+  }
+
+  files
+}
+
+fn model_marks(files: [Names], change: DrawnPath) -> List<Names> {
+  below = model_below(files, change.names)
+  own = files.filter(file => file == change.names)
+  if own.is_empty() or (change.has_final_slash and not below.is_empty()) { below } else { own }
+}
+
+test "changed paths mark what a model does, and give the list of just those files" (
+  listed: DrawnPaths,
+  drawn: DrawnPaths,
+) {
+  Fs.files["MAINTAINERS"] = copy "A\nM: ann@x\nF: a/\nX: a/a/\nB\nM: bo@x\nF: */a/".bytes
+  Fs.files["paths"] = listing_of(listed).into_bytes()
+  files = model_tree(listed.map(path => path.names), drawn)
+  changed =
+    drawn.filter(path => not path.has_final_slash or not model_marks(files, path).is_empty())
+  if changed.size < drawn.size {
+    Fs.files["changed"] = listing_of(drawn).into_bytes()
+    Stdin.after(1s, "q")
+    expect main() == 2 and Stdout.out.is_empty() and has_logged("list its files")
+  }
+
+  marked = changed.flat_map(path => model_marks(files, path)).map(names => join_names(names))
+  (atlas, marks) = load_changed(listing_of(changed))
+  expect Set.of(atlas.tree.paths) == Set.of(files.map(names => join_names(names)))
+  expect Set.of(marks.files.map(file => atlas.tree.paths[file])) == Set.of(marked)
+  expect report.printable(marks.lines) == list_for(marked.join("\n"))
+  expect report.printable(marks.lines) == list_for(listing_of(changed.reversed()))
+}
+
 test "a changed path is warned of exactly if files below it are left unmarked" {
   run_as_written()
   listed = samples.example_paths.lines()
