@@ -21,9 +21,6 @@
 - **Should `F: app/[id]/page.tsx` claim the file of that very name?** Its brackets are read as a set,
   as in a shell, so it doesn't, and there's no warning. Trees that use such names have to write
   `[[]id]`. The alternative is for every pattern to match its own spelling too.
-- **Should a folder in `--changed` mark its files?** It's taken as one file, since git lists a file
-  that a folder has replaced. So a pattern such as `vendor/lib/` doesn't claim it. There's a warning
-  if the tree has files below it, but none for a submodule, or a new folder from `git status`.
 - **Is the known gap in ranking worth closing?** README.md describes it. It has only been seen with
   a negated set beside a star, and closing it takes an exact test of which pattern is the wider.
 
@@ -37,6 +34,9 @@
 6. A file is called unowned only if no section that names someone claims it.
 7. Each person on the list is shown all of my files that they review, and a file has a star exactly
    if nobody else on the list reviews it.
+8. Giving a folder in `--changed` prints the same list as giving each of its files, in whatever
+   order the lines come.
+9. A list of paths that's refused prints no recipients.
 
 ## Other rules
 - A maintainer (`M:`) and a reviewer (`R:`) cover a file equally. Between two people who would cover
@@ -56,13 +56,17 @@
   with a warning unless they're an introduction's, which ends before the first section's title.
 - Paths and patterns are case-sensitive. `./` and doubled slashes are dropped, git's quoting is
   undone, and a listed path that has others below it is a folder.
-- Each path in `--changed` is a file, and is added to the tree if it isn't there. There's a warning
-  if the tree has files below it that weren't also given.
+- A changed path is a folder if the tree has files below it, counting those that `--changed` adds.
+  It marks them all, and isn't itself a file, unless it has no final slash and they're all given by
+  their own paths too. Any other path with no final slash is a file, and is added if it's new.
+- A changed path with a final slash and nothing below it is the file of that name, and is refused if
+  there's none. So `./` is refused if the tree is empty. If a file and a folder have the same path,
+  a final slash marks just the folder's files.
 - Marking a folder in the Unowned tab, or inside a subsystem, marks only the files that it has there.
 - The Marked tab has every marked file. One that's unmarked there keeps its row until the tab is
   left or its search changes.
 - The list doesn't depend on the order of marking, and starts with whoever has the most files. With
   no marks, nothing is printed. Marks aren't saved.
 - It exits with 2 for input that can't be read, a tag before any title, a malformed pattern, a
-  maintainers file with no sections, or an `--ignore` that names no section. It exits with 1 if it
-  can't use the terminal or print, and with 130 after Ctrl-C.
+  maintainers file with no sections, an `--ignore` that names no section, or a list of paths that's
+  refused. It exits with 1 if it can't use the terminal or print, and with 130 after Ctrl-C.

@@ -34,6 +34,22 @@ such as Linux's THE REST hides. In a checkout, with the program on your PATH as 
 Run that from the top of the checkout. Without `--no-renames`, git leaves out a moved file's old
 path, and whoever looked after it there isn't listed.
 
+## The lists of paths
+
+Each has one path on a line, and blank lines are skipped.
+
+| In `--changed` | Marks |
+|-|-|
+| `net/socket.c` | that file, which is added to the tree if it isn't there |
+| `net/wireless/` or `net/wireless` | every file below it, with those that `--changed` adds |
+| `.` or `./` | the whole tree |
+
+A path with a final slash and no file at or below it is refused with exit 2, so list a new folder's
+files. Without the slash, it's taken for a new file.
+
+A path with no final slash, all of whose files are also given by their own paths, is a file that a
+folder replaced, as git shows one. So leave the folders out of a list from `find`, with `-type f`.
+
 ## Keys
 
 | Key | What it does |
@@ -108,10 +124,15 @@ Proved, of the list (src/marks.stet, src/shortlist.stet, src/reasons.stet):
 - A file has a star exactly if nobody else on the list reviews it.
 - The cause that's found for an unowned file is true of the patterns that match it.
 
-Proved, of reading (src/tree.stet, src/maintainers.stet, src/main.stet):
+Proved, of reading (src/tree.stet, src/changes.stet, src/maintainers.stet, src/main.stet):
 
-- The tree has each changed path, and each listed path that has no other below it, and none that
-  wasn't given. The files that start out marked are exactly the changed paths.
+- The tree has each listed path that has no other below it, each changed file that's new or that a
+  folder replaced, and no path that wasn't given.
+- A changed path with no final slash is only a file if every file below it was given too.
+- The files that start out marked are exactly those at or below a changed path, whatever the order
+  of the paths. A final slash leaves out a file that has its folder's path.
+- Each changed path, apart from the top of an empty tree, marks a file or is refused. It's refused
+  exactly if it has a final slash and no file at or below it.
 - Once a line has been read as a title, no line changes a section above it.
 
 Only tested:
@@ -124,6 +145,7 @@ Only tested:
 - **Reading the files,** with which lines are titles and who is the same person. Drawn maintainers
   files have to read back section by section and person by person. `--ignore`, git's quoting and
   text that isn't UTF-8 have fixed examples.
+- **That a changed folder prints the same text as its files do,** on the example and on drawn trees.
 - **Wording, grouping and printing the list.** All of its text is compared with a model on drawn
   projects, and a script checks the built program's names, reasons and stars on over 100,000 files.
 - **The screen and its keys,** with what each subsystem and person holds, that Space does mark or

@@ -9,10 +9,11 @@ import terminal
 import extra/term_ui as ui
 import ./atlas { Atlas }
 import ./browser { Browser }
+import ./changes { Change }
 import ./maintainers { Maintainers }
 import ./marks { Marks }
 import ./report
-import ./tree { Tree }
+import ./tree { FileId }
 import ./view
 
 // Browses a source tree by who maintains it, and prints who should review the files that you mark.
@@ -73,43 +74,29 @@ fn load(options: Options) -> (Atlas, Marks) {
 
   roster = read_maintainers(options.maintainers, options.ignored)
   listed = tree.parse_paths(read_input(options.paths.path()))
-  changed = if options.changed is some(file) {
-    tree.parse_paths(read_input(file.path()))
-  } else {
-    []
-  }
+  changed = if options.changed is some(file) { changes.parse(read_input(file.path())) } else { [] }
 
-  (atlas, marks) = mark_changes(roster, listed, changed)
-  for path in changed {
-    below = atlas.tree.starting_with("{path}/")
-    if marks.count_among(below) < below.size {
-      Log.line("whoreviews: warning: {path} is a folder, but --changed marks it as one file")
+  mark_changes(roster, listed, changed) catch e {
+    folder = if e.path.is_empty() { "./" } else { "{e.path}/" }
+    fail BadInput { message: "the tree has nothing in {folder}, so list its files in --changed" }
+  }
+}
+
+fn mark_changes(take roster: Maintainers, listed: [Text], changed: [Change]) -> (Atlas, Marks) {
+  // The marked files are exactly the changed ones, and those in a changed folder.
+  claim if succeeds {
+    every file: FileId {
+      result.1.files.has(file) == any change in changed { change.marks(result.0.tree, file) }
     }
   }
 
-  (atlas, marks)
-}
-
-// A change may add or delete a file, which needs a reviewer even though it isn't listed.
-fn mark_changes(take roster: Maintainers, listed: [Text], changed: [Text]) -> (Atlas, Marks) {
-  // The marked files are exactly the changed ones.
-  claim every path in changed {
-    any file in result.1.files { result.0.tree.paths.get(Int(file)) == path }
+  // Each changed path marks something, unless it's the top of an empty tree.
+  claim if succeeds {
+    every change in changed { change.path.is_empty() or change.is_in(result.0.tree) }
   }
 
-  claim every file in result.1.files {
-    result.0.tree.paths.get(Int(file)) is some(path) and changed.has(path)
-  }
-
-  atlas = Atlas(roster, Tree(listed, files: changed))
-  files = changed.flat_map(path => atlas.tree.files_at(path))
-  prove every path in changed {
-    atlas.tree.files_at(path) is [file]
-      and files.has(file)
-      and atlas.tree.paths.get(Int(file)) == path
-  }
-
-  marks = Marks(atlas, files)
+  atlas = Atlas(roster, changes.tree_with(listed, changed))
+  marks = Marks(atlas, changes.marked_files(atlas.tree, changed))
   (atlas, marks)
 }
 

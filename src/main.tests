@@ -229,20 +229,6 @@ test "changed paths mark what a model does, and give the list of just those file
   expect report.printable(marks.lines) == list_for(listing_of(changed.reversed()))
 }
 
-test "a changed path is warned of exactly if files below it are left unmarked" {
-  run_as_written()
-  listed = samples.example_paths.lines()
-  names = listed[each(0..listed.size)].split('/').list()
-  path = names[..each(1..=names.size)].join("/")
-  below = listed.filter(other => other.starts_with("{path}/"))
-  are_all_changed = each(false, true)
-  changed = if are_all_changed { "{path}\n{below.join("\n")}" } else { "./{path}/" }
-  Fs.files["changed"] = changed.into_bytes()
-  Stdin.after(1s, "q")
-  expect main() == 0
-  expect has_logged("is a folder") == (not below.is_empty() and not are_all_changed)
-}
-
 test "Ctrl-C isn't a success, and prints no list" {
   run_as_written()
   Stdin.after(1s, "\x03")

@@ -12,9 +12,14 @@ pub type Tree { pub readonly paths: List<Text> }
 
 // Reads one path from each line, as `git ls-files` or `find` prints them.
 pub fn parse_paths(listing: [u8]) -> List<Text> {
+  written_paths(listing).map(written => normalize(written)).filter(path => not path.is_blank())
+}
+
+// Returns each line that isn't blank, with git's quoting undone.
+pub fn written_paths(listing: [u8]) -> List<Text> {
   var paths = List<Text>()
   for line in system.decode_file_name(listing).trim_prefix("\u{feff}").lines() {
-    path = normalize(unquote(line) else copy line)
+    path = unquote(line) else copy line
     if not path.is_blank() { paths.push(path) }
   }
 
@@ -65,7 +70,10 @@ fn unquote(line: Str) -> Text? {
 // kept, since a change can replace a file with a folder of the same name.
 pub fn Tree.new(listed: [Text], files: [Text] = []) -> Tree {
   claim every path in files { result.paths.has(path) }
-  claim every path in result.paths { listed.has(path) or files.has(path) }
+  claim every path in result.paths {
+    files.has(path) or (listed.has(path) and every other in listed { not is_below(other, path) })
+  }
+
   claim every path in listed {
     result.paths.has(path) or any other in listed { is_below(other, path) }
   }
@@ -88,9 +96,7 @@ fn Tree.of(take paths: List<Text>) -> Tree {
 spec fn is_below(path: [u8], folder: [u8]) -> Bool { path.starts_with(folder + ['/']) }
 
 fn Tree.is_folder(self, path: Str) -> Bool {
-  claim if result {
-    any other in @paths { is_below(other, path) }
-  }
+  claim result == any other in @paths { is_below(other, path) }
 
   below = @starting_with("{path}/")
   not below.is_empty()
@@ -121,12 +127,38 @@ proof fn prefix_sorts_first(prefix: Str, path: Str) {
   claim if path.starts_with(prefix) { prefix <= path }
 }
 
+pub spec fn is_inside(path: [u8], folder: [u8]) -> Bool {
+  folder.size == 0 or is_below(path, folder)
+}
+
+// The top of the tree has an empty path.
+pub fn Tree.files_inside(self, folder: Str) -> List<FileId> {
+  claim every file: FileId {
+    result.has(file) == (@paths.get(Int(file)) is some(path) and is_inside(path, folder))
+  }
+
+  claim every path in @paths {
+    not is_inside(path, folder) or any file in result { @paths.get(Int(file)) == path }
+  }
+
+  claim result.is_empty() == every path in @paths { not is_inside(path, folder) }
+
+  @starting_with(if folder.is_empty() { "" } else { "{folder}/" })
+}
+
+pub fn Tree.find(self, path: Str) -> FileId? {
+  claim every file: FileId { (result == file) == (@paths.get(Int(file)) == path) }
+  claim (result is not none) == @paths.has(path)
+
+  at = @paths.partition_point(other => other < path)
+  if @paths.get(at) == path { FileId.at(@paths, at) } else { none }
+}
+
 // Returns the file that has this path, or all that's in the folder that has it.
 pub fn Tree.files_at(self, path: Str) -> List<FileId> {
   claim if @paths.has(path) { result is [file] and @paths.get(Int(file)) == path }
 
-  at = @paths.partition_point(other => other < path)
-  if @paths.get(at) == path { [FileId.at(@paths, at)] } else { @starting_with("{path}/") }
+  if @find(path) is some(file) { [file] } else { @files_inside(path) }
 }
 
 // Splits files below `folder` by which of its children they're in. They have to be in order.
