@@ -229,6 +229,26 @@ test "changed paths mark what a model does, and give the list of just those file
   expect report.printable(marks.lines) == list_for(listing_of(changed.reversed()))
 }
 
+test "a list of paths with NUL bytes is refused, and its input is named" {
+  utf16 = "\u{feff}net/socket.c\nnet/wireless/scan.c\n".char_list()
+    .flat_map(char => { copy u16(Int(char)).le_bytes()[..] })
+
+  listing = each(copy "net/socket.c\x00net/wireless/scan.c\x00".bytes, utf16)
+  (operand, name) = each(("nul.txt", "nul.txt"), ("-", "standard input"))
+  Env.arguments[each(0, 3)] = operand
+  if operand == "-" {
+    Stdin.input = listing
+    Stdin.stays_open = false
+  } else {
+    Fs.files[operand] = listing
+    Stdin.after(1s, "q")
+  }
+
+  run_as_written()
+  expect main() == 2 and Stdout.out.is_empty()
+  expect has_logged(name) and has_logged("one path on each line, in UTF-8")
+}
+
 test "Ctrl-C isn't a success, and prints no list" {
   run_as_written()
   Stdin.after(1s, "\x03")
