@@ -118,6 +118,13 @@ fn run_on_screen(atlas: Atlas, edit browser: Browser) -> ui.Ending {
 }
 
 fn main() -> u8 {
+  // No path has a NUL byte, so a list that has one is never read as paths.
+  claim before tree.written_paths(listing) { not listing.has(0) }
+
+  // Input that's refused opens no screen, and prints no recipients.
+  claim before run_on_screen(_, _) { load returned _ }
+  claim before io.write_stdout(_) { load returned _ }
+
   options = cli.read<Options>("whoreviews") catch e { return cli.report(e) }
   (atlas, marks) = load(options) catch e { return io.report(2, "whoreviews: {e.message}") }
   var browser = Browser(atlas, marks)

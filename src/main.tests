@@ -249,6 +249,19 @@ test "a list of paths with NUL bytes is refused, and its input is named" {
   expect has_logged(name) and has_logged("one path on each line, in UTF-8")
 }
 
+test "either list is refused for its bytes exactly if one is NUL" (
+  bytes: List<u8>,
+  is_changed: Bool,
+) {
+  run_as_written()
+  Fs.files[if is_changed { "changed" } else { "paths" }] = bytes
+  Stdin.after(1s, "q")
+  code = main()
+  expect has_logged("has a NUL byte") == bytes.has(0)
+  is_refused = bytes.has(0) or has_logged("list its files")
+  expect code == (if is_refused { 2 } else { 0 }) and Stdout.out.is_empty() == is_refused
+}
+
 test "Ctrl-C isn't a success, and prints no list" {
   run_as_written()
   Stdin.after(1s, "\x03")
