@@ -36,7 +36,9 @@ path, and whoever looked after it there isn't listed.
 
 ## The lists of paths
 
-Each has one path on a line, and blank lines are skipped.
+Each has one path on a line, in UTF-8, and blank lines are skipped. Other bytes, as in Latin-1, are
+taken as they stand. A list with a NUL byte, as from `git diff -z` or in UTF-16, is refused with
+exit 2.
 
 | In `--changed` | Marks |
 |-|-|
@@ -126,6 +128,8 @@ Proved, of the list (src/marks.stet, src/shortlist.stet, src/reasons.stet):
 
 Proved, of reading (src/tree.stet, src/changes.stet, src/maintainers.stet, src/main.stet):
 
+- A list with a NUL byte is never read as paths. Input that's refused opens no screen, and the list
+  isn't printed.
 - The tree has each listed path that has no other below it, each changed file that's new or that a
   folder replaced, and no path that wasn't given.
 - A changed path with no final slash is only a file if every file below it was given too.

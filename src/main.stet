@@ -40,6 +40,19 @@ fn read_input(path: Path?) -> List<u8> {
   io.reader_or_stdin(path).read_all() catch e { fail BadInput { message: "{e}" } }
 }
 
+// No path has a NUL byte, but UTF-16 has them, and so does what `git diff -z` prints.
+fn read_listing(argument: LogLine, file: cli.FileOrDash) -> List<u8> {
+  listing = read_input(file.path())
+  if listing.has(0) {
+    source: LogLine = if file.path() is none { "standard input" } else { "{file}" }
+    fail BadInput {
+      message: "{source} ({argument}) has a NUL byte: give one path on each line, in UTF-8",
+    }
+  }
+
+  listing
+}
+
 fn read_maintainers(file: cli.File, ignored: [Text]) -> Maintainers {
   // This is decoded as paths are, so that a pattern that isn't UTF-8 can still match one.
   text = system.decode_file_name(read_input(file.path()))
@@ -73,8 +86,12 @@ fn load(options: Options) -> (Atlas, Marks) {
   }
 
   roster = read_maintainers(options.maintainers, options.ignored)
-  listed = tree.parse_paths(read_input(options.paths.path()))
-  changed = if options.changed is some(file) { changes.parse(read_input(file.path())) } else { [] }
+  listed = tree.parse_paths(read_listing("PATHS", options.paths))
+  changed = if options.changed is some(file) {
+    changes.parse(read_listing("--changed", file))
+  } else {
+    []
+  }
 
   mark_changes(roster, listed, changed) catch e {
     folder = if e.path.is_empty() { "./" } else { "{e.path}/" }
