@@ -356,3 +356,65 @@ test "a plain maintainers file gives no warning" {
   Stdin.after(1s, "q")
   expect main() == 0 and not has_logged("warning")
 }
+
+fn warned_lines() -> List<Int> {
+  Log.lines.filter_map(
+    line => (try line.cut_text("warning: MAINTAINERS, line ").1).cut(':').0.to_int()
+  )
+}
+
+// Runs the program with every path of the tree changed, and returns the list.
+fn run_on_project(sections: Str, paths: Str) -> Text {
+  Fs.files["MAINTAINERS"] = copy sections.bytes
+  Fs.files["paths"] = copy paths.bytes
+  run_with_changed(paths)
+}
+
+test "slips in the maintainers file are warned of, and read as they're written" {
+  sections = """
+    A
+    M: Ann <ann@x.org>, Bo <bo@x.org>
+    F: a/ # core
+    F: my docs/
+    F: b/
+
+    R: bindings
+    F: r/
+
+    C
+    M: Cy <cy@x.org>
+    f: doc/
+    F: c/
+    """
+  expect run_on_project(sections, "a/x\nb/x\nc/x\ndoc/x\nmy docs/x\nr/x") == """
+    Ann <ann@x.org>
+      maintains A (F: b/)
+      * b/x
+      maintains A (F: my docs/)
+      * my docs/x
+      maintains A (F: r/)
+      * r/x
+
+    Unowned
+      claimed by no section
+        a/x
+        doc/x
+      f: doc/ (F: c/) names nobody
+        c/x
+
+    {legend}
+    """
+  expect warned_lines() == [2, 3, 7, 12] and Log.lines.size == 4
+}
+
+test "brackets that are read as a set are warned of if the tree has that very name" {
+  list = run_on_project("PAGES\nM: Ann <ann@x.org>\nF: app/[id]/*.tsx", "app/[id]/page.tsx")
+  expect list == "Unowned\n  claimed by no section\n    app/[id]/page.tsx\n"
+  expect warned_lines() == [3] and has_logged("[[]")
+}
+
+test "a plain bracket claims its file with no warning" {
+  list = run_on_project("PAGES\nM: Ann <ann@x.org>\nF: app/[[]id]/*.tsx", "app/[id]/page.tsx")
+  expect list.starts_with("Ann <ann@x.org>\n") and list.contains("* app/[id]/page.tsx\n")
+  expect Log.lines.is_empty()
+}
