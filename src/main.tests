@@ -418,3 +418,82 @@ test "a plain bracket claims its file with no warning" {
   expect list.starts_with("Ann <ann@x.org>\n") and list.contains("* app/[id]/page.tsx\n")
   expect Log.lines.is_empty()
 }
+
+const slip_tree = "a/x.c\nmy docs/x\napp/[id]/[ab].c\napp/i/x\nopen[/x\napp/[ab]c/x"
+
+// Each slip has a line that does the same, and is no slip. These were worked out by hand.
+table DrawnLine  | text: Str                   | without_slip: Str? {
+  lower_m        | "m: Bo <bo@x>"              | "OTHER"
+  lower_r        | "r:bo@x"                    | "OTHER"
+  lower_l        | "l: list@x"                 | "OTHER"
+  lower_s        | "s:"                        | "OTHER"
+  lower_f        | "f: a/"                     | "OTHER"
+  lower_x        | "x:\ta/"                    | "OTHER"
+  person         | "M: Ann <ann@x>"            | none
+  bare_address   | "R: di@x"                   | none
+  same_address   | "R: Ann <ann@x> (or ANN@X)" | none
+  nobody         | "M: -"                      | none
+  name_only      | "R: Cy"                     | "R: Cy <cy@x>"
+  handle         | "M: @ed"                    | "M: @ed <ed@x>"
+  two_people     | "M: Ann <ann@x>, Bo <bo@x>" | "M: Ann <ann@x>"
+  two_lists      | "L: one@x two@x"            | none
+  folder         | "F: a/"                     | none
+  gone           | "F: gone/"                  | none
+  spaced         | "F: my docs/"               | none
+  spaced_and_new | "X: new f*"                 | none
+  comment        | "F: a/ # core"              | "F: gone/"
+  two_patterns   | "X: a/\tapp/"               | "X: gone/"
+  set            | "F: a/x.[ch]"               | none
+  plain_bracket  | "F: app/[[]id]/"            | none
+  unclosed       | "F: open[/"                 | none
+  part_of_name   | "F: app/[ab]/"              | none
+  set_as_folder  | "F: ./app//[id]/*"          | "F: app/[di]/*"
+  set_as_file    | "X: app/[id]/[ab].c"        | "X: gone/"
+  set_in_name    | "X: app/[ab]c"              | "X: gone/"
+}
+
+fn DrawnLine.is_title(self) -> Bool { @without_slip == "OTHER" }
+
+type DrawnLines = List<DrawnLine> where it.size <= 6
+data DrawnSection { lines: DrawnLines, is_ignored: Bool }
+type DrawnSections = List<DrawnSection> where 1 <= it.size <= 4
+
+fn recipients_by(lines: [Text]) -> List<(Text, List<FileId>)> {
+  Fs.files["MAINTAINERS"] = lines.join("\n").into_bytes()
+  Fs.files["paths"] = copy slip_tree.bytes
+  (atlas, marks) = load_changed(".\nnew file")
+  marks.list.recipients.map(one => (atlas.roster.people[one.person].name, one.files))
+}
+
+test "just the slips are warned of, and no warning changes the list" (
+  has_introduction: Bool,
+  sections: DrawnSections,
+) {
+  var written = List<Text>(), slips = List<Int>()
+  if has_introduction {
+    written = ["f: names files", "\tM: A name", "\tF: a/ and below", "x: too"]
+  }
+
+  var mended = copy written
+  for at, section in sections {
+    start: List<Text> = ["T{at}", "S: Maintained"]
+    written += start
+    mended += start
+    if section.is_ignored { Env.arguments.extend(["--ignore", "T{at}"]) }
+    var is_ignored = section.is_ignored
+    for index, line in section.lines {
+      // A title that has a tag starts a section of its own.
+      if line.is_title() and section.lines.get(index + 1)?.is_title() == false {
+        is_ignored = false
+      }
+
+      written.push(line.text)
+      mended.push(line.without_slip else line.text)
+      if line.without_slip is not none and not is_ignored { slips.push(written.size) }
+    }
+  }
+
+  recipients = recipients_by(written)
+  expect warned_lines() == slips and Log.lines.size == slips.size
+  expect recipients == recipients_by(mended) and Log.lines.size == slips.size
+}
