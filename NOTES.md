@@ -11,16 +11,6 @@
   file that only they claim is called unowned or goes to a wider section. There's a warning.
 - **Is `X:Y BUS` a title or an exclusion?** The format can't say. It's judged by its looks, as below,
   with a warning. Refusing the file would stop a contributor who can't change it.
-- **Should slips in the maintainers file be warned of?** These are misread with no warning, and can
-  put the wrong person on the list. A warning for each would also fire on some files that are right.
-  - A mistyped tag, such as `f: doc/`, is a title, and takes the lines below it.
-  - A title such as `R: bindings` or `# Bus` isn't one, so its lines join the section above.
-  - A first section whose tags are all indented is skipped as an introduction.
-  - `M: Ann <ann@x>, Bo <bo@x>` names only Ann.
-  - `F: a/ b/` and `X: a/ # old` are each one pattern, with spaces in it.
-- **Should `F: app/[id]/page.tsx` claim the file of that very name?** Its brackets are read as a set,
-  as in a shell, so it doesn't, and there's no warning. Trees that use such names have to write
-  `[[]id]`. The alternative is for every pattern to match its own spelling too.
 - **Is the known gap in ranking worth closing?** README.md describes it. It has only been seen with
   a negated set beside a star, and closing it takes an exact test of which pattern is the wider.
 
@@ -37,6 +27,7 @@
 8. Giving a folder in `--changed` prints the same list as giving each of its files, in whatever
    order the lines come.
 9. A list of paths that's refused prints no recipients.
+10. A warning never changes who is on the list.
 
 ## Other rules
 - A maintainer (`M:`) and a reviewer (`R:`) cover a file equally. Between two people who would cover
@@ -54,6 +45,10 @@
 - There's also a warning for what may be a title but is read as more of the section above: after a
   blank line, `X: Y BUS`, `#9 BUS` or indented prose. Indented tags right below a title are skipped,
   with a warning unless they're an introduction's, which ends before the first section's title.
+- The slips that README.md lists are judged against the tree with the files that `--changed` adds.
+  They're warned of last, in the order of their lines, and not at all if an input is refused.
+- A line such as `f: doc/` is warned of even if no tag follows it, and then counts as part of the
+  section above. If a tag follows, it starts its own, so ignoring the one above keeps the warning.
 - Paths and patterns are case-sensitive. `./` and doubled slashes are dropped, git's quoting is
   undone, and a listed path that has others below it is a folder.
 - A changed path is a folder if the tree has files below it, counting those that `--changed` adds.

@@ -102,6 +102,21 @@ folder such as `net/` is read as `net/**/*`, and the first of these that differs
    - has a `*` at fewer of its ends, and then in fewer places: `tcp*` beats `*tcp*`.
 5. It has a `**` at fewer of its ends, and then in fewer places: `net/` beats `**/net/`.
 
+### Slips
+
+These lines are read as they're written, with a warning that gives the line's number and how it was
+read. A skipped introduction gets none of these warnings, and nor does a section that's ignored.
+
+| A line such as | Is read as | And is warned of if |
+|-|-|-|
+| `f: doc/` | a title | it starts with `m:`, `r:`, `l:`, `s:`, `f:` or `x:` |
+| `R: bindings` | a person | it has no address |
+| `M: Ann <ann@x>, Bo <bo@x>` | one person, Ann | it has two different addresses |
+| `F: a/ # core` | one pattern | it has a space or a tab inside, and matches no file |
+| `F: app/[id]/*.tsx` | a pattern with a set | `app/[id]` is, letter for letter, a file or a folder |
+
+So there's no warning for `F: */[id]/`, or for the second set in `F: app/[[]id]/[slug]/`.
+
 ## What's proved, and what's tested
 
 The proofs begin with the sections and paths as they were read, and take as given whether one pattern
@@ -149,6 +164,8 @@ Only tested:
 - **Reading the files,** with which lines are titles and who is the same person. Drawn maintainers
   files have to read back section by section and person by person. `--ignore`, git's quoting and
   text that isn't UTF-8 have fixed examples.
+- **The warnings.** Drawn maintainers files have to be warned of just their slips, and give the same
+  recipients as files that say the same without them.
 - **That a changed folder prints the same text as its files do,** on the example and on drawn trees.
 - **Wording, grouping and printing the list.** All of its text is compared with a model on drawn
   projects, and a script checks the built program's names, reasons and stars on over 100,000 files.

@@ -53,6 +53,16 @@ fn read_listing(argument: LogLine, file: cli.FileOrDash) -> List<u8> {
   listing
 }
 
+fn warn_of_line(file: cli.File, number: Int, message: LogLine) {
+  Log.line("whoreviews: warning: {file}, line {number}: {message}")
+}
+
+fn warn_of_slips(file: cli.File, atlas: Atlas) {
+  for suspect in atlas.roster.suspects {
+    warn_of_line(file, suspect.number, suspect.slip.warning(atlas.tree) else continue)
+  }
+}
+
 fn read_maintainers(file: cli.File, ignored: [Text]) -> Maintainers {
   // This is decoded as paths are, so that a pattern that isn't UTF-8 can still match one.
   text = system.decode_file_name(read_input(file.path()))
@@ -60,10 +70,7 @@ fn read_maintainers(file: cli.File, ignored: [Text]) -> Maintainers {
     fail BadInput { message: "{file}, line {e.number}: {e.problem.message}" }
   }
 
-  for doubt in roster.doubts {
-    Log.line("whoreviews: warning: {file}, line {doubt.number}: {doubt.kind.doubt}")
-  }
-
+  for doubt in roster.doubts { warn_of_line(file, doubt.number, doubt.kind.doubt) }
   if roster.sections.is_empty() {
     fail BadInput { message: "{file} has no sections, so it isn't a maintainers file" }
   }
@@ -93,10 +100,13 @@ fn load(options: Options) -> (Atlas, Marks) {
     []
   }
 
-  mark_changes(roster, listed, changed) catch e {
+  (atlas, marks) = mark_changes(roster, listed, changed) catch e {
     folder = if e.path.is_empty() { "./" } else { "{e.path}/" }
     fail BadInput { message: "the tree has nothing in {folder}, so list its files in --changed" }
   }
+
+  warn_of_slips(options.maintainers, atlas)
+  (atlas, marks)
 }
 
 fn mark_changes(take roster: Maintainers, listed: [Text], changed: [Change]) -> (Atlas, Marks) {

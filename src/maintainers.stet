@@ -1,6 +1,7 @@
 // Reads a maintainers file in the Linux kernel's format: a title, and then lines such as `F: net/`.
 import unicode
 import ./pattern { Pattern }
+import ./slips { Slip }
 
 pub type PersonId = index of Maintainers.people
 pub type SectionId = index of Maintainers.sections
@@ -34,10 +35,14 @@ pub table LineKind | doubt: LogLine {
 // Misreading a title would give one section another's claims and exclusions, so any doubt is kept.
 pub data Doubt { number: Int, kind: LineKind }
 
+// A line that may have a slip. Its section is none if it comes after a title that never got a tag.
+pub data Suspect { number: Int, section: SectionId?, slip: Slip }
+
 pub data Maintainers {
   sections: List<Section> = [],
   people: List<Person> = [],
   doubts: List<Doubt> = [],
+  suspects: List<Suspect> = [],
 }
 
 pub table Problem | message: LogLine {
@@ -65,17 +70,18 @@ fn Section.add(edit self, person: PersonId, role: Role) {
   if @maintainers.has(person) { @reviewers.retain(other => other != person) }
 }
 
-// Drops the claims of every section that has this title. Returns false if none has it.
+// Drops the claims and slips of every section that has this title. Returns false if none has it.
 pub fn Maintainers.ignore(edit self, title: Str) -> Bool {
-  var was_found = false
-  for edit section in @sections {
+  var ignored = Set<SectionId>()
+  for id: SectionId, edit section in @sections {
     if unicode.name_key(section.title) != unicode.name_key(title) { continue }
     section.includes.clear()
     section.status = "ignored"
-    was_found = true
+    ignored.add(id)
   }
 
-  was_found
+  @suspects.retain(suspect => not (suspect.section is some(id) and ignored.has(id)))
+  not ignored.is_empty()
 }
 
 type Reader {
@@ -83,6 +89,8 @@ type Reader {
   ids: Map<Text, PersonId> = Map(),
   // The latest line of prose, which becomes a title only if a tagged line follows it.
   title: Text? = none,
+  // The section that the writer is adding to, which a tag in lowercase wasn't meant to end.
+  meant_for: SectionId? = none,
   follows_blank: Bool = true,
 }
 
@@ -117,13 +125,36 @@ fn Reader.add_line(edit self, number: Int, line: Str) {
     :skipped => {}
     :title => {
       // What was skipped has turned out to be an introduction, which is no cause for a warning.
-      if @found.sections.is_empty() { @found.doubts.retain(doubt => doubt.kind is not :skipped) }
+      if @found.sections.is_empty() {
+        @found.doubts.retain(doubt => doubt.kind is not :skipped)
+        @found.suspects.clear()
+      }
+
+      if is_lowercase_tag(content) { @suspect(number, :lowercase_tag) } else { @meant_for = none }
       @title = content
     }
     :tag => {
-      if @title.take() is some(title) { @found.sections.push(Section { title }) }
-      @add_tag(content[0], content[2..].trim())
+      if @title.take() is some(title) { @start_section(title) }
+      @add_tag(number, content[0], content[2..].trim())
     }
+  }
+}
+
+fn is_lowercase_tag(title: Str) -> Bool {
+  title.bytes is ['m' | 'r' | 'l' | 's' | 'f' | 'x', ':', ..]
+}
+
+fn Reader.suspect(edit self, number: Int, take slip: Slip) {
+  @found.suspects.push(Suspect { number, section: @meant_for, slip })
+}
+
+fn Reader.start_section(edit self, title: Str) {
+  @found.sections.push(Section { title })
+  @meant_for = SectionId.at(@found.sections, @found.sections.size - 1)
+
+  // This title's slip now has claims of its own, which ignoring the section above won't drop.
+  if is_lowercase_tag(title) {
+    @found.suspects[@found.suspects.size - 1].section = @meant_for
   }
 }
 
@@ -159,21 +190,27 @@ fn title_signs(rest: Str, follows_blank: Bool) -> Size {
   [follows_blank, is_in_capitals, rest.words().count() > 1].count(is_sign => is_sign)
 }
 
-fn Reader.add_tag(edit self, tag: u8, value: Str) {
+fn Reader.add_tag(edit self, number: Int, tag: u8, value: Str) {
   current = Size.of(@found.sections.size - 1) else fail Problem.no_title
   if value.is_empty() or value == "-" { return }
 
   if tag is 'M' | 'R' {
+    if address_slip(value) is some(slip) { @suspect(number, slip) }
     person = @identify(value)
     return @found.sections[current].add(person, if tag == 'M' { :maintainer } else { :reviewer })
+  }
+
+  if tag is 'F' | 'X' {
+    pattern = Pattern.parse(value) else fail Problem.bad_pattern
+    for slip in slips.possible_in(pattern) { @suspect(number, slip) }
+    edit section = @found.sections[current]
+    return if tag == 'F' { section.includes.push(pattern) } else { section.excludes.push(pattern) }
   }
 
   edit section = @found.sections[current]
   match tag {
     'L' => section.mailing_lists.push(value)
     'S' => section.status = value
-    'F' => section.includes.push(Pattern.parse(value) else fail Problem.bad_pattern)
-    'X' => section.excludes.push(Pattern.parse(value) else fail Problem.bad_pattern)
     'N' | 'K' => section.unapplied.push("{Char(tag)}: {value}")
     else => {}
   }
@@ -197,11 +234,25 @@ fn Reader.identify(edit self, written: Str) -> PersonId {
 
 const around_email = ascii_set(" \t<>(),;:\"")
 
+fn emails_in(written: Str) -> List<Str> {
+  from written
+
+  written.split_in(around_email).filter(word => word.find('@') is some(at) and at > 0)
+}
+
+fn address_slip(written: Str) -> Slip? {
+  match Set.of(emails_in(written).map(email => unicode.name_key(email))).size {
+    0 => :no_address(written)
+    1 => none
+    else => :several_addresses(Person(written, find_email(written)).address)
+  }
+}
+
 // Returns the line's only address, or else the first that's in angle brackets.
 fn find_email(written: Str) -> Str? {
   from written
 
-  emails = written.split_in(around_email).filter(word => word.find('@') is some(at) and at > 0)
+  emails = emails_in(written)
   if emails is [only] { return only }
   emails.first_where(email => written.contains("<{email}>"))
 }

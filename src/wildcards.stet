@@ -41,6 +41,11 @@ pub fn pieces_of(name: Str) -> List<Piece> {
   pieces
 }
 
+pub fn has_set(name: Str) -> Bool {
+  chars = name.char_list()
+  any at in 0..chars.size { set_size(chars[at..]) is not none }
+}
+
 // Returns the length of the set that these characters begin with. A `[` that's never closed is an
 // ordinary character, and so is a `]` that comes first in its set.
 fn set_size(chars: [Char]) -> Size? {
