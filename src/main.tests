@@ -370,6 +370,11 @@ fn run_on_project(sections: Str, paths: Str) -> Text {
   run_with_changed(paths)
 }
 
+test "a path with a newline is printed on one line" {
+  expect run_on_project("A\nM: Ann <ann@x.org>\nF: *", `"a\nb.c"`)
+    == "Ann <ann@x.org>\n  maintains A (F: *)\n  * a�b.c\n\n{legend}"
+}
+
 test "slips in the maintainers file are warned of, and read as they're written" {
   sections = """
     A

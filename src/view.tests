@@ -231,3 +231,10 @@ test "a long path loses its start, and keeps its file's name" {
   row = type_into(atlas, "4").1.text().lines()[3]
   expect row.contains("[ ] …") and row.contains("/a_long_chip/netdev.c ")
 }
+
+test "a path with a newline takes one line in the details and the recipients" {
+  atlas = samples.atlas_of("A\nM: Ann <ann@x.org>\nF: *", `"a\nb.c"`)
+  screen = type_into(atlas, " ").1.text()
+  expect screen.contains("[x] a?b.c ") and screen.contains("│a?b.c ")
+  expect type_into(atlas, " 6").1.text().contains("│  * a?b.c ")
+}
