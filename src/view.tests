@@ -238,3 +238,16 @@ test "a path with a newline takes one line in the details and the recipients" {
   expect screen.contains("[x] a?b.c ") and screen.contains("│a?b.c ")
   expect type_into(atlas, " 6").1.text().contains("│  * a?b.c ")
 }
+
+test "every pane draws a path's control character as one question mark" {
+  code = each(0..32)
+  if code == '\t' { return }  // A tab becomes spaces.
+
+  sections = "A\nM: Ann <ann@x>\nF: */*.c"
+  paths = `"a%b/c%d.c"` + "\n" + `"a%b/e%f.h"`
+  odd = samples.atlas_of(sections, paths.replace("%", "\\{code.to_radix(8, 3)}"))
+  plain = samples.atlas_of(sections, paths.replace("%", "?"))
+  for keys in ["", "l", "/c", "2l", "3ll", "4", " 5", " 6"] {
+    expect type_into(odd, keys).1.text() == type_into(plain, keys).1.text()
+  }
+}
