@@ -171,7 +171,14 @@ fn why_empty(level: Level) -> Str {
   }
 }
 
-fn show_line(line: Line) { ui.text(line.text, style_of(line.tone)) }
+const line_breaks = "\n\x0b\x0c\r\u{85}\u{2028}\u{2029}"
+
+// `ui.text` would start a new row at a line break in a path, which a row's label draws as `?`.
+fn show_line(line: Line) {
+  var text = copy line.text
+  for char in line_breaks.chars { text = text.replace("{char}", "?") }
+  ui.text(text, style_of(line.tone))
+}
 
 fn listing(atlas: Atlas, edit browser: Browser) {
   columns = Column.all.map(column => {

@@ -240,12 +240,14 @@ test "a path with a newline takes one line in the details and the recipients" {
 }
 
 test "every pane draws a path's control character as one question mark" {
-  code = each(0..32)
+  code = each(each(0..32), each(0x7f..0xa0), 0x2028, 0x2029)
   if code == '\t' { return }  // A tab becomes spaces.
 
   sections = "A\nM: Ann <ann@x>\nF: */*.c"
   paths = `"a%b/c%d.c"` + "\n" + `"a%b/e%f.h"`
-  odd = samples.atlas_of(sections, paths.replace("%", "\\{code.to_radix(8, 3)}"))
+  char = Char.of(u32(code)) else panic("each code is a character")
+  escaped = "{char}".bytes.map(byte => "\\{byte.to_radix(8, 3)}").join("")
+  odd = samples.atlas_of(sections, paths.replace("%", escaped))
   plain = samples.atlas_of(sections, paths.replace("%", "?"))
   for keys in ["", "l", "/c", "2l", "3ll", "4", " 5", " 6"] {
     expect type_into(odd, keys).1.text() == type_into(plain, keys).1.text()
