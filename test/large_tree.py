@@ -54,7 +54,8 @@ for keys, word in [
     session.press(keys, until=word)
     print(f"{keys!r} took {time.monotonic() - start:.2f} s")
 
-*recipients, unowned, _legend = session.finish("q").split("\n\n")
+whole_list = session.finish("q")
+*recipients, unowned, _legend = whole_list.split("\n\n")
 listed = {paragraph.splitlines()[0] for paragraph in recipients}
 assert len(listed) == len(recipients), "someone is listed twice"
 
@@ -81,3 +82,14 @@ expected = [
     for person in people & listed
 ]
 assert sorted(printed) == sorted(expected), "a file, a reason or a star is wrong"
+
+# Giving the folders in --changed, however often, prints what marking all of their files did.
+folders = [path.rpartition("/")[0] for path in reviewers]
+for changed in [folders, ["./"] * len(reviewers)]:
+    Path("changed").write_text("\n".join(changed))
+    start = time.monotonic()
+    session = Session('"$PROGRAM" paths MAINTAINERS --changed changed 2> warnings')
+    session.press("", until="quit")
+    print(f"{len(changed)} lines such as {changed[0]} took {time.monotonic() - start:.2f} s")
+    assert session.finish("q") == whole_list, "a folder gives another list than its files"
+    assert Path("warnings").read_text() == ""
