@@ -1,18 +1,7 @@
 # Notes
 
 ## Open questions
-- **Who covers a file?** The spec ranks claims, but doesn't say whether an outranked one still
-  counts. Here a file's *reviewers* are only the people behind its most specific claim that names
-  anyone, and behind any claim that ties with it. If every claim counted, the shortest list would
-  always be whoever claims the whole tree. So a list can hold both a driver's maintainer and the
-  maintainer of the folder above, each for a file of their own.
-- **Which maintainers file?** The spec names no format. This reads the Linux kernel's, which has
-  sections, wildcards and exclusions. Its regular expressions (`N:` and `K:`) aren't applied, so a
-  file that only they claim is called unowned or goes to a wider section. There's a warning.
-- **Is `X:Y BUS` a title or an exclusion?** The format can't say. It's judged by its looks, as below,
-  with a warning. Refusing the file would stop a contributor who can't change it.
-- **Is the known gap in ranking worth closing?** README.md describes it. It has only been seen with
-  a negated set beside a star, and closing it takes an exact test of which pattern is the wider.
+None.
 
 ## Rules that must always hold
 1. The most specific claim on a file ranks first. A pattern that matches only some of what another
@@ -30,6 +19,9 @@
 10. A warning never changes who is on the list.
 
 ## Other rules
+- Only the most specific claim that names anyone, with its ties, covers a file. The known gap in
+  ranking stays.
+- The maintainers file has the Linux kernel's format. `N:` and `K:` aren't applied, with a warning.
 - A maintainer (`M:`) and a reviewer (`R:`) cover a file equally. Between two people who would cover
   as much, the earlier section's is picked, and within a section, a maintainer before a reviewer.
 - A mailing list (`L:`) and a status (`S:`) are shown, but own nothing and change no ranking.
@@ -37,8 +29,11 @@
   by the first line that has the form `Name <address>`, or else by their first line.
 - A line names one person. If it has several addresses, the first in angle brackets is theirs.
   Someone with no address, such as `Ann <unknown>`, is known by all that's written.
+- An `F:` or `X:` line names one pattern, spaces and all. Its brackets are a set.
+- A submodule is a file, so `F: vendor/lib` claims it and `F: vendor/lib/` doesn't.
 - A tag that's empty or `-` is skipped, as is an unknown tag.
 - Blank lines, `#` comments and underlines don't end a section. Any other unindented prose does.
+  `# Bus` is a comment, and a wholly indented first section is an introduction, which is skipped.
 - A line such as `X:Y BUS`, with no space after its colon, is a title if it has no `@` and shows two
   of three signs: it follows a blank line, it's in capitals, it has several words. Otherwise it's a
   tag. With any one sign, there's a warning that says how it was read.

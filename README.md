@@ -75,6 +75,16 @@ The regular expressions of `N:` and `K:` aren't applied, and you get a warning i
 A line that could be either a title or a tag, such as `X:Y BUS`, gets a warning that says how it was
 read. Warnings go to standard error before the screen opens, so you see them when you quit.
 
+The format has these limits:
+
+- A file that only `N:` or `K:` claims is called unowned, or goes to a wider section.
+- A line names one person or one pattern, and can't end in a comment.
+- `# Bus` is a comment and not a title, so its tags join the section above, with no warning.
+- A first section whose tags are all indented, or all in lowercase, is skipped as an introduction,
+  with no warning.
+- Brackets are a set, even if the tree has a name with brackets in it.
+- A submodule is a file, so `F: vendor/lib` claims it and `F: vendor/lib/` doesn't.
+
 | Pattern | Matches |
 |-|-|
 | `net/` or `net` | everything in and below net |
@@ -85,7 +95,8 @@ read. Warnings go to standard error before the screen opens, so you see them whe
 | `app/[[]id]/` | everything below a folder that's named `[id]`, which `app/[id]/` doesn't match |
 
 A file's *reviewers* are the people behind its most specific claim that names anyone, and behind any
-claim that ties with it. A file with no reviewers is *unowned*.
+claim that ties with it. A file with no reviewers is *unowned*. An outranked claim doesn't cover a
+file, so a list can have both a driver's maintainer and the maintainer of the folder above it.
 
 A pattern that matches only some of the paths that another could is the more specific, apart from
 the known gap below. A file's own path, if it has no wildcards, beats any other pattern. Otherwise a
@@ -170,7 +181,7 @@ Only tested:
 - **Wording, grouping and printing the list.** All of its text is compared with a model on drawn
   projects, and a script checks the built program's names, reasons and stars on over 100,000 files.
 - **The screen and its keys,** with what each subsystem and person holds, that Space does mark or
-  unmark the selected files, and undo.
+  unmark the selected files, undo, and that a line break in a path starts no new line.
 
 Checked at run time: lookups by id, and that each recipient has a reason and a role to cite. The
 proofs are about calls that return, so they don't rule out a panic there.

@@ -370,6 +370,13 @@ fn run_on_project(sections: Str, paths: Str) -> Text {
   run_with_changed(paths)
 }
 
+test "a submodule is a file, even if it's given with a final slash" {
+  Fs.files["MAINTAINERS"] = copy "A\nM: ann@x\nF: vendor/lib/\nB\nM: bo@x\nF: vendor/lib".bytes
+  Fs.files["paths"] = copy "vendor/lib".bytes
+  expect run_with_changed(each("vendor/lib", "vendor/lib/"))
+    == "bo@x\n  maintains B (F: vendor/lib)\n  * vendor/lib\n\n{legend}"
+}
+
 test "a path with a newline is printed on one line" {
   expect run_on_project("A\nM: Ann <ann@x.org>\nF: *", `"a\nb.c"`)
     == "Ann <ann@x.org>\n  maintains A (F: *)\n  * a�b.c\n\n{legend}"
