@@ -257,7 +257,9 @@ test "either list is refused for its bytes exactly if one is NUL" (
   Fs.files[if is_changed { "changed" } else { "paths" }] = bytes
   Stdin.after(1s, "q")
   code = main()
-  expect has_logged("has a NUL byte") == bytes.has(0)
+  input = if is_changed { "changed (--changed)" } else { "paths (PATHS)" }
+  refusal = "whoreviews: {input} has a NUL byte: give one path on each line, in UTF-8"
+  expect Log.lines.has(refusal) == bytes.has(0)
   is_refused = bytes.has(0) or has_logged("list its files")
   expect code == (if is_refused { 2 } else { 0 }) and Stdout.out.is_empty() == is_refused
 }
