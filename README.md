@@ -126,7 +126,8 @@ read. A skipped introduction gets none of these warnings, and nor does a section
 | `F: a/ # core` | one pattern | it has a space or a tab inside, and matches no file |
 | `F: app/[id]/*.tsx` | a pattern with a set | `app/[id]` is, letter for letter, a file or a folder |
 
-So there's no warning for `F: */[id]/`, or for the second set in `F: app/[[]id]/[slug]/`.
+So there's no warning for `F: */[id]/`, or for the second set in `F: app/[[]id]/[slug]/`. Nor is
+there one for an indented `f: doc/` among a section's tags, which is skipped as prose.
 
 ## What's proved, and what's tested
 
