@@ -10,25 +10,32 @@ None.
 3. Every file that I mark has a reviewer on the list, or is reported as unowned.
 4. Nobody on the list could be removed without leaving one of my files uncovered.
 5. The reason beside a name is true: that person's section claims that file by that pattern.
-6. A file is called unowned only if no section that names someone claims it.
+6. A file is called unowned only if no section that names someone who isn't skipped claims it.
 7. Each person on the list is shown all of my files that they review, and a file has a star exactly
    if nobody else on the list reviews it.
 8. Giving a folder in `--changed` prints the same list as giving each of its files, in whatever
    order the lines come.
 9. A list of paths that's refused prints no recipients.
 10. A warning never changes who is on the list.
+11. A skipped address is never on the list or in a header, and the list keeps all of its rules among
+    everyone else.
+12. Read as mail, the headers give just the intended addresses, each once. Every marked file has a
+    reviewer in To, or is named on standard error.
+13. Every marked file that has a merger has one in To or Cc, and no person could be dropped from Cc
+    without losing that.
 
 ## Other rules
-- Only the most specific claim that names anyone, with its ties, covers a file. The known gap in
-  ranking stays.
+- Only the most specific claim that names anyone who isn't skipped, with its ties, covers a file.
+  The known gap in ranking stays.
 - The maintainers file has the Linux kernel's format. `N:` and `K:` aren't applied, with a warning.
 - A maintainer (`M:`) and a reviewer (`R:`) cover a file equally. Between two people who would cover
   as much, the earlier section's is picked, and within a section, a maintainer before a reviewer.
-- A mailing list (`L:`) and a status (`S:`) are shown, but own nothing and change no ranking.
+- A mailing list (`L:`) and a status (`S:`) own nothing and change no ranking.
 - One e-mail address, in any case and with or without angle brackets, is one person. They're shown
   by the first line that has the form `Name <address>`, or else by their first line.
 - A line names one person. If it has several addresses, the first in angle brackets is theirs.
-  Someone with no address, such as `Ann <unknown>`, is known by all that's written.
+  If none is in angle brackets, they're mailed at the first, and skipping any of them skips them.
+  Someone with no address, such as `Ann <unknown>`, is known by all that's written, to `--skip` too.
 - An `F:` or `X:` line names one pattern, spaces and all. Its brackets are a set.
 - A submodule is a file, so `F: vendor/lib` claims it and `F: vendor/lib/` doesn't.
 - A tag that's empty or `-` is skipped, as is an unknown tag.
@@ -57,7 +64,22 @@ None.
 - The Marked tab has every marked file. One that's unmarked there keeps its row until the tab is
   left or its search changes.
 - The list doesn't depend on the order of marking, and starts with whoever has the most files. With
-  no marks, nothing is printed. Marks aren't saved.
+  no marks, nothing is printed. Marks and skips aren't saved.
+- A skip is of an address, so skipping a person also skips a mailing list that has their address,
+  and `x` brings back both. `x` does nothing unless a person's row is selected.
+- The warning for an unknown `--skip` follows those of the slips, and isn't given if an input is
+  refused. An ignored section's addresses are known. A second address on an `L:` line isn't.
+- A claim that names a skipped person is an unowned file's cause even if a more specific one names
+  nobody.
+- Two mergers are equals if they would serve as many of the files that still need one. The earlier
+  section and line are taken from the claims on those files.
+- A merger whose address is in Cc anyway, as a mailing list's, is picked before any other.
+- Only the form `Name <address>` gives a name for a header, so `ann@x (Ann)` is printed as `ann@x`.
+  A control character in a name is printed as `�`.
+- What mail couldn't read as one address, such as `ann@`, `a@b@x`, `[ann@x]` or a link, counts as no
+  address in the headers.
+- Standard error goes by To as it's printed, after any move from Cc. It names the files even if both
+  headers are empty.
 - It exits with 2 for input that can't be read, a tag before any title, a malformed pattern, a
   maintainers file with no sections, an `--ignore` that names no section, or a list of paths that's
   refused. It exits with 1 if it can't use the terminal or print, and with 130 after Ctrl-C.
