@@ -22,6 +22,7 @@ data Options {
   maintainers: cli.File,     // a maintainers file in the Linux kernel's format
   changed: cli.FileOrDash?,  // start with the paths in FILE marked
   ignored: List<Text>,       // leave out this section's claims, as for one that claims everything
+  print: Bool,               // print at once, with no screen
 }
 
 Options is cli.Cli {
@@ -144,6 +145,14 @@ fn run_on_screen(atlas: Atlas, edit browser: Browser) -> ui.Ending {
   ending
 }
 
+fn print_recipients(marks: Marks) -> u8 {
+  io.write_stdout(report.printable(marks.lines)) catch e {
+    return io.report(1, "whoreviews: can't print the list: {e}")
+  }
+
+  0
+}
+
 fn main() -> u8 {
   // No path has a NUL byte, so a list that has one is never read as paths.
   claim before tree.written_paths(listing) { not listing.has(0) }
@@ -154,6 +163,8 @@ fn main() -> u8 {
 
   options = cli.read<Options>("whoreviews") catch e { return cli.report(e) }
   (atlas, marks) = load(options) catch e { return io.report(2, "whoreviews: {e.message}") }
+  if options.print { return print_recipients(marks) }
+
   var browser = Browser(atlas, marks)
   ending = run_on_screen(atlas, edit browser) catch e {
     return io.report(1, "whoreviews: can't use the terminal: {e}")
@@ -161,9 +172,5 @@ fn main() -> u8 {
 
   if ending is :interrupted { return 130 }  // as a shell reports Ctrl-C
 
-  io.write_stdout(report.printable(browser.marks.lines)) catch e {
-    return io.report(1, "whoreviews: can't print the list: {e}")
-  }
-
-  0
+  print_recipients(browser.marks.value)
 }

@@ -511,3 +511,48 @@ test "just the slips are warned of, and no warning changes the list" (
   expect warned_lines() == slips and Log.lines.size == slips.size
   expect recipients == recipients_by(mended) and Log.lines.size == slips.size
 }
+
+// Runs the program with --print and no terminal, and returns all of its output.
+fn print_with(options: Str, changed: Str = samples.example_changes) -> Text {
+  run_as_written()
+  Terminal.attached = false
+  Fs.files["changed"] = copy changed.bytes
+  for word in "--print {options}".words() { Env.arguments.push(word) }
+  expect main() == 0
+  Stdout.out.utf8_lossy()
+}
+
+const example_list = """
+  Dana Ruiz <dana@example.org>
+    reviews KESTREL ETHERNET (F: drivers/net/kestrel/)
+    * drivers/net/kestrel/ring.c
+    reviews WIRELESS (F: net/wireless/)
+    * net/wireless/scan.c
+
+  Ann Lindqvist <ann@example.org>
+    maintains NETWORKING (F: net/)
+    * net/ipv4/tcp.c
+    * net/socket.c
+
+  Unowned
+    FLOPPY DRIVER (F: drivers/block/floppy.[ch]) names nobody
+      drivers/block/floppy.c
+
+  {legend}
+  """
+
+test "--print needs no terminal, and prints what q would" {
+  list = if each(true, false) { print_with("") } else { run_with_changed(samples.example_changes) }
+  expect list == example_list and Log.lines.is_empty()
+}
+
+test "--print prints nothing if nothing has changed" {
+  expect print_with("", changed: "") == "" and Log.lines.is_empty()
+}
+
+test "--print prints nothing if an input is refused" {
+  Terminal.attached = false
+  Fs.files["changed"] = copy "net/mesh/\n".bytes
+  Env.arguments.push("--print")
+  expect main() == 2 and Stdout.out.is_empty() and has_logged("list its files")
+}

@@ -5,6 +5,7 @@ import ./tree { FileId, Tree }
 
 pub const example_maintainers: Str = embed "../example/MAINTAINERS"
 pub const example_paths: Str = embed "../example/paths.txt"
+pub const example_changes: Str = embed "../example/changed.txt"
 
 pub fn atlas_of(sections: Str, paths: Str) -> Atlas {
   roster = maintainers.parse(sections) catch _ { panic("the sections are malformed") }
