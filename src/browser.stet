@@ -37,6 +37,7 @@ pub type Browser {
   pub readonly tab: Tab = :folders,
   pub readonly rows: Frozen<List<Row>> = Frozen.of([]),
   pub readonly details: Frozen<List<Line>> = Frozen.of([]),  // These are about the selected row.
+  pub readonly atlas: Frozen<Atlas>,
   pub readonly marks: Frozen<Marks>,
   trails: List<Trail>,  // There's one for each tab.
   earlier_marks: List<Frozen<List<FileId>>> = [],
@@ -44,11 +45,11 @@ pub type Browser {
 
 type Trail { above: List<Level> = [], current: Level }
 
-pub fn Browser.new(atlas: Atlas, take marks: Marks) -> Browser {
+pub fn Browser.new(take atlas: Atlas, take marks: Marks) -> Browser {
   trails =
     Tab.all.map(tab => Trail { current: Level { place: tab.first_place(), title: tab.title } })
-  var browser = Browser { trails, marks: Frozen.of(marks) }
-  browser.list_rows(atlas)
+  var browser = Browser { atlas: Frozen.of(atlas), trails, marks: Frozen.of(marks) }
+  browser.list_rows()
   browser
 }
 
@@ -56,14 +57,16 @@ fn Browser.trail(self) -> edit Trail { @trails[Int(@tab)] }
 
 pub fn Browser.level(self) -> read Level { @trail().current }
 
-fn Browser.list_rows(edit self, atlas: Atlas) {
-  @rows = Frozen.of(places.search(atlas, @marks.files, @level().place, Query(@level().search)))
+fn Browser.list_rows(edit self) {
+  @rows =
+    Frozen.of(places.search(@atlas.value, @marks.files, @level().place, Query(@level().search)))
   if @selected_row() is none { @trail().current.selected = 0 }  // The list has shrunk.
-  @explain_selection(atlas)
+  @explain_selection()
 }
 
-fn Browser.explain_selection(edit self, atlas: Atlas) {
-  @details = Frozen.of(if @selected_row() is some(row) { details.describe(atlas, row) } else { [] })
+fn Browser.explain_selection(edit self) {
+  @details =
+    Frozen.of(if @selected_row() is some(row) { details.describe(@atlas.value, row) } else { [] })
 }
 
 pub fn Browser.titles(self) -> List<Text> {
@@ -73,52 +76,52 @@ pub fn Browser.titles(self) -> List<Text> {
 pub fn Browser.selected_row(self) -> read Row? { @rows.value.get(@level().selected) }
 
 // The selection stops at either end of the list.
-pub fn Browser.select(edit self, atlas: Atlas, at: Int) {
+pub fn Browser.select(edit self, at: Int) {
   if at == @level().selected or not 0 <= at < @rows.value.size { return }
   @trail().current.selected = at
-  @explain_selection(atlas)
+  @explain_selection()
 }
 
-pub fn Browser.descend(edit self, atlas: Atlas) {
+pub fn Browser.descend(edit self) {
   row = @selected_row() else return
   if row.place is :file(_) { return }
   below = Level { place: row.place, title: row.name.trim_suffix("/") }
   edit trail = @trail()
   trail.above.push(replace(edit trail.current, below))
-  @list_rows(atlas)
+  @list_rows()
 }
 
-pub fn Browser.search(edit self, atlas: Atlas, typed: Str) {
+pub fn Browser.search(edit self, typed: Str) {
   if typed == @level().search { return }
   edit level = @trail().current
   level.search = typed
   level.selected = 0
-  @list_rows(atlas)
+  @list_rows()
 }
 
 // Clears the search if there is one, and otherwise goes up a level.
-pub fn Browser.go_back(edit self, atlas: Atlas) {
-  if not @level().search.is_empty() { return @search(atlas, "") }
+pub fn Browser.go_back(edit self) {
+  if not @level().search.is_empty() { return @search("") }
   edit trail = @trail()
   trail.current = trail.above.pop() else return
-  @list_rows(atlas)
+  @list_rows()
 }
 
-pub fn Browser.switch_to(edit self, atlas: Atlas, tab: Tab) {
+pub fn Browser.switch_to(edit self, tab: Tab) {
   @tab = tab
-  @list_rows(atlas)
+  @list_rows()
 }
 
-pub fn Browser.switch_by(edit self, atlas: Atlas, step: Int) {
-  @switch_to(atlas, Tab.all[(Int(@tab) + step).floor_mod(Tab.all.size)])
+pub fn Browser.switch_by(edit self, step: Int) {
+  @switch_to(Tab.all[(Int(@tab) + step).floor_mod(Tab.all.size)])
 }
 
-pub fn Browser.toggle_mark(edit self, atlas: Atlas) {
+pub fn Browser.toggle_mark(edit self) {
   row = @selected_row() else return
-  if row.place.can_be_marked() { @set_marks(@marks.value.toggled(atlas, row.files)) }
+  if row.place.can_be_marked() { @set_marks(@marks.value.toggled(@atlas.value, row.files)) }
 }
 
-pub fn Browser.clear_marks(edit self, atlas: Atlas) { @set_marks(Marks(atlas, [])) }
+pub fn Browser.clear_marks(edit self) { @set_marks(Marks(@atlas.value, [])) }
 
 fn Browser.set_marks(edit self, take marks: Marks) {
   if marks.files == @marks.files { return }
@@ -126,18 +129,18 @@ fn Browser.set_marks(edit self, take marks: Marks) {
   @marks = Frozen.of(marks)
 }
 
-pub fn Browser.undo_marking(edit self, atlas: Atlas) {
+pub fn Browser.undo_marking(edit self) {
   files = @earlier_marks.pop() else return
-  @marks = Frozen.of(Marks(atlas, files.into_owned()))
-  if @level().place is :marked { @add_marked_rows(atlas) }
+  @marks = Frozen.of(Marks(@atlas.value, files.into_owned()))
+  if @level().place is :marked { @add_marked_rows() }
 }
 
 // The rows of unmarked files stay, so that the selection can stay on its file.
-fn Browser.add_marked_rows(edit self, atlas: Atlas) {
+fn Browser.add_marked_rows(edit self) {
   selected = copy @selected_row()?.place
   var files = (@marks.files + @rows.value.flat_map(row => row.files)).sorted()
   files.dedup()
-  @rows = Frozen.of(places.search(atlas, files, :marked, Query(@level().search)))
+  @rows = Frozen.of(places.search(@atlas.value, files, :marked, Query(@level().search)))
   @trail().current.selected = @rows.value.find_where(row => row.place == selected) else 0
-  @explain_selection(atlas)
+  @explain_selection()
 }

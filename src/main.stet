@@ -129,13 +129,13 @@ fn mark_changes(take roster: Maintainers, listed: [Text], changed: [Change]) -> 
 }
 
 // The screen goes to the terminal even if standard output doesn't, so the list can be redirected.
-fn run_on_screen(atlas: Atlas, edit browser: Browser) -> ui.Ending {
+fn run_on_screen(edit browser: Browser) -> ui.Ending {
   // With the mouse off, the terminal can still select an address to copy.
   options = ui.Options { uses_mouse: false, uses_alt: false }
   (ending, received) = terminal.take_over_output(() => {
     terminal.full_screen(time_to_stop, screen => with ScreenIo = screen.io() {
       ui.run(edit browser, options, (edit draft, edit provider) => with ui.View = edit provider {
-        view.show(atlas, edit draft)
+        view.show(edit draft)
       })
     })
   })
@@ -158,7 +158,7 @@ fn main() -> u8 {
   claim before tree.written_paths(listing) { not listing.has(0) }
 
   // Input that's refused opens no screen, and prints no recipients.
-  claim before run_on_screen(_, _) { load returned _ }
+  claim before run_on_screen(_) { load returned _ }
   claim before io.write_stdout(_) { load returned _ }
 
   options = cli.read<Options>("whoreviews") catch e { return cli.report(e) }
@@ -166,7 +166,7 @@ fn main() -> u8 {
   if options.print { return print_recipients(marks) }
 
   var browser = Browser(atlas, marks)
-  ending = run_on_screen(atlas, edit browser) catch e {
+  ending = run_on_screen(edit browser) catch e {
     return io.report(1, "whoreviews: can't use the terminal: {e}")
   }
 

@@ -28,22 +28,22 @@ table Column | title: Str        | width: ui.Length | align: ui.Align {
   note       | "Looked after by" | :weighted(2)     | :left
 }
 
-pub fn show(atlas: Atlas, edit browser: Browser) {
+pub fn show(edit browser: Browser) {
   tab_bar(browser.tab)
   if browser.level().place is :report {
     report_pane(browser.marks.lines)
   } else {
-    panes(atlas, edit browser)
+    panes(edit browser)
   }
 
-  summary(atlas, browser.marks.value)
+  summary(browser.atlas.value, browser.marks.value)
   match browser.mode {
     :browsing => {
-      tab_keys(atlas, edit browser)
-      browsing_keys(atlas, edit browser)
+      tab_keys(edit browser)
+      browsing_keys(edit browser)
       ui.key_help()
     }
-    :typing_search => search_line(atlas, edit browser)
+    :typing_search => search_line(edit browser)
     :reading_help => help_dialog(edit browser)
   }
 }
@@ -73,7 +73,7 @@ fn help_dialog(edit browser: Browser) {
   })
 }
 
-fn search_line(atlas: Atlas, edit browser: Browser) {
+fn search_line(edit browser: Browser) {
   var typed = copy browser.level().search
   ui.row(() => {
     ui.label("/", style_of(:pattern))
@@ -87,18 +87,18 @@ fn search_line(atlas: Atlas, edit browser: Browser) {
     browser.mode = :browsing
   }
 
-  browser.search(atlas, typed)
+  browser.search(typed)
 }
 
 fn is_any_pressed(keys: [Key]) -> Bool { keys.any(key => ui.is_pressed(key)) }
 
-fn tab_keys(atlas: Atlas, edit browser: Browser) {
+fn tab_keys(edit browser: Browser) {
   for tab in Tab.all {
-    if ui.is_pressed(:char(tab.key)) { browser.switch_to(atlas, tab) }
+    if ui.is_pressed(:char(tab.key)) { browser.switch_to(tab) }
   }
 
-  if ui.is_pressed(:tab) { browser.switch_by(atlas, 1) }
-  if ui.is_pressed(:tab, mods: :shift) { browser.switch_by(atlas, -1) }
+  if ui.is_pressed(:tab) { browser.switch_by(1) }
+  if ui.is_pressed(:tab, mods: :shift) { browser.switch_by(-1) }
 }
 
 fn tab_bar(shown: Tab) {
@@ -110,18 +110,18 @@ fn tab_bar(shown: Tab) {
   ui.styled_text(runs, wraps: false)
 }
 
-fn browsing_keys(atlas: Atlas, edit browser: Browser) {
+fn browsing_keys(edit browser: Browser) {
   if ui.is_pressed(:right, help: "open") or is_any_pressed([:enter, :char('l')]) {
-    browser.descend(atlas)
+    browser.descend()
   }
 
   if ui.is_pressed(:left, help: "back") or is_any_pressed([:backspace, :escape, :char('h')]) {
-    browser.go_back(atlas)
+    browser.go_back()
   }
 
-  if ui.is_pressed(:char(' '), help: "mark") { browser.toggle_mark(atlas) }
-  if ui.is_pressed(:char('c')) { browser.clear_marks(atlas) }
-  if ui.is_pressed(:char('u')) { browser.undo_marking(atlas) }
+  if ui.is_pressed(:char(' '), help: "mark") { browser.toggle_mark() }
+  if ui.is_pressed(:char('c')) { browser.clear_marks() }
+  if ui.is_pressed(:char('u')) { browser.undo_marking() }
   if browser.level().place is not :report and ui.is_pressed(:char('/'), help: "find") {
     browser.mode = :typing_search
   }
@@ -130,14 +130,14 @@ fn browsing_keys(atlas: Atlas, edit browser: Browser) {
   if ui.is_pressed(:char('q'), help: "print and quit") { ui.quit() }
 }
 
-fn panes(atlas: Atlas, edit browser: Browser) {
+fn panes(edit browser: Browser) {
   ui.with_size((columns, _) => if columns >= side_by_side_columns {
     ui.row(height: :fill, () => {
-      listing(atlas, edit browser)
+      listing(edit browser)
       details_pane(browser.details.value, width: :percent(42), height: :fill)
     })
   } else {
-    listing(atlas, edit browser)
+    listing(edit browser)
     details_pane(browser.details.value, width: :fill, height: :percent(42))
   })
 }
@@ -180,7 +180,7 @@ fn show_line(line: Line) {
   ui.text(text, style_of(line.tone))
 }
 
-fn listing(atlas: Atlas, edit browser: Browser) {
+fn listing(edit browser: Browser) {
   columns = Column.all.map(column => {
     title = if column is :note and browser.level().place is :people {
       "Looks after"
@@ -206,9 +206,9 @@ fn listing(atlas: Atlas, edit browser: Browser) {
       (row, column) => { cell(rows[row], Column.all[column], browser.marks.value) },
     )
 
-    browser.select(atlas, selected)
-    if ui.is_pressed(:char('j')) { browser.select(atlas, selected + 1) }
-    if ui.is_pressed(:char('k')) { browser.select(atlas, selected - 1) }
+    browser.select(selected)
+    if ui.is_pressed(:char('j')) { browser.select(selected + 1) }
+    if ui.is_pressed(:char('k')) { browser.select(selected - 1) }
   })
 }
 

@@ -7,14 +7,14 @@ const down = "\x1b[B"
 const right = "\x1b[C"
 const left = "\x1b[D"
 
-fn draw(atlas: Atlas, edit browser: Browser, edit session: ui.Session) -> tui.Frame {
-  session.render((edit provider) => with ui.View = edit provider { show(atlas, edit browser) })
+fn draw(edit browser: Browser, edit session: ui.Session) -> tui.Frame {
+  session.render((edit provider) => with ui.View = edit provider { show(edit browser) })
 }
 
 fn type_into(atlas: Atlas, keys: Str, size: (Int, Int) = (80, 30)) -> (Browser, tui.Frame) {
   var browser = Browser(atlas, Marks(atlas, [])), session = ui.Session.new(size)
   session.send_keys(keys, uses_alt: false)
-  frame = draw(atlas, edit browser, edit session)
+  frame = draw(edit browser, edit session)
   (browser, frame)
 }
 
@@ -169,11 +169,11 @@ test "whatever keys are pressed, the report accounts for just the marked files" 
   atlas = samples.example()
   var browser = Browser(atlas, Marks(atlas, []))
   var session = ui.Session.new((columns, 1 + columns / 6))
-  _ = draw(atlas, edit browser, edit session)
+  _ = draw(edit browser, edit session)
   for choice in choices {
     events = session.active_events().filter(event => event is not :key(:char('q'), _))
     session.send_event(events[choice % events.size])
-    _ = draw(atlas, edit browser, edit session)
+    _ = draw(edit browser, edit session)
 
     expect browser.rows.value.is_empty() == (browser.selected_row() is none)
     reported = browser.marks.lines
@@ -206,7 +206,7 @@ test "whatever is marked or undone, the rows and details are up to date" (moves:
   for move in moves {
     selected = copy browser.selected_row()?.name
     session.send_keys(move.keys, uses_alt: false)
-    _ = draw(atlas, edit browser, edit session)
+    _ = draw(edit browser, edit session)
 
     // Only the marked tab has rows to spare, for files that have just been unmarked.
     level = browser.level()
