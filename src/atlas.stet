@@ -37,7 +37,7 @@ pub spec fn cancels(roster: Maintainers, one: Exclusion, path: Str) -> Bool {
 
 pub spec fn has_no_owner(roster: Maintainers, path: Str) -> Bool {
   every id: SectionId, section in roster.sections {
-    ownership.named_by(roster, id).size == 0
+    ownership.available_in(roster, id).size == 0
       or not any_matches(section.includes, path)
       or any_matches(section.excludes, path)
   }
@@ -75,7 +75,7 @@ pub fn Atlas.new(take roster: Maintainers, take tree: Tree) -> Atlas {
 }
 
 pub fn Atlas.is_unowned(self, file: FileId) -> Bool {
-  // Nobody is passed over: any section that claims an unowned file is one that names nobody.
+  // Nobody is passed over: any section that claims an unowned file names nobody who can be asked.
   claim @tree.paths.get(Int(file)) is some(path) and result == has_no_owner(@roster, path)
 
   found = @owners[file]

@@ -22,6 +22,7 @@ data Options {
   maintainers: cli.File,     // a maintainers file in the Linux kernel's format
   changed: cli.FileOrDash?,  // start with the paths in FILE marked
   ignored: List<Text>,       // leave out this section's claims, as for one that claims everything
+  skipped: List<Text>,       // leave out the person or mailing list that has this address
   print: Bool,               // print at once, with no screen
 }
 
@@ -29,7 +30,8 @@ Options is cli.Cli {
   paths as "PATHS",
   maintainers as "MAINTAINERS",
   changed as "-c --changed FILE",
-  ignored as "--ignore TITLE"
+  ignored as "--ignore TITLE",
+  skipped as "--skip ADDRESS"
 }
 
 // How long the program has to finish after a signal such as SIGTERM.
@@ -64,6 +66,13 @@ fn warn_of_slips(file: cli.File, atlas: Atlas) {
   }
 }
 
+fn warn_of_unknown(file: cli.File, roster: Maintainers, skipped: [Text]) {
+  for address in skipped {
+    if roster.has_address(address) { continue }
+    Log.line("whoreviews: warning: {file} has no person or mailing list {address} to skip")
+  }
+}
+
 fn read_maintainers(file: cli.File, ignored: [Text]) -> Maintainers {
   // This is decoded as paths are, so that a pattern that isn't UTF-8 can still match one.
   text = system.decode_file_name(read_input(file.path()))
@@ -93,7 +102,8 @@ fn load(options: Options) -> (Atlas, Marks) {
     fail BadInput { message: "only one of PATHS and --changed can be standard input" }
   }
 
-  roster = read_maintainers(options.maintainers, options.ignored)
+  var roster = read_maintainers(options.maintainers, options.ignored)
+  for address in options.skipped { roster.skip(address) }
   listed = tree.parse_paths(read_listing("PATHS", options.paths))
   changed = if options.changed is some(file) {
     changes.parse(read_listing("--changed", file))
@@ -107,6 +117,7 @@ fn load(options: Options) -> (Atlas, Marks) {
   }
 
   warn_of_slips(options.maintainers, atlas)
+  warn_of_unknown(options.maintainers, atlas.roster, options.skipped)
   (atlas, marks)
 }
 

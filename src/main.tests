@@ -556,3 +556,40 @@ test "--print prints nothing if an input is refused" {
   Env.arguments.push("--print")
   expect main() == 2 and Stdout.out.is_empty() and has_logged("list its files")
 }
+
+const ring = "drivers/net/kestrel/ring.c"
+
+test "a skipped person's file goes to their colleague" {
+  expect print_with("--skip CHEN@example.org", ring) == """
+    Dana Ruiz <dana@example.org>
+      reviews KESTREL ETHERNET (F: drivers/net/kestrel/)
+      * {ring}
+
+    {legend}
+    """
+  expect Log.lines.is_empty()
+}
+
+test "with no colleague left, a file goes to the next claim that names someone" {
+  expect print_with("--skip CHEN@example.org --skip dana@example.org", ring) == """
+    Ann Lindqvist <ann@example.org>
+      maintains NETWORKING (F: drivers/net/)
+      * {ring}
+
+    {legend}
+    """
+}
+
+test "a file with nobody left is unowned, and an exclusion still holds" {
+  expect print_with("--skip bo@example.org --skip dana@example.org", "net/wireless/scan.c") == """
+    Unowned
+      WIRELESS (F: net/wireless/) names only skipped people
+        net/wireless/scan.c
+
+    """
+}
+
+test "only an address that the maintainers file doesn't have is warned of" {
+  expect print_with("--skip zed@example.org --skip NET@lists.example.org") == example_list
+  expect Log.lines.size == 1 and has_logged("zed@example.org")
+}

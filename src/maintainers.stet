@@ -6,8 +6,15 @@ import ./slips { Slip }
 pub type PersonId = index of Maintainers.people
 pub type SectionId = index of Maintainers.sections
 
-// `address` is what goes in an e-mail's header, and `name` is the short form for the screen.
-pub data Person { name: Text, address: Text }
+// `address` is how the list shows them, and `name` is the short form for the screen.
+pub data Person {
+  name: Text,
+  address: Text,
+  // Their e-mail address as it's compared, or all that's written if they have none.
+  key: Text,
+  // The rest of their line's addresses, if it doesn't say which one is theirs.
+  other_keys: List<Text> = [],
+}
 
 pub table Role | verb: Str {
   maintainer   | "maintains"
@@ -43,6 +50,8 @@ pub data Maintainers {
   people: List<Person> = [],
   doubts: List<Doubt> = [],
   suspects: List<Suspect> = [],
+  // The keys of the people and mailing lists that mustn't be asked.
+  skipped: Set<Text> = Set(),
 }
 
 pub table Problem | message: LogLine {
@@ -83,6 +92,28 @@ pub fn Maintainers.ignore(edit self, title: Str) -> Bool {
   @suspects.retain(suspect => not (suspect.section is some(id) and ignored.has(id)))
   not ignored.is_empty()
 }
+
+pub fn Maintainers.skip(edit self, address: Str) { @skipped.add(unicode.name_key(address)) }
+
+pub fn Maintainers.is_skipped(self, id: PersonId) -> Bool {
+  person = @people.get(Int(id)) else return false
+  @skipped.has(person.key) or person.other_keys.any(key => @skipped.has(key))
+}
+
+// Everyone that the section names who can be asked.
+pub fn Maintainers.available(self, section: SectionId) -> List<PersonId> {
+  @sections[section].people().filter(person => not @is_skipped(person))
+}
+
+// Whether skipping this address would skip a person or a mailing list.
+pub fn Maintainers.has_address(self, address: Str) -> Bool {
+  key = unicode.name_key(address)
+  @people.any(person => person.key == key or person.other_keys.has(key))
+    or @sections.any(section => section.mailing_lists.any(line => list_key(line) == key))
+}
+
+// A mailing list is known by its line's first address.
+fn list_key(line: Str) -> Text? { unicode.name_key(try emails_in(line).first()) }
 
 type Reader {
   found: Maintainers = Maintainers {},
@@ -259,12 +290,18 @@ fn find_email(written: Str) -> Str? {
 
 // Only `Name <address>` says which part is the name, so any other form is shown as it was written.
 fn Person.new(written: Str, found: Str?) -> Person {
-  as_written = Person { name: written, address: written }
+  emails = if found is some(email) { [email] } else { emails_in(written) }
+  keys = emails.map(email => unicode.name_key(email))
+  as_written = match keys {
+    [] => Person { name: written, address: written, key: unicode.name_key(written) }
+    [key, ..] => Person { name: written, address: written, key, other_keys: copy keys[1..] }
+  }
+
   email = found else return as_written
   (before, some(_)) = written.cut_text("<{email}>") else return as_written
   name = before.trim().trim_chars("\"")
-  if name.is_empty() { return Person { name: email, address: email } }
-  Person { name, address: "{before.trim()} <{email}>" }
+  if name.is_empty() { return Person { ..as_written, name: email, address: email } }
+  Person { ..as_written, name, address: "{before.trim()} <{email}>" }
 }
 
 fn Person.has_name(self) -> Bool { @name != @address }

@@ -57,8 +57,13 @@ test "one address is one person, however it's written" {
     M: ann@example.org
     R: <ann@example.org>
     """)
-  expect found.people
-    == [Person { name: "Ann B. Cole", address: `"Ann B. Cole" <ann@example.org>` }]
+  expect found.people == [
+    Person {
+      name: "Ann B. Cole",
+      address: `"Ann B. Cole" <ann@example.org>`,
+      key: "ann@example.org",
+    },
+  ]
   expect found.sections.all(
     section => section.maintainers.size == 1 and section.reviewers.is_empty()
   )
@@ -66,7 +71,7 @@ test "one address is one person, however it's written" {
 
 test "a name that's only given later is still shown" {
   found = parse("A\nM: ann@x\nB\nM: Ann <ann@x>\nC\nM: Annie <ann@x>")
-  expect found.people == [Person { name: "Ann", address: "Ann <ann@x>" }]
+  expect found.people == [Person { name: "Ann", address: "Ann <ann@x>", key: "ann@x" }]
 }
 
 test "namesakes, and people with no address, are kept apart" {
@@ -276,4 +281,26 @@ test "ignoring a title drops the claims of its sections, and nothing else" {
   expect found.sections[1].excludes.size == 1
   expect found.sections.map(section => section.people())
     == before.sections.map(section => section.people())
+}
+
+test "a person is skipped by their address, however it's written" (
+  mention: Mention,
+  skip: Mailbox,
+) {
+  var found = parse("A\nM: {mention.written()}")
+  found.skip(skip.email.upper_ascii())
+  is_theirs = mention.known_by() == skip.email
+  expect found.is_skipped(found.sections[0].maintainers[0]) == is_theirs
+  expect found.has_address(skip.email) == is_theirs
+}
+
+test "a line that doesn't say which address is theirs is skipped by any of them" {
+  var found = parse("A\nM: a@x, B@x\nM: Cy <cy@x>, b@x")
+  found.skip(each("a@x", "b@x"))
+  expect found.sections[0].people().map(person => found.is_skipped(person)) == [true, false]
+}
+
+test "a mailing list is known by its line's first address" {
+  found = parse("A\nL: Dev <Dev@x> (ask owner@x)\nL: none")
+  expect found.has_address("dev@X") and not found.has_address(each("owner@x", "none", ""))
 }

@@ -10,7 +10,7 @@ pub data Exclusion { section: SectionId, pattern: Size }
 pub data Ownership {
   // Every claim that stands, with the most specific first.
   claims: List<Claim>,
-  // The most specific of those whose sections name someone. There are several if they tie.
+  // The most specific of those that name someone who isn't skipped. There are several if they tie.
   leading: List<Claim>,
   // The people behind the leading claims. The file is unowned if there are none.
   reviewers: List<PersonId>,
@@ -26,6 +26,12 @@ pub spec fn named_by(roster: Maintainers, section: SectionId) -> [PersonId] {
   }
 }
 
+// Reviewers are found as if a skipped person's lines weren't there, so below, a section only counts
+// as naming these.
+pub spec fn available_in(roster: Maintainers, section: SectionId) -> [PersonId] {
+  named_by(roster, section).filter(person => not roster.is_skipped(person))
+}
+
 spec fn rank(roster: Maintainers, one: Claim) -> Specificity {
   section = roster.sections.get(Int(one.section)) else return Specificity {}
   if section.includes.get(one.pattern) is some(found) { found.specificity } else { Specificity {} }
@@ -38,8 +44,8 @@ spec fn is_ranked(roster: Maintainers, claims: [Claim]) -> Bool {
 }
 
 spec fn leads(roster: Maintainers, claims: [Claim], one: Claim) -> Bool {
-  named_by(roster, one.section).size > 0 and every other in claims {
-    named_by(roster, other.section).size == 0 or rank(roster, other) <= rank(roster, one)
+  available_in(roster, one.section).size > 0 and every other in claims {
+    available_in(roster, other.section).size == 0 or rank(roster, other) <= rank(roster, one)
   }
 }
 
@@ -51,13 +57,14 @@ pub spec fn Ownership.follows_from_claims(self, roster: Maintainers) -> Bool {
     and (every one in @claims { @leading.has(one) == leads(roster, @claims, one) })
     // The reviewers are exactly the people behind the leading claims.
     and (every one in @leading {
-      every person in named_by(roster, one.section) { @reviewers.has(person) }
+      every person in available_in(roster, one.section) { @reviewers.has(person) }
     })
     and (every person in @reviewers {
-      any one in @leading { named_by(roster, one.section).has(person) }
+      any one in @leading { available_in(roster, one.section).has(person) }
     })
     // A file that someone looks after is never called unowned.
-    and (@reviewers.size == 0) == every one in @claims { named_by(roster, one.section).size == 0 }
+    and (@reviewers.size == 0)
+      == every one in @claims { available_in(roster, one.section).size == 0 }
 }
 
 pub fn Claim.specificity(self, roster: Maintainers) -> read Specificity {
@@ -87,7 +94,7 @@ pub fn decide(roster: Maintainers, matched: [Claim], exclusions: [Exclusion]) ->
   leading = leaders(roster, claims)
   reviewers = people_behind(roster, leading)
   prove if not leading.is_empty() {
-    leading.has(leading[0]) and reviewers.has(named_by(roster, leading[0].section)[0])
+    leading.has(leading[0]) and reviewers.has(available_in(roster, leading[0].section)[0])
   }
 
   Ownership {
@@ -102,23 +109,24 @@ pub fn decide(roster: Maintainers, matched: [Claim], exclusions: [Exclusion]) ->
 
 // Returns the claim that makes this person a reviewer of the file.
 pub fn Ownership.reason_for(self, roster: Maintainers, person: PersonId) -> Claim? {
-  claim (result is not none) == any one in @leading { named_by(roster, one.section).has(person) }
+  claim (result is not none)
+    == any one in @leading { available_in(roster, one.section).has(person) }
   claim if result is some(reason) {
-    @leading.has(reason) and named_by(roster, reason.section).has(person)
+    @leading.has(reason) and available_in(roster, reason.section).has(person)
   }
 
-  @leading.first_where(one => roster.sections[one.section].people().has(person))
+  @leading.first_where(one => roster.available(one.section).has(person))
 }
 
 fn leaders(roster: Maintainers, claims: [Claim]) -> List<Claim> {
   proved require is_ranked(roster, claims)
   claim every one in result { claims.has(one) }
   claim every one in claims { result.has(one) == leads(roster, claims, one) }
-  claim result.is_empty() == every one in claims { named_by(roster, one.section).size == 0 }
+  claim result.is_empty() == every one in claims { available_in(roster, one.section).size == 0 }
 
-  staffed = claims.filter(one => not roster.sections[one.section].people().is_empty())
+  staffed = claims.filter(one => not roster.available(one.section).is_empty())
   best = staffed.first() else return []
-  prove claims.has(best) and named_by(roster, best.section).size > 0
+  prove claims.has(best) and available_in(roster, best.section).size > 0
   prove every one in staffed { rank(roster, one) <= rank(roster, best) }
   found = staffed.filter(one => one.specificity(roster) >= best.specificity(roster))
   prove found.has(best)
@@ -127,16 +135,16 @@ fn leaders(roster: Maintainers, claims: [Claim]) -> List<Claim> {
 
 fn people_behind(roster: Maintainers, claims: [Claim]) -> List<PersonId> {
   claim every one in claims {
-    every person in named_by(roster, one.section) { result.has(person) }
+    every person in available_in(roster, one.section) { result.has(person) }
   }
 
   claim every person in result {
-    any one in claims { named_by(roster, one.section).has(person) }
+    any one in claims { available_in(roster, one.section).has(person) }
   }
 
   var people = List<PersonId>()
   for one in claims {
-    for person in roster.sections[one.section].people() { people.push_unique(person) }
+    for person in roster.available(one.section) { people.push_unique(person) }
   }
 
   people

@@ -10,7 +10,7 @@ pub data Duty { file: FileId, reason: Claim, role: Role, is_starred: Bool }
 
 pub data Entry { person: PersonId, duties: List<Duty> }
 
-pub type Cause = names_nobody(Claim) | excluded(Exclusion) | unclaimed
+pub type Cause = all_skipped(Claim) | names_nobody(Claim) | excluded(Exclusion) | unclaimed
 
 spec fn has_role(roster: Maintainers, reason: Claim, person: PersonId, role: Role) -> Bool {
   section = roster.sections.get(Int(reason.section)) else return false
@@ -21,7 +21,7 @@ spec fn has_role(roster: Maintainers, reason: Claim, person: PersonId, role: Rol
 }
 
 // The cited pattern matches the file, its section doesn't exclude the file and names the person in
-// that role, and no claim that names anyone outranks it.
+// that role, and no claim that names anyone available outranks it.
 spec fn has_true_reason(atlas: Atlas, person: PersonId, duty: Duty) -> Bool {
   path = atlas.tree.paths.get(Int(duty.file)) else return false
   stands(atlas.roster, duty.reason, path)
@@ -75,6 +75,9 @@ fn find_duty(atlas: Atlas, listed: Set<PersonId>, person: PersonId, file: FileId
 pub fn why_unowned(atlas: Atlas, file: FileId) -> Cause {
   require atlas.is_unowned(file)
   claim atlas.tree.paths.get(Int(file)) is some(path) and match result {
+    :all_skipped(one) => stands(atlas.roster, one, path)
+      and named_by(atlas.roster, one.section).size > 0
+      and every person in named_by(atlas.roster, one.section) { atlas.roster.is_skipped(person) }
     :names_nobody(one) =>
       stands(atlas.roster, one, path) and named_by(atlas.roster, one.section).size == 0
     :excluded(exclusion) => cancels(atlas.roster, exclusion, path)
@@ -83,6 +86,9 @@ pub fn why_unowned(atlas: Atlas, file: FileId) -> Cause {
 
   owners = atlas.owners[file]
   proof no_match_means_unclaimed(atlas.roster, atlas.tree.paths[file], owners)
+  staffed =
+    owners.claims.first_where(one => not atlas.roster.sections[one.section].people().is_empty())
+  if staffed is some(best) { return :all_skipped(best) }
   if owners.claims.first() is some(best) { return :names_nobody(best) }
   if owners.exclusions.first() is some(exclusion) { :excluded(exclusion) } else { :unclaimed }
 }

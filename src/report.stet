@@ -60,6 +60,7 @@ fn describe_unowned(atlas: Atlas, files: [FileId]) -> List<Line> {
 
 pub fn why_unowned(atlas: Atlas, file: FileId) -> Text {
   match reasons.why_unowned(atlas, file) {
+    :all_skipped(best) => "{cite_claim(atlas, best)} names only skipped people"
     :names_nobody(best) => "{cite_claim(atlas, best)} names nobody"
     :excluded(exclusion) => "excluded from {cite_exclusion(atlas, exclusion)}"
     :unclaimed => "claimed by no section"

@@ -69,6 +69,11 @@ test "each unowned file has its cause" {
     """
 }
 
+test "a skipped person is the cause even if a more specific claim names nobody" {
+  atlas = samples.atlas_of("A\nM: ann\nF: a/\nB\nF: a/b\nC\nR: ann\nF: */", "a/b", skipped: "ann")
+  expect report_on(atlas, "a") == "Unowned\n  A (F: a/) names only skipped people\n    a/b\n"
+}
+
 test "a name or a path can't control the terminal or add a line" {
   atlas = samples.atlas_of("A\nM: ann\x1b[2J\nF: a/", `"a/b\nc"`)
   expect report_on(atlas, "a").starts_with("ann�[2J\n  maintains A (F: a/)\n  * a/b�c\n")
@@ -82,6 +87,10 @@ fn model_reason(sections: [SmallSection], person: Who, path: Str) -> Text {
 }
 
 fn model_cause(sections: [SmallSection], path: Str) -> Text {
+  if samples.model_leading(sections, path) is [(at, glob), ..] {
+    return "{small_title(at)} (F: {glob.text}) names only skipped people"
+  }
+
   if samples.model_claims(sections, path) is [(at, glob), ..] {
     return "{small_title(at)} (F: {glob.text}) names nobody"
   }
@@ -108,7 +117,8 @@ fn model_paragraph(title: Str, lines: [(Text, Text)]) -> Text {
 }
 
 // Many lists are right, so this takes the names from the program, and works out all the rest.
-fn model_report(sections: [SmallSection], marked: [Text], listed: [Who]) -> Text {
+fn model_report(written: [SmallSection], skipped: [Who], marked: [Text], listed: [Who]) -> Text {
+  sections = samples.without(written, skipped)
   var paragraphs = List<Text>(), sizes = List<Int>()
   for person in listed {
     theirs = marked.filter(path => model_reviewers(sections, path).has(person.name))
@@ -128,7 +138,7 @@ fn model_report(sections: [SmallSection], marked: [Text], listed: [Who]) -> Text
   )
   expect uncovered.all(path => model_reviewers(sections, path).is_empty())
   if not uncovered.is_empty() {
-    causes = uncovered.map(path => (model_cause(sections, path), "  {path}"))
+    causes = uncovered.map(path => (model_cause(written, path), "  {path}"))
     paragraphs.push(model_paragraph("Unowned", causes))
   }
 
@@ -139,13 +149,16 @@ fn model_report(sections: [SmallSection], marked: [Text], listed: [Who]) -> Text
   paragraphs.join("\n")
 }
 
-test "the printed list agrees with a model, however the files are marked" (
+test "the printed list agrees with a model, whatever is marked and whoever is skipped" (
   sections: List<SmallSection>,
   is_marked: [Bool; 5],
+  drawn: samples.FewPeople,
 ) {
-  atlas = samples.small_atlas(sections)
+  skipped = each(List<Who>(), drawn)
+  atlas = samples.small_atlas(sections, skipped)
   files = atlas.tree.starting_with("").filter(file => is_marked[Int(file)])
   printed = printable(Marks(atlas, files.reversed() + files).lines)
   listed = printed.lines().filter_map(line => Who.from_name(line))
-  expect printed == model_report(sections, files.map(file => atlas.tree.paths[file]), listed)
+  expect printed
+    == model_report(sections, skipped, files.map(file => atlas.tree.paths[file]), listed)
 }

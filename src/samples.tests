@@ -7,8 +7,9 @@ pub const example_maintainers: Str = embed "../example/MAINTAINERS"
 pub const example_paths: Str = embed "../example/paths.txt"
 pub const example_changes: Str = embed "../example/changed.txt"
 
-pub fn atlas_of(sections: Str, paths: Str) -> Atlas {
-  roster = maintainers.parse(sections) catch _ { panic("the sections are malformed") }
+pub fn atlas_of(sections: Str, paths: Str, skipped: Str = "") -> Atlas {
+  var roster = maintainers.parse(sections) catch _ { panic("the sections are malformed") }
+  for address in skipped.words() { roster.skip(address) }
   Atlas.new(roster, Tree.new(tree.parse_paths(paths)))
 }
 
@@ -62,7 +63,7 @@ pub fn small_title(at: Int) -> Text {
   if at % 2 == 0 { "{at}" } else { "X:Y BUS {at}" }
 }
 
-pub fn small_atlas(sections: [SmallSection]) -> Atlas {
+pub fn small_atlas(sections: [SmallSection], skipped: [Who] = []) -> Atlas {
   var text = ""
   for at, section in sections {
     text.add("{small_title(at)}\nS: Maintained\n")
@@ -72,7 +73,16 @@ pub fn small_atlas(sections: [SmallSection]) -> Atlas {
     for glob in section.includes { text.add("F: {glob.text}\n") }
   }
 
-  atlas_of(text, small_paths.join("\n"))
+  atlas_of(text, small_paths.join("\n"), skipped.map(person => person.name).join(" "))
+}
+
+// The sections as they'd be if these people's lines weren't there.
+pub fn without(sections: [SmallSection], skipped: [Who]) -> List<SmallSection> {
+  sections.map(section => SmallSection {
+    ..section,
+    maintainers: section.maintainers.filter(person => not skipped.has(person)),
+    reviewers: section.reviewers.filter(person => not skipped.has(person)),
+  })
 }
 
 // Returns each claim's section and pattern, with the most specific first.

@@ -54,6 +54,9 @@ pub fn pick(atlas: Atlas, marked: [FileId]) -> Shortlist {
     }
   }
 
+  // Nobody who's skipped is on the list.
+  claim every recipient in result.recipients { not atlas.roster.is_skipped(recipient.person) }
+
   // Everyone on the list has all of the marked files that they review.
   claim every recipient in result.recipients {
     every file in marked {
