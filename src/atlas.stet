@@ -1,4 +1,4 @@
-// Who looks after each file in the tree. It's worked out once, so that browsing only looks it up.
+// Who looks after each file in the tree. It's worked out ahead, so that browsing only looks it up.
 part proofs/atlas
 
 import ./maintainers { Maintainers, PersonId, SectionId }
@@ -72,6 +72,14 @@ pub fn Atlas.new(take roster: Maintainers, take tree: Tree) -> Atlas {
   }
 
   Atlas { roster, tree, owners, files_of, sections_of }
+}
+
+// Skips this person, or brings them back. That changes no claim, so no pattern is matched again.
+pub fn Atlas.toggle_skip(edit self, person: PersonId) {
+  claim @roster.is_skipped(person) != (old @roster).is_skipped(person)
+
+  @roster.toggle_skip(person)
+  for edit owners in @owners.items { owners.find_reviewers(@roster) }
 }
 
 pub fn Atlas.is_unowned(self, file: FileId) -> Bool {

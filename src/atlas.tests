@@ -34,3 +34,21 @@ test "the atlas agrees with a model" (sections: List<samples.SmallSection>) {
     }
   }
 }
+
+test "skipping and bringing back give the reviewers of a file without those people's lines" (
+  sections: List<samples.SmallSection>,
+  toggled: List<samples.Who>,
+) {
+  var atlas = samples.small_atlas(sections)
+  for who in toggled {
+    at = atlas.roster.people.find_where(person => person.name == who.name) else continue
+    atlas.toggle_skip(PersonId.at(atlas.roster.people, at))
+  }
+
+  skipped = samples.Who.all.filter(who => toggled.count(other => other == who) % 2 == 1)
+  expect atlas.owners == samples.small_atlas(sections, skipped).owners
+  left = samples.without(sections, skipped)
+  for path in atlas.tree.paths {
+    expect Set.of(reviewers_of(atlas, path)) == samples.model_reviewers(left, path)
+  }
+}

@@ -144,3 +144,11 @@ fn Browser.add_marked_rows(edit self) {
   @trail().current.selected = @rows.value.find_where(row => row.place == selected) else 0
   @explain_selection()
 }
+
+// This isn't a change to the marks, so it's neither cleared nor undone with them.
+pub fn Browser.toggle_skip(edit self) {
+  some(:person(person)) = copy @selected_row()?.place else return
+  @atlas.edit_value(atlas => atlas.toggle_skip(person))
+  @marks = Frozen.of(Marks(@atlas.value, copy @marks.files))
+  @list_rows()
+}

@@ -17,6 +17,10 @@ pub fn describe(atlas: Atlas, row: Row) -> List<Line> {
   }
 }
 
+fn address_of(atlas: Atlas, person: PersonId) -> Text {
+  places.noting_skip(atlas.roster.people[person].address, atlas.roster.is_skipped(person))
+}
+
 fn describe_file(atlas: Atlas, file: FileId) -> List<Line> {
   owners = atlas.owners[file]
   var lines: List<Line> = [Line(:heading, atlas.tree.paths[file])]
@@ -31,11 +35,11 @@ fn describe_file(atlas: Atlas, file: FileId) -> List<Line> {
     lines.push(Line(:pattern, "{rank}. {report.cite_claim(atlas, one)}"))
     people = atlas.roster.sections[one.section].people()
     if owners.leading.has(one) {
-      for person in people {
-        lines.push(Line(:plain, "   {atlas.roster.people[person].address}"))
-      }
+      for person in people { lines.push(Line(:plain, "   {address_of(atlas, person)}")) }
     } else if people.is_empty() {
       lines.push(Line(:muted, "   names nobody"))
+    } else if atlas.roster.available(one.section).is_empty() {
+      lines.push(Line(:muted, "   {places.names_of(atlas, people)}"))
     } else {
       lines.push(Line(:muted, "   outranked: {places.names_of(atlas, people)}"))
     }
@@ -82,9 +86,12 @@ fn describe_subsystem(atlas: Atlas, id: SectionId) -> List<Line> {
   status = if section.status.is_empty() { "" } else { " ({section.status})" }
   var lines: List<Line> = [Line(:heading, section.title + status)]
   if section.people().is_empty() { lines.push(Line(:warning, "This section names nobody.")) }
-  lines += section.maintainers.map(one => Line(:plain, "M: {atlas.roster.people[one].address}"))
-  lines += section.reviewers.map(one => Line(:plain, "R: {atlas.roster.people[one].address}"))
-  lines += section.mailing_lists.map(list => Line(:plain, "L: {list}"))
+  lines += section.maintainers.map(one => Line(:plain, "M: {address_of(atlas, one)}"))
+  lines += section.reviewers.map(one => Line(:plain, "R: {address_of(atlas, one)}"))
+  lines += section.mailing_lists.map(list => {
+    Line(:plain, "L: {places.noting_skip(list, atlas.roster.is_list_skipped(list))}")
+  })
+
   lines += section.includes.map(pattern => pattern_line(atlas, "F", pattern))
   lines += section.excludes.map(pattern => pattern_line(atlas, "X", pattern))
   lines + section.unapplied.map(line => Line(:muted, "{line} (not applied)"))
@@ -99,7 +106,7 @@ fn pattern_line(atlas: Atlas, tag: Str, pattern: Pattern) -> Line {
 fn describe_person(atlas: Atlas, person: PersonId, files: [FileId]) -> List<Line> {
   reviewed = files.count(file => atlas.owners[file].reviewers.has(person))
   var lines: List<Line> = [
-    Line(:heading, atlas.roster.people[person].address),
+    Line(:heading, address_of(atlas, person)),
     Line(
       :muted,
       "Claims {files.size.with_noun("file")}, and ranks first for {reviewed.with_commas()}.",

@@ -56,3 +56,21 @@ test "the ranks on the screen agree with a model" (sections: List<samples.SmallS
     expect shown.map(line => line.text) == expected
   }
 }
+
+test "skipped people and mailing lists stay, and are shown as skipped" {
+  sections = "A\nM: ann@x\nF: a/b\nB\nM: bo@x\nR: cy@x\nL: dev@x\nF: a/\nC\nM: bo@x\nR: di@x\nF: */"
+  atlas = samples.atlas_of(sections, "a/b", skipped: "ann@x bo@x dev@x")
+  expect report.printable(describe_file(atlas, samples.files(atlas, "a/b")[0])) == """
+    a/b
+    1. A (F: a/b)
+       ann@x (skipped)
+    2. B (F: a/)
+       bo@x (skipped)
+       cy@x
+    3. C (F: */)
+       outranked: bo@x (skipped), di@x
+
+    """
+  expect report.printable(describe_subsystem(atlas, SectionId.at(atlas.roster.sections, 1)))
+    .starts_with("B\nM: bo@x (skipped)\nR: cy@x\nL: dev@x (skipped)\n")
+}

@@ -593,3 +593,9 @@ test "only an address that the maintainers file doesn't have is warned of" {
   expect print_with("--skip zed@example.org --skip NET@lists.example.org") == example_list
   expect Log.lines.size == 1 and has_logged("zed@example.org")
 }
+
+test "x brings back someone whom --skip left out" {
+  Env.arguments.extend(["--skip", "dana@example.org"])
+  Stdin.after(500ms, "3jjjx")
+  expect run_with_changed(samples.example_changes) == example_list
+}

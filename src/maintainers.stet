@@ -95,9 +95,26 @@ pub fn Maintainers.ignore(edit self, title: Str) -> Bool {
 
 pub fn Maintainers.skip(edit self, address: Str) { @skipped.add(unicode.name_key(address)) }
 
+// Skips this person, or brings them back.
+pub fn Maintainers.toggle_skip(edit self, id: PersonId) {
+  claim @is_skipped(id) != (old self).is_skipped(id)
+  claim identical(@sections, old @sections) and identical(@people, old @people)
+
+  person = @people[id]
+  if @is_skipped(id) {
+    @skipped.retain(key => key != person.key and not person.other_keys.has(key))
+  } else {
+    @skipped.add(person.key)
+  }
+}
+
 pub fn Maintainers.is_skipped(self, id: PersonId) -> Bool {
   person = @people.get(Int(id)) else return false
   @skipped.has(person.key) or person.other_keys.any(key => @skipped.has(key))
+}
+
+pub fn Maintainers.is_list_skipped(self, line: Str) -> Bool {
+  list_key(line) is some(key) and @skipped.has(key)
 }
 
 // Everyone that the section names who can be asked.

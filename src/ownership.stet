@@ -91,20 +91,33 @@ pub fn decide(roster: Maintainers, matched: [Claim], exclusions: [Exclusion]) ->
 
   var claims = matched.filter(one => exclusions.all(exclusion => exclusion.section != one.section))
   claims.sort_with((a, b) => a.specificity(roster) > b.specificity(roster))
-  leading = leaders(roster, claims)
+  var found = Ownership {
+    claims,
+    leading: [],
+    reviewers: [],
+    exclusions: exclusions.filter(
+      exclusion => matched.any(one => one.section == exclusion.section)
+    ),
+  }
+
+  found.find_reviewers(roster)
+  found
+}
+
+// This has to be done again whenever someone is skipped or brought back.
+pub fn Ownership.find_reviewers(edit self, roster: Maintainers) {
+  proved require is_ranked(roster, @claims)
+  claim @claims == old @claims and @exclusions == old @exclusions
+  claim @follows_from_claims(roster)
+
+  leading = leaders(roster, @claims)
   reviewers = people_behind(roster, leading)
   prove if not leading.is_empty() {
     leading.has(leading[0]) and reviewers.has(available_in(roster, leading[0].section)[0])
   }
 
-  Ownership {
-    claims,
-    leading,
-    reviewers,
-    exclusions: exclusions.filter(
-      exclusion => matched.any(one => one.section == exclusion.section)
-    ),
-  }
+  @leading = leading
+  @reviewers = reviewers
 }
 
 // Returns the claim that makes this person a reviewer of the file.

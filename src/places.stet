@@ -77,7 +77,8 @@ fn subsystem_row(atlas: Atlas, id: SectionId) -> Row {
 
 fn person_row(atlas: Atlas, id: PersonId) -> Row {
   titles = atlas.sections_of[id].map(section => atlas.roster.sections[section].title).join(", ")
-  Row(atlas, :person(id), atlas.roster.people[id].name, titles, atlas.files_of_person(id))
+  note = if atlas.roster.is_skipped(id) { "skipped: {titles}" } else { titles }
+  Row(atlas, :person(id), atlas.roster.people[id].name, note, atlas.files_of_person(id))
 }
 
 fn files_below(atlas: Atlas, scope: Scope, folder: Str) -> List<FileId> {
@@ -124,5 +125,11 @@ fn leaders_note(atlas: Atlas, files: [FileId]) -> Text {
 
 pub fn names_of(atlas: Atlas, people: [PersonId]) -> Text {
   if people.is_empty() { return "nobody" }
-  people.map(person => atlas.roster.people[person].name).join(", ")
+  people
+    .map(person => noting_skip(atlas.roster.people[person].name, atlas.roster.is_skipped(person)))
+    .join(", ")
+}
+
+pub fn noting_skip(name: Str, is_skipped: Bool) -> Text {
+  if is_skipped { "{name} (skipped)" } else { name }
 }

@@ -58,6 +58,7 @@ const help_text = """
   Space        mark or unmark a file, or a whole folder
   c            clear the marks
   u            undo the last change to the marks
+  x            in People, skip a person or bring them back
   q            quit, and print the recipients
   Ctrl-C       quit, and print nothing
   """
@@ -122,6 +123,10 @@ fn browsing_keys(edit browser: Browser) {
   if ui.is_pressed(:char(' '), help: "mark") { browser.toggle_mark() }
   if ui.is_pressed(:char('c')) { browser.clear_marks() }
   if ui.is_pressed(:char('u')) { browser.undo_marking() }
+  if browser.level().place is :people and ui.is_pressed(:char('x'), help: "skip") {
+    browser.toggle_skip()
+  }
+
   if browser.level().place is not :report and ui.is_pressed(:char('/'), help: "find") {
     browser.mode = :typing_search
   }
@@ -165,7 +170,8 @@ fn why_empty(level: Level) -> Str {
   if not level.search.is_blank() { return "Nothing matches." }
   match level.place {
     :marked => nothing_marked
-    :folder(:unowned, _) => "Every file has a reviewer."
+    :folder(:unowned, "") => "Every file has a reviewer."
+    :folder(:unowned, _) => "Every file in this folder has a reviewer."
     :subsystem(_) => "This section claims no file in the tree."
     else => "There's nothing here."
   }

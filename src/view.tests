@@ -155,8 +155,42 @@ test "going back returns to a search, and then clears it" {
 }
 
 test "the help lists the keys, and closing it does nothing else" {
-  expect screen_after("?").contains("undo")
+  expect screen_after("?").contains("undo") and screen_after("?").contains("x in People, skip")
   expect screen_after("\r? {each("?", "q", "\x1b")}") == screen_after("\r")
+}
+
+const mark_scan = "/scan\r "
+const skip_bo_and_dana = "3jxjjx"
+
+test "x skips the selected person, and brings them back" {
+  expect screen_after("3jjjx").contains("Dana Ruiz 7 skipped: KESTREL")
+  expect screen_after("3jjjx").contains("Dana Ruiz <dana@example.org> (skipped)")
+  expect screen_after("3/dana\rx").contains("Dana Ruiz 7 skipped")
+  expect screen_after("3jjjxx") == screen_after("3jjj")
+}
+
+test "x does nothing unless a person is selected" {
+  keys = each("1", "2", "3\r", "3/zzz\r", "4", "5", "6")
+  expect screen_after("{keys}x3") == screen_after("{keys}3")
+}
+
+test "every tab follows a skip at once" {
+  keys = mark_scan + skip_bo_and_dana
+  expect screen_after(keys).contains("1 marked, 1 unowned")
+  expect screen_after(keys + each("1", "5")).contains("scan.c 1 nobody")
+  expect screen_after("{keys}2").contains("WIRELESS 4 2 Bo Okafor (skipped)")
+  expect names_after("{keys}4/wireless") == "net/wireless/core.c, net/wireless/scan.c"
+  expect screen_after("{keys}6").contains("(F: net/wireless/) names only skipped people")
+}
+
+test "an unowned folder that's open says so once its people are back" {
+  atlas = samples.atlas_of("A\nM: ann\nF: a/", "a/x\na/y\nb")
+  expect type_into(atlas, "3x4\r3x4").1.text().contains("Every file in this folder has a reviewer.")
+}
+
+test "clearing and undoing leave skips alone" {
+  expect screen_after("{mark_scan}3jxcu").contains("1 marked. Write to Dana Ruiz")
+  expect screen_after("{mark_scan}3jx{each("c", "u")}").contains("Bo Okafor 4 skipped")
 }
 
 type Side = Int where 1 <= it <= 130
@@ -193,13 +227,15 @@ table Move   | keys: Str {
   undo       | "u"
   find       | "/net\r"
   to_folders | "1"
+  to_people  | "3"
+  skip       | "x"
   to_unowned | "4"
   to_marked  | "5"
 }
 
 type Moves = List<Move> where it.size <= 30
 
-test "whatever is marked or undone, the rows and details are up to date" (moves: Moves) {
+test "whatever is marked, undone or skipped, the rows and details are up to date" (moves: Moves) {
   atlas = samples.example()
   var browser = Browser(atlas, Marks(atlas, samples.files(atlas, "README net/ipv4")))
   var session = ui.Session.new((80, 12))
@@ -214,13 +250,15 @@ test "whatever is marked or undone, the rows and details are up to date" (moves:
       level.place is not :marked or browser.marks.files.has(row.files[0])
     })
 
-    expect current == places.search(atlas, browser.marks.files, level.place, Query(level.search))
+    expect browser.marks.value == Marks(browser.atlas.value, browser.marks.files)
+    expect current
+      == places.search(browser.atlas.value, browser.marks.files, level.place, Query(level.search))
     if browser.selected_row() is some(row) {
-      expect browser.details.value == details.describe(atlas, row)
+      expect browser.details.value == details.describe(browser.atlas.value, row)
     }
 
     // Space acts on the selected row, so a change of marks mustn't move the selection.
-    if move is :mark | :clear | :undo and selected is some(name) {
+    if move is :mark | :clear | :undo | :skip and selected is some(name) {
       expect browser.selected_row()?.name == name
     }
   }
