@@ -1,0 +1,132 @@
+// Picks a few people who between them meet every need. A need is a list of people, any one of whom
+// will do. An empty one can't be met, and is passed over.
+
+// The positions of the needs that each person can meet.
+pub type Duties<P> = Map<P, List<Size>>
+
+spec fn covers<P: Key + Copy + Owned>(needs: [List<P>], at: Int, chosen: Set<P>) -> Bool {
+  not 0 <= at < needs.size or needs[at].size == 0 or any person in needs[at] { chosen.has(person) }
+}
+
+spec fn is_needed<P: Key + Copy + Owned>(
+  needs: [List<P>],
+  theirs: [Size],
+  chosen: Set<P>,
+  person: P,
+) -> Bool {
+  any at in theirs {
+    at < needs.size and every other in needs[at] { other == person or not chosen.has(other) }
+  }
+}
+
+spec fn are_duties<P: Key + Copy + Owned>(needs: [List<P>], duties: Duties<P>) -> Bool {
+  (every at, need in needs {
+    every person in need { duties.has(person) and duties[person].has(at) }
+  })
+    and every person, theirs in duties {
+      every at in theirs { at < needs.size and needs[at].has(person) }
+    }
+}
+
+// Returns the chosen people, each with all of the needs that they meet. Between two who would meet
+// as many, it takes the one with the lower `rank`, which is given those needs, or else the first.
+pub fn choose<P: Key + Copy + Owned, R: Ordered + Owned>(
+  needs: [List<P>],
+  rank: fn(P, [Size]) -> R,
+) -> List<(P, List<Size>)> {
+  // Every need is met, if it can be.
+  claim every need in needs {
+    need.size == 0 or any one in result { need.has(one.0) }
+  }
+
+  claim every one in result {
+    (every at in one.1 { at < needs.size and needs[at].has(one.0) })
+      and every at, need in needs { not need.has(one.0) or one.1.has(at) }
+  }
+
+  // Each has a need that none of the others meets.
+  claim every place, one in result {
+    any at in one.1 {
+      at < needs.size and every other_place, other in result {
+        other_place == place or not needs[at].has(other.0)
+      }
+    }
+  }
+
+  duties = find_duties(needs)
+  chosen = drop_spares(needs, duties, propose(needs, duties, rank))
+  chosen.keys().map(person => (person, copy duties[person]))
+}
+
+fn find_duties<P: Key + Copy + Owned>(needs: [List<P>]) -> Duties<P> {
+  claim are_duties(needs, result)
+
+  var duties = Duties<P>()
+  for at, need in needs {
+    for person in need { duties.get_or_insert(person, []).push(at) }
+  }
+
+  duties
+}
+
+// Finding the very shortest list is NP-hard. This starts with the needs that leave the least
+// choice, and gives each to the person who can meet the most of those that are still open.
+fn propose<P: Key + Copy + Owned, R: Ordered + Owned>(
+  needs: [List<P>],
+  duties: Duties<P>,
+  rank: fn(P, [Size]) -> R,
+) -> Set<P> {
+  proved require are_duties(needs, duties)
+  claim every at in 0..needs.size { covers(needs, at, result) }
+  claim every person in result { duties.has(person) }
+
+  var chosen = Set<P>()
+  hardest_first = List.filled_by(needs.size, at => at).sorted_by(at => needs[at].size)
+  for done, at in hardest_first {
+    invariant every earlier in hardest_first[..done] { covers(needs, earlier, chosen) }
+
+    if is_met(needs[at], chosen) { continue }
+    best = needs[at].min_by(person => {
+      open = duties[person].filter(other => not is_met(needs[other], chosen))
+      (-open.size, rank(person, open))
+    })
+
+    if best is some(person) { chosen.add(person) }
+  }
+
+  chosen
+}
+
+fn is_met<P: Key + Copy + Owned>(need: [P], chosen: Set<P>) -> Bool {
+  need.any(person => chosen.has(person))
+}
+
+// Later choices can leave an earlier one with no need of their own.
+fn drop_spares<P: Key + Copy + Owned>(
+  needs: [List<P>],
+  duties: Duties<P>,
+  take chosen: Set<P>,
+) -> Set<P> {
+  proved require are_duties(needs, duties)
+  proved require every at in 0..needs.size { covers(needs, at, chosen) }
+  proved require every person in chosen { duties.has(person) }
+  claim every at in 0..needs.size { covers(needs, at, result) }
+  claim every person in result {
+    duties.has(person) and is_needed(needs, duties[person], result, person)
+  }
+
+  candidates = chosen.keys()
+  for done, person in candidates {
+    invariant every at in 0..needs.size { covers(needs, at, chosen) }
+    invariant every kept in chosen {
+      duties.has(kept)
+        and (candidates[done..].has(kept) or is_needed(needs, duties[kept], chosen, kept))
+    }
+
+    is_spare =
+      duties[person].all(at => needs[at].any(other => other != person and chosen.has(other)))
+    if is_spare { chosen.swap_remove(person) }
+  }
+
+  chosen
+}
