@@ -1,5 +1,6 @@
 // Reads a maintainers file in the Linux kernel's format: a title, and then lines such as `F: net/`.
 import unicode
+import ./mailbox
 import ./pattern { Pattern }
 import ./slips { Slip }
 
@@ -14,6 +15,8 @@ pub data Person {
   key: Text,
   // The rest of their line's addresses, if it doesn't say which one is theirs.
   other_keys: List<Text> = [],
+  // How a mail header has them, if they have an address.
+  in_header: Text? = none,
 }
 
 pub table Role | verb: Str {
@@ -131,6 +134,17 @@ pub fn Maintainers.has_address(self, address: Str) -> Bool {
 
 // A mailing list is known by its line's first address.
 fn list_key(line: Str) -> Text? { unicode.name_key(try emails_in(line).first()) }
+
+pub fn Person.mailbox(self) -> mailbox.Mailbox? {
+  mailbox.Mailbox { key: @key, text: try @in_header }
+}
+
+pub fn list_mailbox(line: Str) -> mailbox.Mailbox? {
+  mailbox.Mailbox {
+    key: try list_key(line),
+    text: try mailbox.written("", try emails_in(line).first()),
+  }
+}
 
 type Reader {
   found: Maintainers = Maintainers {},
@@ -311,14 +325,25 @@ fn Person.new(written: Str, found: Str?) -> Person {
   keys = emails.map(email => unicode.name_key(email))
   as_written = match keys {
     [] => Person { name: written, address: written, key: unicode.name_key(written) }
-    [key, ..] => Person { name: written, address: written, key, other_keys: copy keys[1..] }
+    [key, ..] => Person {
+      name: written,
+      address: written,
+      key,
+      other_keys: copy keys[1..],
+      in_header: mailbox.written("", emails[0]),
+    }
   }
 
   email = found else return as_written
   (before, some(_)) = written.cut_text("<{email}>") else return as_written
   name = before.trim().trim_chars("\"")
   if name.is_empty() { return Person { ..as_written, name: email, address: email } }
-  Person { ..as_written, name, address: "{before.trim()} <{email}>" }
+  Person {
+    ..as_written,
+    name,
+    address: "{before.trim()} <{email}>",
+    in_header: mailbox.written(before.trim(), email),
+  }
 }
 
 fn Person.has_name(self) -> Bool { @name != @address }

@@ -62,6 +62,7 @@ test "one address is one person, however it's written" {
       name: "Ann B. Cole",
       address: `"Ann B. Cole" <ann@example.org>`,
       key: "ann@example.org",
+      in_header: `"Ann B. Cole" <ann@example.org>`,
     },
   ]
   expect found.sections.all(
@@ -71,7 +72,8 @@ test "one address is one person, however it's written" {
 
 test "a name that's only given later is still shown" {
   found = parse("A\nM: ann@x\nB\nM: Ann <ann@x>\nC\nM: Annie <ann@x>")
-  expect found.people == [Person { name: "Ann", address: "Ann <ann@x>", key: "ann@x" }]
+  expect found.people
+    == [Person { name: "Ann", address: "Ann <ann@x>", key: "ann@x", in_header: "Ann <ann@x>" }]
 }
 
 test "namesakes, and people with no address, are kept apart" {
@@ -303,4 +305,30 @@ test "a line that doesn't say which address is theirs is skipped by any of them"
 test "a mailing list is known by its line's first address" {
   found = parse("A\nL: Dev <Dev@x> (ask owner@x)\nL: none")
   expect found.has_address("dev@X") and not found.has_address(each("owner@x", "none", ""))
+}
+
+fn in_header(line: Str) -> Text {
+  found = parse("A\n{line}")
+  boxes = found.people.filter_map(person => person.mailbox())
+    + found.sections[0].mailing_lists.filter_map(list => list_mailbox(list))
+  expect boxes.all(one => one.text.lower_ascii().trim_suffix(">").ends_with(one.key))
+  boxes.map(one => one.text).join(" and ")
+}
+
+test in_header {
+  "M: Doe, Jane <Jane@x> (the docs)" => `"Doe, Jane" <Jane@x>`
+  `M: Ann "Red" <ann@x>`             => `"Ann \"Red\"" <ann@x>`
+  `M: "" <ann@x>`                    => "ann@x"
+  "M: ann@x (Ann)"                   => "ann@x"
+  "M: ann@x (ann@x)"                 => "ann@x"
+  "M: ann@x, bo@x"                   => "ann@x"
+  "M: bo@x, Ann <ann@x>"             => `"bo@x, Ann" <ann@x>`
+  "M: ann@x\nR: Ann <ANN@x>"         => "Ann <ANN@x>"
+  "M: Ann <unknown>"                 => ""
+  "M: Ann <ann@>"                    => ""
+  "L: Dev@x (moderated by bo@x)"     => "Dev@x"
+  "L: The list <dev@x>"              => "dev@x"
+  "L: one@x, <two@x>"                => "one@x"
+  "L: https://x/archive/dev@x"       => ""
+  "L: none"                          => ""
 }
