@@ -32,7 +32,7 @@ pub spec fn available_in(roster: Maintainers, section: SectionId) -> [PersonId] 
   named_by(roster, section).filter(person => not roster.is_skipped(person))
 }
 
-spec fn rank(roster: Maintainers, one: Claim) -> Specificity {
+pub spec fn rank(roster: Maintainers, one: Claim) -> Specificity {
   section = roster.sections.get(Int(one.section)) else return Specificity {}
   if section.includes.get(one.pattern) is some(found) { found.specificity } else { Specificity {} }
 }
