@@ -53,7 +53,8 @@ None.
   section above. If a tag follows, it starts its own, so ignoring the one above keeps the warning.
 - Paths and patterns are case-sensitive. `./` and doubled slashes are dropped, git's quoting is
   undone, and a listed path that has others below it is a folder.
-- A line break in a path is shown as `?` on the screen, and as `�` in the printed list.
+- A line break in a path is shown as `?` on the screen, as `�` in the printed list, and as an escape
+  such as `\x0a` on standard error.
 - A changed path is a folder if the tree has files below it, counting those that `--changed` adds.
   It marks them all, and isn't itself a file, unless it has no final slash and they're all given by
   their own paths too. Any other path with no final slash is a file, and is added if it's new.

@@ -121,7 +121,7 @@ pub fn Browser.toggle_mark(edit self) {
   if row.place.can_be_marked() { @set_marks(@marks.value.toggled(@atlas.value, row.files)) }
 }
 
-pub fn Browser.clear_marks(edit self) { @set_marks(Marks(@atlas.value, [])) }
+pub fn Browser.clear_marks(edit self) { @set_marks(Marks(@atlas.value, [], @marks.form)) }
 
 fn Browser.set_marks(edit self, take marks: Marks) {
   if marks.files == @marks.files { return }
@@ -131,7 +131,7 @@ fn Browser.set_marks(edit self, take marks: Marks) {
 
 pub fn Browser.undo_marking(edit self) {
   files = @earlier_marks.pop() else return
-  @marks = Frozen.of(Marks(@atlas.value, files.into_owned()))
+  @marks = Frozen.of(Marks(@atlas.value, files.into_owned(), @marks.form))
   if @level().place is :marked { @add_marked_rows() }
 }
 
@@ -149,6 +149,6 @@ fn Browser.add_marked_rows(edit self) {
 pub fn Browser.toggle_skip(edit self) {
   some(:person(person)) = copy @selected_row()?.place else return
   @atlas.edit_value(atlas => atlas.toggle_skip(person))
-  @marks = Frozen.of(Marks(@atlas.value, copy @marks.files))
+  @marks = Frozen.of(Marks(@atlas.value, copy @marks.files, @marks.form))
   @list_rows()
 }

@@ -11,7 +11,7 @@ import ./atlas { Atlas }
 import ./browser { Browser }
 import ./changes { Change }
 import ./maintainers { Maintainers }
-import ./marks { Marks }
+import ./marks { Form, Marks }
 import ./report
 import ./tree { FileId }
 import ./view
@@ -23,6 +23,7 @@ data Options {
   changed: cli.FileOrDash?,  // start with the paths in FILE marked
   ignored: List<Text>,       // leave out this section's claims, as for one that claims everything
   skipped: List<Text>,       // leave out the person or mailing list that has this address
+  mail: Bool,                // print a mail's To and Cc headers in place of the list
   print: Bool,               // print at once, with no screen
 }
 
@@ -111,7 +112,8 @@ fn load(options: Options) -> (Atlas, Marks) {
     []
   }
 
-  (atlas, marks) = mark_changes(roster, listed, changed) catch e {
+  form: Form = if options.mail { :mail } else { :list }
+  (atlas, marks) = mark_changes(roster, listed, changed, form) catch e {
     folder = if e.path.is_empty() { "./" } else { "{e.path}/" }
     fail BadInput { message: "the tree has nothing in {folder}, so list its files in --changed" }
   }
@@ -121,7 +123,12 @@ fn load(options: Options) -> (Atlas, Marks) {
   (atlas, marks)
 }
 
-fn mark_changes(take roster: Maintainers, listed: [Text], changed: [Change]) -> (Atlas, Marks) {
+fn mark_changes(
+  take roster: Maintainers,
+  listed: [Text],
+  changed: [Change],
+  form: Form,
+) -> (Atlas, Marks) {
   // The marked files are exactly the changed ones, and those in a changed folder.
   claim if succeeds {
     every file: FileId {
@@ -135,7 +142,7 @@ fn mark_changes(take roster: Maintainers, listed: [Text], changed: [Change]) -> 
   }
 
   atlas = Atlas(roster, changes.tree_with(listed, changed))
-  marks = Marks(atlas, changes.marked_files(atlas.tree, changed))
+  marks = Marks(atlas, changes.marked_files(atlas.tree, changed), form)
   (atlas, marks)
 }
 
@@ -156,9 +163,15 @@ fn run_on_screen(edit browser: Browser) -> ui.Ending {
   ending
 }
 
-fn print_recipients(marks: Marks) -> u8 {
+fn print_recipients(atlas: Atlas, marks: Marks) -> u8 {
   io.write_stdout(report.printable(marks.lines)) catch e {
     return io.report(1, "whoreviews: can't print the list: {e}")
+  }
+
+  for file in marks.unreached {
+    // Interpolating the path as it is would cut a long one short.
+    path = system.unquoted_line(atlas.tree.paths[file])
+    Log.line("whoreviews: warning: nobody in To reviews {path}")
   }
 
   0
@@ -174,7 +187,7 @@ fn main() -> u8 {
 
   options = cli.read<Options>("whoreviews") catch e { return cli.report(e) }
   (atlas, marks) = load(options) catch e { return io.report(2, "whoreviews: {e.message}") }
-  if options.print { return print_recipients(marks) }
+  if options.print { return print_recipients(atlas, marks) }
 
   var browser = Browser(atlas, marks)
   ending = run_on_screen(edit browser) catch e {
@@ -183,5 +196,5 @@ fn main() -> u8 {
 
   if ending is :interrupted { return 130 }  // as a shell reports Ctrl-C
 
-  print_recipients(browser.marks.value)
+  print_recipients(browser.atlas.value, browser.marks.value)
 }

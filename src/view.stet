@@ -31,7 +31,7 @@ table Column | title: Str        | width: ui.Length | align: ui.Align {
 pub fn show(edit browser: Browser) {
   tab_bar(browser.tab)
   if browser.level().place is :report {
-    report_pane(browser.marks.lines)
+    report_pane(browser.marks.value)
   } else {
     panes(edit browser)
   }
@@ -157,9 +157,14 @@ fn details_pane(lines: [Line], width: ui.Length, height: ui.Length) {
   })
 }
 
-fn report_pane(lines: [Line]) {
+fn report_pane(marks: Marks) {
+  lines = marks.lines
   ui.panel("This is printed when you quit", width: :fill, height: :fill, () => {
-    if lines.is_empty() { return ui.text(nothing_marked, style_of(:muted)) }
+    if marks.files.is_empty() { return ui.text(nothing_marked, style_of(:muted)) }
+    if lines.is_empty() {
+      return ui.text("There's no address to write to.", style_of(:muted))
+    }
+
     if ui.is_pressed(:char('j')) { ui.scroll_by("report", 1) }
     if ui.is_pressed(:char('k')) { ui.scroll_by("report", -1) }
     ui.scroll_list("report", lines.size, at => show_line(lines[at]))
