@@ -152,3 +152,7 @@ pub fn Browser.toggle_skip(edit self) {
   @marks = Frozen.of(Marks(@atlas.value, copy @marks.files, @marks.form))
   @list_rows()
 }
+
+pub fn Browser.switch_form(edit self) {
+  @marks = Frozen.of(Marks(@atlas.value, copy @marks.files, @marks.form.other()))
+}

@@ -731,3 +731,15 @@ test "the headers follow the marks made on the screen" {
     == "To: Femi Adler <femi@example.org>\nCc: fs@lists.example.org\n"
   expect unreached() == ["README"]
 }
+
+test "what's printed follows x and m" {
+  Stdin.after(500ms, "3jjjxm63x")
+  expect run_with_changed(samples.example_changes) == example_headers
+  expect unreached() == ["drivers/block/floppy.c"]
+}
+
+test "m brings back the list, and then no file is named on standard error" {
+  Env.arguments.push("--mail")
+  Stdin.after(500ms, "m")
+  expect run_with_changed(samples.example_changes) == example_list and Log.lines.is_empty()
+}

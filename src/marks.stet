@@ -8,6 +8,10 @@ import ./tree { FileId }
 // What's printed: the list with its reasons, or a mail's headers.
 pub type Form = list | mail
 
+pub fn Form.other(self) -> Form {
+  if self is :list { :mail } else { :list }
+}
+
 // This is never edited, only made anew, so the list and its report can't lag behind the files.
 pub type Marks {
   pub readonly files: List<FileId>,

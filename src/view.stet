@@ -59,6 +59,7 @@ const help_text = """
   c            clear the marks
   u            undo the last change to the marks
   x            in People, skip a person or bring them back
+  m            switch between the list and mail headers
   q            quit, and print the recipients
   Ctrl-C       quit, and print nothing
   """
@@ -131,6 +132,7 @@ fn browsing_keys(edit browser: Browser) {
     browser.mode = :typing_search
   }
 
+  if ui.is_pressed(:char('m'), help: browser.marks.form.other().name) { browser.switch_form() }
   if ui.is_pressed(:char('?'), help: "keys") { browser.mode = :reading_help }
   if ui.is_pressed(:char('q'), help: "print and quit") { ui.quit() }
 }

@@ -1,5 +1,6 @@
 // A Session runs the view with no terminal.
 import ./details
+import ./marks { Form }
 import ./query { Query }
 import ./samples
 
@@ -193,6 +194,47 @@ test "clearing and undoing leave skips alone" {
   expect screen_after("{mark_scan}3jx{each("c", "u")}").contains("Bo Okafor 4 skipped")
 }
 
+test "a skip changes the summary and the headers" {
+  atlas = samples.example()
+  var browser = Browser(atlas, Marks(atlas, samples.files(atlas, samples.example_changes)))
+  var session = ui.Session.new((80, 30))
+  session.send_keys("3jjjx", uses_alt: false)
+  screen = draw(edit browser, edit session).text()
+  expect screen.lines().any(line => line.contains("Dana Ruiz") and line.contains("skipped: "))
+  expect screen.contains("5 marked, 1 unowned. Write to Ann Lindqvist, Chen Wei, Bo Okafor")
+
+  session.send_keys("m6", uses_alt: false)
+  shown = draw(edit browser, edit session)
+    .text()
+    .lines()[2..9]
+    .map(line => copy line.replace("│", "").trim_end())
+  expect shown.join("\n") == """
+    To: Ann Lindqvist <ann@example.org>,
+        Chen Wei <chen@example.org>,
+        Bo Okafor <bo@example.org>
+    Cc: block@lists.example.org,
+        net@lists.example.org,
+        wireless@lists.example.org
+
+    """
+}
+
+test "m switches back, and the headers start from the top of a list that was scrolled" {
+  expect screen_after("jj 6mm") == screen_after("jj 6")
+  expect screen_after(" j j j j 6" + "j".repeat(40) + "m").contains("To: ")
+}
+
+test "the recipients tab tells no marks from no addresses" {
+  expect screen_after("m6").contains("No file is marked")
+  expect screen_after("/readme\r m6").contains("There's no address to write to.")
+}
+
+test "the key help has x and m, and still fits in 80 columns" {
+  expect screen_after("?").contains("m switch between the list and mail headers")
+  expect screen_after("3").ends_with("x skip / find m mail ? keys q print and quit")
+  expect screen_after("m").contains("m list")
+}
+
 type Side = Int where 1 <= it <= 130
 type Choices = List<u8> where it.size <= 40
 
@@ -210,7 +252,11 @@ test "whatever keys are pressed, the report accounts for just the marked files" 
     _ = draw(edit browser, edit session)
 
     expect browser.rows.value.is_empty() == (browser.selected_row() is none)
-    reported = browser.marks.lines
+
+    // Headers name no files, so this looks at the list that `m` would bring back.
+    var listed = copy browser
+    if listed.marks.form is :mail { listed.switch_form() }
+    reported = listed.marks.lines
       .filter(line => line.tone is :plain and line != Line.blank())
       .map(line => line.text[4..])
     expect Set.of(reported.map(path => copy path)).keys().sorted()
@@ -229,6 +275,7 @@ table Move   | keys: Str {
   to_folders | "1"
   to_people  | "3"
   skip       | "x"
+  other_form | "m"
   to_unowned | "4"
   to_marked  | "5"
 }
@@ -239,7 +286,9 @@ test "whatever is marked, undone or skipped, the rows and details are up to date
   atlas = samples.example()
   var browser = Browser(atlas, Marks(atlas, samples.files(atlas, "README net/ipv4")))
   var session = ui.Session.new((80, 12))
+  var form = Form.list
   for move in moves {
+    if move is :other_form { form = form.other() }
     selected = copy browser.selected_row()?.name
     session.send_keys(move.keys, uses_alt: false)
     _ = draw(edit browser, edit session)
@@ -250,7 +299,7 @@ test "whatever is marked, undone or skipped, the rows and details are up to date
       level.place is not :marked or browser.marks.files.has(row.files[0])
     })
 
-    expect browser.marks.value == Marks(browser.atlas.value, browser.marks.files)
+    expect browser.marks.value == Marks(browser.atlas.value, browser.marks.files, form)
     expect current
       == places.search(browser.atlas.value, browser.marks.files, level.place, Query(level.search))
     if browser.selected_row() is some(row) {
