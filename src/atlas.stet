@@ -78,8 +78,37 @@ pub fn Atlas.new(take roster: Maintainers, take tree: Tree) -> Atlas {
 pub fn Atlas.toggle_skip(edit self, person: PersonId) {
   claim @roster.is_skipped(person) != (old @roster).is_skipped(person)
 
+  spec before = @roster
   @roster.toggle_skip(person)
-  for edit owners in @owners.items { owners.find_reviewers(@roster) }
+  prove every file: FileId, path in @tree.paths {
+    has_ranked_matches(@roster, path, @owners[file])
+  } by {
+    skips_change_no_match(before, @roster, path, @owners[file])
+  }
+
+  find_reviewers(@roster, @tree, edit @owners)
+}
+
+fn find_reviewers(roster: Maintainers, tree: Tree, edit owners: SideTable<FileId, Ownership>) {
+  proved require owners.size == tree.paths.size
+  proved require every file: FileId, path in tree.paths {
+    has_ranked_matches(roster, path, owners[file])
+  }
+
+  claim owners.size == tree.paths.size
+  claim every file: FileId, path in tree.paths { describes(roster, path, owners[file]) }
+
+  for file: FileId, _ in tree.paths {
+    invariant every other: FileId, path in tree.paths {
+      if Int(other) < file {
+        describes(roster, path, owners[other])
+      } else {
+        owners[other] == (old owners)[other]
+      }
+    }
+
+    owners[file].find_reviewers(roster)
+  }
 }
 
 pub fn Atlas.is_unowned(self, file: FileId) -> Bool {

@@ -1,8 +1,10 @@
 // Finds who can merge a change to a file, and picks a few of them to copy in.
+part proofs/mergers
+
 import ./atlas { Atlas }
 import ./cover
 import ./maintainers { Maintainers, PersonId, SectionId }
-import ./ownership { Claim, rank }
+import ./ownership { Claim, is_ranked, rank }
 import ./tree { FileId }
 
 // `key` is their address, and `line` is their position among the section's maintainers.
@@ -19,14 +21,45 @@ spec fn can_merge(roster: Maintainers, id: SectionId, key: Text) -> Bool {
   }
 }
 
+spec fn has_merger(roster: Maintainers, id: SectionId) -> Bool {
+  any key: Text { can_merge(roster, id, key) }
+}
+
+spec fn is_unbeaten(roster: Maintainers, claims: [Claim], one: Claim) -> Bool {
+  every other in claims {
+    rank(roster, other) <= rank(roster, one) or not has_merger(roster, other.section)
+  }
+}
+
 // A file's mergers come from its most specific claim that has any, with its ties.
 pub spec fn is_merger(atlas: Atlas, file: FileId, key: Text) -> Bool {
   owners = atlas.owners.get(file) else return false
   any one in owners.claims {
-    can_merge(atlas.roster, one.section, key) and every other in owners.claims {
-      rank(atlas.roster, other) <= rank(atlas.roster, one)
-        or every unused: Text { not can_merge(atlas.roster, other.section, unused) }
-    }
+    can_merge(atlas.roster, one.section, key) and is_unbeaten(atlas.roster, owners.claims, one)
+  }
+}
+
+pub spec fn has_no_merger(atlas: Atlas, file: FileId) -> Bool {
+  every key: Text { not is_merger(atlas, file, key) }
+}
+
+pub spec fn has_mailbox(roster: Maintainers, key: Text) -> Bool {
+  any person in roster.people { person.key == key and person.in_header is not none }
+}
+
+// The file has this merger, and no other in any of these sets.
+pub spec fn is_only_merger(
+  atlas: Atlas,
+  file: FileId,
+  key: Text,
+  to: Set<Text>,
+  lists: Set<Text>,
+  picked: Set<Text>,
+) -> Bool {
+  is_merger(atlas, file, key) and every other: Text {
+    other == key
+      or not is_merger(atlas, file, other)
+      or not (to.has(other) or lists.has(other) or picked.has(other))
   }
 }
 
@@ -35,6 +68,8 @@ fn of_section(roster: Maintainers, section: SectionId) -> List<Merger> {
   claim every key: Text {
     not can_merge(roster, section, key) or any one in result { one.key == key }
   }
+
+  claim result.is_empty() == not has_merger(roster, section)
 
   var found = List<Merger>()
   for line, id in roster.sections[section].maintainers {
@@ -55,29 +90,118 @@ fn of_file(atlas: Atlas, file: FileId) -> List<Merger> {
 
   roster = atlas.roster
   claims = atlas.owners[file].claims
-  best = claims.first_where(one => not of_section(roster, one.section).is_empty()) else return []
-  claims
-    .filter(one => one.specificity(roster) >= best.specificity(roster))
-    .flat_map(one => of_section(roster, one.section))
+  prove atlas.tree.paths.get(Int(file)) is not none and is_ranked(roster, claims)
+  var found = List<Merger>()
+  leading = leaders(roster, claims)
+  for at, one in leading {
+    invariant every merger in found {
+      any other in leading { can_merge(roster, other.section, merger.key) }
+    }
+
+    invariant every other in leading[..at] {
+      every key: Text {
+        not can_merge(roster, other.section, key) or any merger in found { merger.key == key }
+      }
+    }
+
+    found += of_section(roster, one.section)
+  }
+
+  found
+}
+
+fn leaders(roster: Maintainers, claims: [Claim]) -> List<Claim> {
+  proved require is_ranked(roster, claims)
+  claim every one in result { claims.has(one) and is_unbeaten(roster, claims, one) }
+  claim every one in claims {
+    result.has(one) or not (has_merger(roster, one.section) and is_unbeaten(roster, claims, one))
+  }
+
+  at = claims.find_where(one => not of_section(roster, one.section).is_empty()) else return []
+  best = claims[at]
+  prove has_merger(roster, best.section) and is_unbeaten(roster, claims, best)
+  claims.filter(one => one.specificity(roster) >= best.specificity(roster))
 }
 
 // Returns addresses enough to give each file a merger, if it has one and `to` doesn't.
 pub fn pick(atlas: Atlas, marked: [FileId], to: Set<Text>, lists: Set<Text>) -> Set<Text> {
-  needs = marked
-    .map(file => of_file(atlas, file))
-    .filter(need => not need.is_empty() and not need.any(one => to.has(one.key)))
-    .sorted_by(need => need[0].section)
+  claim every key in result {
+    not atlas.roster.skipped.has(key) and has_mailbox(atlas.roster, key)
+  }
 
-  chosen = cover.choose(needs.map(need => candidates(need, lists)), (key, open) => {
-    lines = open.flat_map(at => needs[at].filter(one => one.key == key))
-    lines.map(one => (one.section, one.line)).min() else panic("a candidate has an open need")
-  })
+  claim every file in marked {
+    has_no_merger(atlas, file) or any key: Text {
+      is_merger(atlas, file, key) and (to.has(key) or result.has(key))
+    }
+  }
 
-  Set.of(chosen.map(one => one.0))
+  // Each is the only merger that some file has in either header, unless it's there anyway.
+  claim every key in result {
+    lists.has(key) or any file in marked { is_only_merger(atlas, file, key, to, lists, result) }
+  }
+
+  files = needing_merger(atlas, marked, to)
+  needs = files.map(file => of_file(atlas, file))
+  choices = needs.map(need => candidates(need, lists))
+  prove every at, file in files { are_candidates(atlas, file, lists, choices[at]) }
+
+  chosen = cover.choose(choices, (key, open) => first_line(key, needs, open))
+  picked = Set.of(chosen.map(one => one.0))
+  prove every at in 0..files.size {
+    any key in choices[at] { picked.has(key) }
+  }
+
+  prove every place, one in chosen {
+    lists.has(one.0) or any file in marked { is_only_merger(atlas, file, one.0, to, lists, picked) }
+  } by {
+    is_needed(atlas, marked, to, lists, files, choices, chosen, picked, place)
+  }
+
+  prove every key in picked {
+    not atlas.roster.skipped.has(key) and has_mailbox(atlas.roster, key)
+  } by {
+    mergers_can_be_mailed(atlas, key)
+  }
+
+  picked
+}
+
+// They're in the order of their mergers' sections.
+fn needing_merger(atlas: Atlas, marked: [FileId], to: Set<Text>) -> List<FileId> {
+  claim every file in result { marked.has(file) and needs_merger(atlas, file, to) }
+  claim every file in marked { result.has(file) or not needs_merger(atlas, file, to) }
+
+  var found = List<(SectionId, FileId)>()
+  for at, file in marked {
+    invariant every one in found { marked.has(one.1) and needs_merger(atlas, one.1, to) }
+    invariant every done in marked[..at] {
+      not needs_merger(atlas, done, to) or any one in found { one.1 == done }
+    }
+
+    need = of_file(atlas, file)
+    if need.is_empty() or need.any(one => to.has(one.key)) { continue }
+    found.push((need[0].section, file))
+  }
+
+  found.sorted().map(one => one.1)
+}
+
+// Returns the earliest line that makes this address a merger in any of the open needs.
+fn first_line(key: Text, needs: [List<Merger>], open: [Size]) -> (SectionId, Size) {
+  lines = open.flat_map(at => needs[at].filter(one => one.key == key))
+  lines.map(one => (one.section, one.line)).min() else panic("a candidate has an open need")
 }
 
 // If a merger's address is in Cc anyway, as a mailing list's, anyone else would be spare.
 fn candidates(need: [Merger], lists: Set<Text>) -> List<Text> {
+  claim result.is_empty() == need.is_empty()
+  claim every key in result {
+    any one in need { one.key == key }
+  }
+
+  claim (every key in result { lists.has(key) })
+    or every one in need { result.has(one.key) and not lists.has(one.key) }
+
   keys = Set.of(need.map(one => one.key)).keys()
   copied = keys.filter(key => lists.has(key))
   if copied.is_empty() { keys } else { copied }

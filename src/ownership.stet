@@ -37,7 +37,7 @@ pub spec fn rank(roster: Maintainers, one: Claim) -> Specificity {
   if section.includes.get(one.pattern) is some(found) { found.specificity } else { Specificity {} }
 }
 
-spec fn is_ranked(roster: Maintainers, claims: [Claim]) -> Bool {
+pub spec fn is_ranked(roster: Maintainers, claims: [Claim]) -> Bool {
   every later in 0..claims.size {
     every earlier in 0..later { rank(roster, claims[earlier]) >= rank(roster, claims[later]) }
   }
@@ -138,11 +138,17 @@ fn leaders(roster: Maintainers, claims: [Claim]) -> List<Claim> {
   claim result.is_empty() == every one in claims { available_in(roster, one.section).size == 0 }
 
   staffed = claims.filter(one => not roster.available(one.section).is_empty())
+  prove every one in claims {
+    staffed.has(one) == (available_in(roster, one.section).size > 0)
+  }
+
   best = staffed.first() else return []
   prove claims.has(best) and available_in(roster, best.section).size > 0
   prove every one in staffed { rank(roster, one) <= rank(roster, best) }
   found = staffed.filter(one => one.specificity(roster) >= best.specificity(roster))
   prove found.has(best)
+  prove every one in found { leads(roster, claims, one) }
+  prove every one in claims { found.has(one) or not leads(roster, claims, one) }
   found
 }
 

@@ -50,9 +50,23 @@ pub fn pick(atlas: Atlas, marked: [FileId]) -> Shortlist {
     }
   }
 
+  prove every file in marked {
+    every person in reviewers(atlas, file) { not atlas.roster.is_skipped(person) }
+  } by {
+    skipped_review_nothing(atlas, file)
+  }
+
   chosen = cover.choose(marked.map(file => atlas.owners[file].reviewers), (_, _) => 0)
   Shortlist {
     recipients: chosen.map(one => Recipient { person: one.0, files: one.1.map(at => marked[at]) }),
     unowned: marked.filter(file => atlas.is_unowned(file)),
+  }
+}
+
+proof fn skipped_review_nothing(atlas: Atlas, file: FileId) {
+  claim every person in reviewers(atlas, file) { not atlas.roster.is_skipped(person) }
+
+  if atlas.owners.get(file) is some(found) {
+    prove atlas.tree.paths.get(Int(file)) is not none and found.follows_from_claims(atlas.roster)
   }
 }

@@ -112,3 +112,20 @@ pub proof fn no_match_means_unclaimed(roster: Maintainers, path: Str, owners: Ow
     }
   }
 }
+
+// This is the part of `describes` that doesn't depend on who is skipped.
+spec fn has_ranked_matches(roster: Maintainers, path: Str, owners: Ownership) -> Bool {
+  (every one: Claim { owners.claims.has(one) == stands(roster, one, path) })
+    and (every one: Exclusion { owners.exclusions.has(one) == cancels(roster, one, path) })
+    and ownership.is_ranked(roster, owners.claims)
+}
+
+proof fn skips_change_no_match(
+  before: Maintainers,
+  after: Maintainers,
+  path: Str,
+  owners: Ownership,
+) {
+  require identical(before.sections, after.sections) and describes(before, path, owners)
+  claim has_ranked_matches(after, path, owners)
+}
