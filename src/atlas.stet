@@ -98,17 +98,7 @@ fn find_reviewers(roster: Maintainers, tree: Tree, edit owners: SideTable<FileId
   claim owners.size == tree.paths.size
   claim every file: FileId, path in tree.paths { describes(roster, path, owners[file]) }
 
-  for file: FileId, _ in tree.paths {
-    invariant every other: FileId, path in tree.paths {
-      if Int(other) < file {
-        describes(roster, path, owners[other])
-      } else {
-        owners[other] == (old owners)[other]
-      }
-    }
-
-    owners[file].find_reviewers(roster)
-  }
+  for file: FileId, _ in tree.paths { owners[file].find_reviewers(roster) }
 }
 
 pub fn Atlas.is_unowned(self, file: FileId) -> Bool {

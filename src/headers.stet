@@ -97,7 +97,6 @@ fn unseen(edit seen: Set<Text>, mailboxes: [Mailbox]) -> List<Mailbox> {
 
   var kept = List<Mailbox>()
   for at, one in mailboxes {
-    invariant has_no_repeat(kept)
     invariant every key: Text {
       has_key(kept, key) == (seen.has(key) and not (old seen).has(key))
     }

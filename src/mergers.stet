@@ -90,14 +90,9 @@ fn of_file(atlas: Atlas, file: FileId) -> List<Merger> {
 
   roster = atlas.roster
   claims = atlas.owners[file].claims
-  prove atlas.tree.paths.get(Int(file)) is not none and is_ranked(roster, claims)
   var found = List<Merger>()
   leading = leaders(roster, claims)
   for at, one in leading {
-    invariant every merger in found {
-      any other in leading { can_merge(roster, other.section, merger.key) }
-    }
-
     invariant every other in leading[..at] {
       every key: Text {
         not can_merge(roster, other.section, key) or any merger in found { merger.key == key }

@@ -65,8 +65,4 @@ pub fn pick(atlas: Atlas, marked: [FileId]) -> Shortlist {
 
 proof fn skipped_review_nothing(atlas: Atlas, file: FileId) {
   claim every person in reviewers(atlas, file) { not atlas.roster.is_skipped(person) }
-
-  if atlas.owners.get(file) is some(found) {
-    prove atlas.tree.paths.get(Int(file)) is not none and found.follows_from_claims(atlas.roster)
-  }
 }

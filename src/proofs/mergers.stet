@@ -52,12 +52,4 @@ proof fn is_needed(
   claim lists.has(chosen[place].0) or any file in marked {
     is_only_merger(atlas, file, chosen[place].0, to, lists, picked)
   }
-
-  key = chosen[place].0
-  prove every at, file in files {
-    lists.has(key)
-      or not choices[at].has(key)
-      or (any other_place, other in chosen { other_place != place and choices[at].has(other.0) })
-      or is_only_merger(atlas, file, key, to, lists, picked)
-  }
 }
