@@ -34,6 +34,43 @@ such as Linux's THE REST hides. In a checkout, with the program on your PATH as 
 Run that from the top of the checkout. Without `--no-renames`, git leaves out a moved file's old
 path, and whoever looked after it there isn't listed.
 
+`--print` opens no screen and needs no terminal. It prints what pressing `q` at once would.
+
+## Skipping someone
+
+`--skip ADDRESS` leaves out a person or a mailing list, such as yourself or someone who's away. It
+can be repeated, takes any case, and warns of an address that no person or list has. In People, `x`
+skips the selected person or brings them back.
+
+Reviewers are then found as if that person's lines weren't there. A file goes to their colleagues,
+or else to the most specific claim that names someone else, or is unowned. They stay in People and
+in Details, shown as skipped.
+
+## Addressing the mail
+
+With `--mail`, or after `m`, headers are printed in place of the list:
+
+    To: Dana Ruiz <dana@example.org>,
+        Ann Lindqvist <ann@example.org>
+    Cc: Chen Wei <chen@example.org>,
+        Bo Okafor <bo@example.org>,
+        block@lists.example.org,
+        net@lists.example.org,
+        wireless@lists.example.org
+
+- To has the people on the list, in its order. Standard error names each marked file that has no
+  reviewer there, and the exit is still 0.
+- A file's *mergers* are the maintainers (`M:`) who have an address and aren't skipped, from its most
+  specific claim that has any, with its ties. Cc starts with people enough to give each marked file a
+  merger in To or Cc, in the order that the maintainers file first names them. Between equals, the
+  earlier section's is picked, and then the earlier line's.
+- Cc goes on with the first address of each `L:` line, from every section that claims a marked file,
+  even if it's outranked or names nobody, in the maintainers file's order.
+- No address comes twice, in any case, and a person or a list with no address is left out.
+- If To would be empty, all of Cc moves there. An empty header isn't printed.
+- A name with any of `()<>[]:;@\,."` is quoted, unless it's properly quoted already. Letters beyond
+  ASCII stay as they are.
+
 ## The lists of paths
 
 Each has one path on a line, in UTF-8, and blank lines are skipped. Other bytes, as in Latin-1, are
@@ -64,13 +101,16 @@ folder replaced, as git shows one. So leave the folders out of a list from `find
 | `J` `K` | Scrolls the details, which show the pattern behind each claim |
 | Space | Marks or unmarks a file, or a whole folder |
 | `c`, `u` | Clears the marks; undoes the last change to them |
+| `x` | In People, skips the selected person or brings them back, which `c` and `u` leave alone |
+| `m` | Switches between the list and the mail headers |
 | `?` | Lists the keys |
-| `q`, Ctrl-C | Quits and prints the list; quits and prints nothing |
+| `q`, Ctrl-C | Quits and prints what Recipients shows; quits and prints nothing |
 
 ## The maintainers file
 
 It has the Linux kernel's format, as in example/MAINTAINERS. A section is a title and then tagged
-lines: `M:` and `R:` name people, `F:` claims files, and `X:` excludes files from that section alone.
+lines: `M:` and `R:` name people, `L:` names a mailing list, `F:` claims files, and `X:` excludes
+files from that section alone.
 The regular expressions of `N:` and `K:` aren't applied, and you get a warning if there are any.
 A line that could be either a title or a tag, such as `X:Y BUS`, gets a warning that says how it was
 read. Warnings go to standard error before the screen opens, so you see them when you quit.
@@ -95,8 +135,9 @@ The format has these limits:
 | `app/[[]id]/` | everything below a folder that's named `[id]`, which `app/[id]/` doesn't match |
 
 A file's *reviewers* are the people behind its most specific claim that names anyone, and behind any
-claim that ties with it. A file with no reviewers is *unowned*. An outranked claim doesn't cover a
-file, so a list can have both a driver's maintainer and the maintainer of the folder above it.
+claim that ties with it, not counting those who are skipped. A file with no reviewers is *unowned*.
+An outranked claim doesn't cover a file, so a list can have both a driver's maintainer and the
+maintainer of the folder above it.
 
 A pattern that matches only some of the paths that another could is the more specific, apart from
 the known gap below. A file's own path, if it has no wildcards, beats any other pattern. Otherwise a
@@ -132,26 +173,38 @@ there one for an indented `f: doc/` among a section's tags, which is skipped as 
 ## What's proved, and what's tested
 
 The proofs begin with the sections and paths as they were read, and take as given whether one pattern
-matches one path, and how specific it is. They end at the data behind the list, before it's worded.
+matches one path, how specific it is, what each person's address is, and who is skipped. They end at
+the data behind the list and the headers, before it's worded.
 
 Proved, of each file (src/atlas.stet, src/ownership.stet):
 
 - Its claims are exactly the `F:` patterns that match it, in sections whose own `X:` patterns don't.
 - No claim ranks ahead of one that measures as more specific.
 - Its reviewers are exactly as defined above. It's unowned exactly if no section that names someone
-  has a claim on it.
+  who isn't skipped has a claim on it.
+- All of that still holds after someone is skipped or brought back.
 
-Proved, of the list (src/marks.stet, src/shortlist.stet, src/reasons.stet):
+Proved, of the list (src/marks.stet, src/shortlist.stet, src/cover.stet, src/reasons.stet):
 
 - It's made for just the marked files, and marking or unmarking some files leaves the rest alone.
 - Every marked file has a reviewer on the list, or else has none and is among the unowned.
 - Nobody on the list could be removed without leaving a marked file with no reviewer on it. A
   different, shorter list may still exist.
+- Nobody who's skipped is on it.
 - Each person has all of the marked files that they review, and no others.
 - Each reason is one of the claims that give the file its reviewers, and its section names that
   person in that role.
 - A file has a star exactly if nobody else on the list reviews it.
 - The cause that's found for an unowned file is true of the patterns that match it.
+
+Proved, of the headers (src/headers.stet, src/mergers.stet):
+
+- No address in them is skipped, and none comes twice.
+- Everyone on the list who has an address is in To.
+- The files that are found for standard error are exactly the marked ones with no reviewer in To.
+- Every marked file that has a merger has one in To or Cc.
+- Each address in Cc is one of the mailing lists that were found, or is the only merger that some
+  marked file has in To or Cc. Finding the mailing lists is only tested.
 
 Proved, of reading (src/tree.stet, src/changes.stet, src/maintainers.stet, src/main.stet):
 
@@ -181,8 +234,15 @@ Only tested:
 - **That a changed folder prints the same text as its files do,** on the example and on drawn trees.
 - **Wording, grouping and printing the list.** All of its text is compared with a model on drawn
   projects, and a script checks the built program's names, reasons and stars on over 100,000 files.
+- **Who a skip applies to,** and that an unowned file's cause is its most specific claim that names
+  a skipped person. Drawn projects have to give the reviewers that they would without those lines.
+- **The headers' text,** with their order, the move to To, that To has nobody else, and what
+  standard error says. It's compared with a model on drawn projects, and a script has Python's mail
+  parser read back the built program's names and addresses for 100,000 files. The pick between equal
+  mergers, which addresses mail can read, and `--print` have fixed examples.
 - **The screen and its keys,** with what each subsystem and person holds, that Space does mark or
-  unmark the selected files, undo, and that a line break in a path starts no new line.
+  unmark the selected files, undo, `x` and `m`, and that a line break in a path starts no new line.
 
-Checked at run time: lookups by id, and that each recipient has a reason and a role to cite. The
-proofs are about calls that return, so they don't rule out a panic there.
+Checked at run time: lookups by id, that each recipient has a reason and a role to cite, and that a
+merger who's ranked has a line. The proofs are about calls that return, so they don't rule out a
+panic there.
