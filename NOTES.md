@@ -1,7 +1,10 @@
 # Notes
 
 ## Open questions
-None.
+- Should a preferred person be listed even if the list would do without them? Say that Chen and Dana
+  review one marked file, and Chen alone another. `--prefer` asks for Dana on the first, but Chen is
+  needed anyway, so she could be removed, against SPEC.md and rule 4. For now rule 4 wins: the list
+  is Chen alone, and standard error names Dana.
 
 ## Rules that must always hold
 1. The most specific claim on a file ranks first. A pattern that matches only some of what another
@@ -23,6 +26,8 @@ None.
     reviewer in To, or is named on standard error.
 13. Every marked file that has a merger has one in To or Cc, and no person could be dropped from Cc
     without losing that.
+14. Preferring someone never changes who a file's reviewers are, or which files are unowned.
+15. Everyone I prefer is on the list, or is named on standard error.
 
 ## Other rules
 - Only the most specific claim that names anyone who isn't skipped, with its ties, covers a file.
@@ -30,6 +35,12 @@ None.
 - The maintainers file has the Linux kernel's format. `N:` and `K:` aren't applied, with a warning.
 - A maintainer (`M:`) and a reviewer (`R:`) cover a file equally. Between two people who would cover
   as much, the earlier section's is picked, and within a section, a maintainer before a reviewer.
+  A preference comes before all of that.
+- A marked file that has a preferred reviewer gets one on the list, wherever rule 4 allows. To make
+  room, a colleague who would leave them spare is passed over, for the colleague's other files too.
+  If rule 4 allows that for only some of the files, the earlier path comes first.
+- The search for a list that suits several preferences at once has a fixed amount of work. Once
+  that's spent, a file gets a preferred reviewer only if the earlier files' picks leave room.
 - A mailing list (`L:`) and a status (`S:`) own nothing and change no ranking.
 - One e-mail address, in any case and with or without angle brackets, is one person. They're shown
   by the first line that has the form `Name <address>`, or else by their first line.
@@ -70,6 +81,10 @@ None.
   and `x` brings back both. `x` does nothing unless a person's row is selected.
 - The warning for an unknown `--skip` follows those of the slips, and isn't given if an input is
   refused. An ignored section's addresses are known. A second address on an `L:` line isn't.
+- `--prefer` applies to the people whom `--skip` would skip. Its warning for an unknown address
+  follows those of `--skip`, on the same terms, and comes once however often the address is given.
+- A preferred person who isn't on the list is named last on standard error, as the list would show
+  them, even if they're in Cc. Preferred people who are mailed at one address count as one there.
 - A claim that names a skipped person is an unowned file's cause even if a more specific one names
   nobody.
 - Two mergers are equals if they would serve as many of the files that still need one. The earlier
