@@ -19,7 +19,7 @@ spec fn is_needed<P: Key + Copy + Owned>(
   }
 }
 
-spec fn are_duties<P: Key + Copy + Owned>(needs: [List<P>], duties: Duties<P>) -> Bool {
+pub spec fn are_duties<P: Key + Copy + Owned>(needs: [List<P>], duties: Duties<P>) -> Bool {
   (every at, need in needs {
     every person in need { duties.has(person) and duties[person].has(at) }
   })
@@ -58,7 +58,7 @@ pub fn choose<P: Key + Copy + Owned, R: Ordered + Owned>(
   chosen.keys().map(person => (person, copy duties[person]))
 }
 
-fn find_duties<P: Key + Copy + Owned>(needs: [List<P>]) -> Duties<P> {
+pub fn find_duties<P: Key + Copy + Owned>(needs: [List<P>]) -> Duties<P> {
   claim are_duties(needs, result)
 
   var duties = Duties<P>()

@@ -6,6 +6,7 @@ import io
 import screen_io { ScreenIo }
 import system
 import terminal
+import unicode
 import extra/term_ui as ui
 import ./atlas { Atlas }
 import ./browser { Browser }
@@ -23,6 +24,7 @@ data Options {
   changed: cli.FileOrDash?,  // start with the paths in FILE marked
   ignored: List<Text>,       // leave out this section's claims, as for one that claims everything
   skipped: List<Text>,       // leave out the person or mailing list that has this address
+  preferred: List<Text>,     // pick the person who has this address ahead of other reviewers
   mail: Bool,                // print a mail's To and Cc headers in place of the list
   print: Bool,               // print at once, with no screen
 }
@@ -32,7 +34,8 @@ Options is cli.Cli {
   maintainers as "MAINTAINERS",
   changed as "-c --changed FILE",
   ignored as "--ignore TITLE",
-  skipped as "--skip ADDRESS"
+  skipped as "--skip ADDRESS",
+  preferred as "--prefer ADDRESS"
 }
 
 // How long the program has to finish after a signal such as SIGTERM.
@@ -74,6 +77,13 @@ fn warn_of_unknown(file: cli.File, roster: Maintainers, skipped: [Text]) {
   }
 }
 
+fn warn_of_strangers(file: cli.File, roster: Maintainers, preferred: [Text]) {
+  for _, spellings in preferred.group_by(address => unicode.name_key(address)) {
+    if roster.has_person(spellings[0]) { continue }
+    Log.line("whoreviews: warning: {file} has no person {spellings[0]} to prefer")
+  }
+}
+
 fn read_maintainers(file: cli.File, ignored: [Text]) -> Maintainers {
   // This is decoded as paths are, so that a pattern that isn't UTF-8 can still match one.
   text = system.decode_file_name(read_input(file.path()))
@@ -105,6 +115,7 @@ fn load(options: Options) -> (Atlas, Marks) {
 
   var roster = read_maintainers(options.maintainers, options.ignored)
   for address in options.skipped { roster.skip(address) }
+  for address in options.preferred { roster.prefer(address) }
   listed = tree.parse_paths(read_listing("PATHS", options.paths))
   changed = if options.changed is some(file) {
     changes.parse(read_listing("--changed", file))
@@ -120,6 +131,7 @@ fn load(options: Options) -> (Atlas, Marks) {
 
   warn_of_slips(options.maintainers, atlas)
   warn_of_unknown(options.maintainers, atlas.roster, options.skipped)
+  warn_of_strangers(options.maintainers, atlas.roster, options.preferred)
   (atlas, marks)
 }
 

@@ -743,3 +743,61 @@ test "m brings back the list, and then no file is named on standard error" {
   Stdin.after(500ms, "m")
   expect run_with_changed(samples.example_changes) == example_list and Log.lines.is_empty()
 }
+
+const dana_for_ring = """
+  Dana Ruiz <dana@example.org>
+    reviews KESTREL ETHERNET (F: drivers/net/kestrel/)
+    * {ring}
+
+  {legend}
+  """
+
+test "a preferred reviewer is picked ahead of the maintainer" {
+  expect print_with("--prefer DANA@example.org ".repeat(each(1, 2)), ring) == dana_for_ring
+  expect Log.lines.is_empty()
+}
+
+test "the maintainer whom a preference passes over is still copied" {
+  expect print_with("--mail --prefer DANA@example.org", ring) == """
+    To: Dana Ruiz <dana@example.org>
+    Cc: Chen Wei <chen@example.org>,
+        net@lists.example.org
+
+    """
+  expect Log.lines.is_empty()
+}
+
+test "preferences can make the list longer, in whichever order they're given" {
+  (first, second) = each(("bo", "chen"), ("chen", "bo"))
+  expect print_with("--prefer {first}@example.org --prefer {second}@example.org") == """
+    Ann Lindqvist <ann@example.org>
+      maintains NETWORKING (F: net/)
+      * net/ipv4/tcp.c
+      * net/socket.c
+
+    Chen Wei <chen@example.org>
+      maintains KESTREL ETHERNET (F: drivers/net/kestrel/)
+      * {ring}
+
+    Bo Okafor <bo@example.org>
+      maintains WIRELESS (F: net/wireless/)
+      * net/wireless/scan.c
+
+    Unowned
+      FLOPPY DRIVER (F: drivers/block/floppy.[ch]) names nobody
+        drivers/block/floppy.c
+
+    {legend}
+    """
+  expect Log.lines.is_empty()
+}
+
+fn times_logged(words: Str) -> Int { Log.lines.sum(line => line.count(words)) }
+
+test "preferring an address that's no person's gets one warning, and changes nothing" {
+  again = each("", "--prefer zed@example.org --prefer NET@lists.example.org")
+  expect print_with("--prefer zed@example.org --prefer net@lists.example.org {again}")
+    == example_list
+  expect times_logged("zed@example.org") == 1 and times_logged("net@lists.example.org") == 1
+  expect Log.lines.size == 2
+}

@@ -55,6 +55,8 @@ pub data Maintainers {
   suspects: List<Suspect> = [],
   // The keys of the people and mailing lists that mustn't be asked.
   skipped: Set<Text> = Set(),
+  // The people to pick ahead of a file's other reviewers. A skip doesn't take anyone out of this.
+  preferred: Set<PersonId> = Set(),
 }
 
 pub table Problem | message: LogLine {
@@ -128,9 +130,23 @@ pub fn Maintainers.available(self, section: SectionId) -> List<PersonId> {
 // Whether skipping this address would skip a person or a mailing list.
 pub fn Maintainers.has_address(self, address: Str) -> Bool {
   key = unicode.name_key(address)
-  @people.any(person => person.key == key or person.other_keys.has(key))
+  @has_person(address)
     or @sections.any(section => section.mailing_lists.any(line => list_key(line) == key))
 }
+
+pub fn Maintainers.has_person(self, address: Str) -> Bool {
+  key = unicode.name_key(address)
+  @people.any(person => person.answers_to(key))
+}
+
+pub fn Maintainers.prefer(edit self, address: Str) {
+  key = unicode.name_key(address)
+  for id: PersonId, person in @people {
+    if person.answers_to(key) { @preferred.add(id) }
+  }
+}
+
+fn Person.answers_to(self, key: Text) -> Bool { @key == key or @other_keys.has(key) }
 
 // A mailing list is known by its line's first address.
 fn list_key(line: Str) -> Text? { unicode.name_key(try emails_in(line).first()) }

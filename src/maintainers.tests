@@ -302,6 +302,16 @@ test "a line that doesn't say which address is theirs is skipped by any of them"
   expect found.sections[0].people().map(person => found.is_skipped(person)) == [true, false]
 }
 
+test "an address prefers just the people whom it would skip" {
+  var found = parse("A\nM: a@x, B@x\nM: Cy <cy@x>, b@x\nR: Di <unknown>\nL: dev@x\nL: cy@x")
+  address = each("a@x", "b@x", "CY@x", "Di <unknown>", "Di", "dev@x", "")
+  found.prefer(address)
+  found.skip(address)
+  skipped = found.sections[0].people().filter(person => found.is_skipped(person))
+  expect found.preferred == Set.of(skipped)
+  expect found.has_person(address) == not skipped.is_empty()
+}
+
 test "a mailing list is known by its line's first address" {
   found = parse("A\nL: Dev <Dev@x> (ask owner@x)\nL: none")
   expect found.has_address("dev@X") and not found.has_address(each("owner@x", "none", ""))

@@ -1,7 +1,7 @@
 // Picks a short list of people who between them review every marked file.
 import ./atlas { Atlas, has_no_owner }
-import ./cover
 import ./maintainers { PersonId }
+import ./preferences
 import ./tree { FileId }
 
 // `files` has all of the marked files that this person reviews.
@@ -56,7 +56,8 @@ pub fn pick(atlas: Atlas, marked: [FileId]) -> Shortlist {
     skipped_review_nothing(atlas, file)
   }
 
-  chosen = cover.choose(marked.map(file => atlas.owners[file].reviewers), (_, _) => 0)
+  needs = marked.map(file => atlas.owners[file].reviewers)
+  chosen = preferences.choose(needs, atlas.roster.preferred)
   Shortlist {
     recipients: chosen.map(one => Recipient { person: one.0, files: one.1.map(at => marked[at]) }),
     unowned: marked.filter(file => atlas.is_unowned(file)),

@@ -1,0 +1,75 @@
+// Makes room on the list for preferred people. Needs are as in cover.stet.
+//
+// Nobody on the list may be spare, so picking a preferred person first isn't enough: whoever is
+// picked next may meet all of their needs too. They're sure of a place only if some need is left to
+// them alone, so this finds colleagues to pass over.
+import ./cover { Duties }
+
+// The preferred people of one need. It's granted once any of them is sure of a place.
+type Wish<P> = List<P>
+
+// The people who have to be passed over to leave one need to one person.
+type Rivals<P> = List<P>
+
+type Field<P: Key + Copy + Owned> {
+  needs: List<List<P>>,
+  duties: Duties<P>,
+  // Who would be picked if it didn't matter that a preferred person was spare.
+  favorites: Set<P>,
+}
+
+// This is `cover.choose`, with a preferred person for each need that can be given one.
+pub fn choose<P: Key + Copy + Owned>(needs: [List<P>], preferred: Set<P>) -> List<(P, List<Size>)> {
+  if preferred.is_empty() { return cover.choose(needs, (_, _) => 0) }
+
+  passed = pass_over(needs, preferred)
+  cover.choose(needs.map(need => need.filter(person => not passed.has(person))), (_, _) => 0)
+}
+
+// Returns whom to leave out of the picking. If wishes clash, the earlier need's is granted.
+fn pass_over<P: Key + Copy + Owned>(needs: [List<P>], preferred: Set<P>) -> Set<P> {
+  field = survey(needs, preferred)
+  var passed = Set<P>()
+  for wish in Set.of(needs.map(need => need.filter(person => preferred.has(person)))) {
+    ways = field.ways_to_grant(wish, passed)
+    if ways.first_where(rivals => field.can_do_without(rivals, passed)) is some(found) {
+      passed.extend(found)
+    }
+  }
+
+  passed
+}
+
+fn survey<P: Key + Copy + Owned>(needs: [List<P>], preferred: Set<P>) -> Field<P> {
+  narrowed = needs.map(need => {
+    wish = need.filter(person => preferred.has(person))
+    if wish.is_empty() { need } else { wish }
+  })
+
+  favorites = Set.of(cover.choose(narrowed, (_, _) => 0).map(one => one.0))
+
+  // Many files have the same reviewers, and the smallest needs are the likeliest to run out.
+  distinct = Set.of(needs).keys().sorted_by(need => need.size)
+  Field { duties: cover.find_duties(distinct), needs: distinct, favorites }
+}
+
+// The ways that pass over the fewest favorites come first. One is empty if the wish is granted.
+fn Field.ways_to_grant(self, wish: Wish<P>, passed: Set<P>) -> List<Rivals<P>> {
+  var ways = List<Rivals<P>>()
+  for person in wish {
+    if passed.has(person) { continue }
+    for at in @duties[person] {
+      ways.push(@needs[at].filter(other => other != person and not passed.has(other)))
+    }
+  }
+
+  ways.sort_by(rivals => (rivals.count(rival => @favorites.has(rival)), rivals.size))
+  ways
+}
+
+// Whether each of the rivals' needs would still have someone to meet it.
+fn Field.can_do_without(self, rivals: Rivals<P>, passed: Set<P>) -> Bool {
+  rivals.all(rival => @duties[rival].all(at => {
+    @needs[at].any(other => not passed.has(other) and not rivals.has(other))
+  }))
+}
