@@ -50,7 +50,7 @@ table DrawnList | text: Str             | printed: Str {
 type DrawnLists = List<DrawnList> where it.size <= 2
 data DrawnSection { section: SmallSection, lists: DrawnLists }
 
-fn drawn_atlas(drawn: [DrawnSection], skipped: [Text]) -> Atlas {
+fn drawn_atlas(drawn: [DrawnSection], skipped: [Text], preferred: [Text]) -> Atlas {
   var text = ""
   for one in drawn {
     text.add("TITLE\nS: Maintained\n")
@@ -61,7 +61,7 @@ fn drawn_atlas(drawn: [DrawnSection], skipped: [Text]) -> Atlas {
     for glob in one.section.includes { text.add("F: {glob.text}\n") }
   }
 
-  samples.atlas_of(text, samples.small_paths.join("\n"), skipped.join(" "))
+  samples.atlas_of(text, samples.small_paths.join("\n"), skipped.join(" "), preferred.join(" "))
 }
 
 // A file's mergers would be its reviewers if only maintainers with addresses were named.
@@ -82,10 +82,11 @@ test "the headers agree with a model, and keep their rules" (
   is_marked: [Bool; 5],
   away: samples.FewPeople,
   is_dev_skipped: Bool,
+  preferred: samples.FewPeople,
 ) {
   var skipped = away.map(person => email_of(person))
   if is_dev_skipped { skipped.push("dev@x") }
-  atlas = drawn_atlas(drawn, skipped)
+  atlas = drawn_atlas(drawn, skipped, each(List<Text>(), preferred.map(person => email_of(person))))
   sections = samples.without(drawn.map(one => one.section), away)
   files = atlas.tree.starting_with("").filter(file => is_marked[Int(file)])
   marked = files.map(file => atlas.tree.paths[file])

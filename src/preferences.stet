@@ -18,22 +18,31 @@ type Field<P: Key + Copy + Owned> {
   favorites: Set<P>,
 }
 
+// Whether several wishes can all be granted is NP-hard, so the search for that looks at only about
+// this many needs for one list.
+const search_effort = 2_000_000
+
 // This is `cover.choose`, with a preferred person for each need that can be given one.
 pub fn choose<P: Key + Copy + Owned>(needs: [List<P>], preferred: Set<P>) -> List<(P, List<Size>)> {
   if preferred.is_empty() { return cover.choose(needs, (_, _) => 0) }
 
-  passed = pass_over(needs, preferred)
+  passed = pass_over(needs, preferred, search_effort)
   cover.choose(needs.map(need => need.filter(person => not passed.has(person))), (_, _) => 0)
 }
 
 // Returns whom to leave out of the picking. If wishes clash, the earlier need's is granted.
-fn pass_over<P: Key + Copy + Owned>(needs: [List<P>], preferred: Set<P>) -> Set<P> {
+fn pass_over<P: Key + Copy + Owned>(needs: [List<P>], preferred: Set<P>, effort: Int) -> Set<P> {
   field = survey(needs, preferred)
-  var passed = Set<P>()
+  var passed = Set<P>(), granted = List<Wish<P>>(), effort_left = effort
   for wish in Set.of(needs.map(need => need.filter(person => preferred.has(person)))) {
+    granted.push(wish)
     ways = field.ways_to_grant(wish, passed)
     if ways.first_where(rivals => field.can_do_without(rivals, passed)) is some(found) {
       passed.extend(found)
+    } else if field.grant_all(granted, Set(), edit effort_left) is some(afresh) {
+      passed = afresh
+    } else {
+      _ = granted.pop()
     }
   }
 
@@ -51,6 +60,27 @@ fn survey<P: Key + Copy + Owned>(needs: [List<P>], preferred: Set<P>) -> Field<P
   // Many files have the same reviewers, and the smallest needs are the likeliest to run out.
   distinct = Set.of(needs).keys().sorted_by(need => need.size)
   Field { duties: cover.find_duties(distinct), needs: distinct, favorites }
+}
+
+// The way that one wish was granted may block another, so this tries their ways in combination.
+// It returns none if no combination works, or the effort runs out.
+fn Field.grant_all(self, wishes: [Wish<P>], passed: Set<P>, edit effort: Int) -> Set<P>? {
+  var open = List<List<Rivals<P>>>()
+  for wish in wishes {
+    if effort <= 0 { return none }
+    ways = @ways_to_grant(wish, passed)
+    effort -= ways.sum(rivals => 1 + rivals.sum(rival => @duties[rival].size))
+    if ways.any(rivals => rivals.is_empty()) { continue }
+    open.push(ways.filter(rivals => @can_do_without(rivals, passed)))
+  }
+
+  fewest = open.min_by(ways => ways.size) else return passed
+  for rivals in fewest {
+    found = @grant_all(wishes, Set.of(rivals).union(passed), edit effort)
+    if found is not none { return found }
+  }
+
+  none
 }
 
 // The ways that pass over the fewest favorites come first. One is empty if the wish is granted.

@@ -153,9 +153,10 @@ test "the printed list agrees with a model, whatever is marked and whoever is sk
   sections: List<SmallSection>,
   is_marked: [Bool; 5],
   drawn: samples.FewPeople,
+  preferred: samples.FewPeople,
 ) {
   skipped = each(List<Who>(), drawn)
-  atlas = samples.small_atlas(sections, skipped)
+  atlas = samples.small_atlas(sections, skipped, each(List<Who>(), preferred))
   files = atlas.tree.starting_with("").filter(file => is_marked[Int(file)])
   printed = printable(Marks(atlas, files.reversed() + files).lines)
   listed = printed.lines().filter_map(line => Who.from_name(line))

@@ -7,9 +7,10 @@ pub const example_maintainers: Str = embed "../example/MAINTAINERS"
 pub const example_paths: Str = embed "../example/paths.txt"
 pub const example_changes: Str = embed "../example/changed.txt"
 
-pub fn atlas_of(sections: Str, paths: Str, skipped: Str = "") -> Atlas {
+pub fn atlas_of(sections: Str, paths: Str, skipped: Str = "", preferred: Str = "") -> Atlas {
   var roster = maintainers.parse(sections) catch _ { panic("the sections are malformed") }
   for address in skipped.words() { roster.skip(address) }
+  for address in preferred.words() { roster.prefer(address) }
   Atlas.new(roster, Tree.new(tree.parse_paths(paths)))
 }
 
@@ -63,7 +64,7 @@ pub fn small_title(at: Int) -> Text {
   if at % 2 == 0 { "{at}" } else { "X:Y BUS {at}" }
 }
 
-pub fn small_atlas(sections: [SmallSection], skipped: [Who] = []) -> Atlas {
+pub fn small_atlas(sections: [SmallSection], skipped: [Who] = [], preferred: [Who] = []) -> Atlas {
   var text = ""
   for at, section in sections {
     text.add("{small_title(at)}\nS: Maintained\n")
@@ -73,8 +74,10 @@ pub fn small_atlas(sections: [SmallSection], skipped: [Who] = []) -> Atlas {
     for glob in section.includes { text.add("F: {glob.text}\n") }
   }
 
-  atlas_of(text, small_paths.join("\n"), skipped.map(person => person.name).join(" "))
+  atlas_of(text, small_paths.join("\n"), names_of(skipped), names_of(preferred))
 }
+
+fn names_of(people: [Who]) -> Text { people.map(person => person.name).join(" ") }
 
 // The sections as they'd be if these people's lines weren't there.
 pub fn without(sections: [SmallSection], skipped: [Who]) -> List<SmallSection> {
