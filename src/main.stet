@@ -186,6 +186,11 @@ fn print_recipients(atlas: Atlas, marks: Marks) -> u8 {
     Log.line("whoreviews: warning: nobody in To reviews {path}")
   }
 
+  for person in marks.list.left_off(atlas.roster) {
+    address = system.unquoted_line(atlas.roster.people[person].address)
+    Log.line("whoreviews: warning: {address} is preferred, but isn't on the list")
+  }
+
   0
 }
 

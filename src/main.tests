@@ -801,3 +801,72 @@ test "preferring an address that's no person's gets one warning, and changes not
   expect times_logged("zed@example.org") == 1 and times_logged("net@lists.example.org") == 1
   expect Log.lines.size == 2
 }
+
+fn left_off() -> List<Text> {
+  Log.lines.filter_map(line => {
+    copy line.trim_prefix("whoreviews: warning: ")
+      .strip_suffix(" is preferred, but isn't on the list")
+  })
+}
+
+fn people_in(list: Str) -> List<Text> {
+  list.lines().filter(line => line.has('@')).map(line => copy line)
+}
+
+test "a preference gives no file to an outranked claim" {
+  expect people_in(print_with("--prefer ann@example.org", ring)) == ["Chen Wei <chen@example.org>"]
+  expect left_off() == ["Ann Lindqvist <ann@example.org>"] and Log.lines.size == 1
+}
+
+test "a preferred person who gets a file through skips isn't warned of" {
+  options = "--prefer ann@example.org --skip chen@example.org --skip dana@example.org"
+  expect people_in(print_with(options, ring)) == ["Ann Lindqvist <ann@example.org>"]
+  expect Log.lines.is_empty()
+}
+
+test "a skip beats a preference" {
+  (first, second) = each(("--prefer", "--skip"), ("--skip", "--prefer"))
+  list = print_with("{first} dana@example.org {second} dana@example.org", "net/wireless/scan.c")
+  expect people_in(list) == ["Bo Okafor <bo@example.org>"]
+  expect left_off() == ["Dana Ruiz <dana@example.org>"] and Log.lines.size == 1
+}
+
+test "a preference holds again once x ends the skip" {
+  Env.arguments.extend(["--prefer", "dana@example.org", "--skip", "dana@example.org"])
+  Stdin.after(500ms, "3jjjx")
+  expect people_in(run_with_changed("net/wireless/scan.c")) == ["Dana Ruiz <dana@example.org>"]
+  expect Log.lines.is_empty()
+}
+
+test "a preferred person is named if the keys take them off the list" {
+  Env.arguments.extend(["--prefer", "dana@example.org"])
+  Stdin.after(500ms, each("3jjjx", "c"))
+  expect not run_with_changed(ring).contains("Dana")
+  expect left_off() == ["Dana Ruiz <dana@example.org>"] and Log.lines.size == 1
+}
+
+test "a preferred person is named once, even if nothing has changed" {
+  more = each("", "--mail", "--prefer DANA@example.org")
+  expect print_with("--prefer dana@example.org {more}", changed: "") == ""
+  expect left_off() == ["Dana Ruiz <dana@example.org>"] and Log.lines.size == 1
+}
+
+test "nobody is named after Ctrl-C" {
+  run_as_written()
+  Env.arguments.extend(["--prefer", "dana@example.org"])
+  Stdin.after(1s, "\x03")
+  expect main() == 130 and Log.lines.is_empty()
+}
+
+test "a preferred person who'd be spare is named, even if they're in Cc" {
+  Env.arguments.extend(["--prefer", "al@x"])
+  expect mail_on_project("A\nM: al@x\nR: bea@x\nF: a/\nB\nM: bea@x\nF: */")
+    == "To: bea@x\nCc: al@x\n"
+  expect left_off() == ["al@x"] and Log.lines.size == 1
+}
+
+test "a preferred person's name can't add a line to standard error" {
+  Env.arguments.extend(["--prefer", "al@x"])
+  expect mail_on_project("A\nM: A\rl <al@x>\nB\nM: bea@x\nF: */") == "To: bea@x\n"
+  expect left_off() == [`A\x0dl <al@x>`]
+}

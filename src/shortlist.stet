@@ -1,6 +1,6 @@
 // Picks a short list of people who between them review every marked file.
 import ./atlas { Atlas, has_no_owner }
-import ./maintainers { PersonId }
+import ./maintainers { Maintainers, PersonId }
 import ./preferences
 import ./tree { FileId }
 
@@ -62,6 +62,21 @@ pub fn pick(atlas: Atlas, marked: [FileId]) -> Shortlist {
     recipients: chosen.map(one => Recipient { person: one.0, files: one.1.map(at => marked[at]) }),
     unowned: marked.filter(file => atlas.is_unowned(file)),
   }
+}
+
+// Returns the preferred people who aren't on the list. Those who share an address count as one.
+pub fn Shortlist.left_off(self, roster: Maintainers) -> List<PersonId> {
+  listed = @recipients.map(one => one.person).filter(person => roster.preferred.has(person))
+  var seen = Set.of(listed.map(person => roster.people[person].key))
+  var missing = List<PersonId>()
+  for person in roster.preferred.keys().sorted() {
+    key = roster.people[person].key
+    if seen.has(key) { continue }
+    seen.add(key)
+    missing.push(person)
+  }
+
+  missing
 }
 
 proof fn skipped_review_nothing(atlas: Atlas, file: FileId) {

@@ -52,3 +52,30 @@ test "the list is complete and has nobody to spare, by the model" (
 
   expect needed.keys().sorted() == listed
 }
+
+test "two preferred people with one address are left off as one, or not at all" {
+  sections = "A\nM: a@x (a@x)\nF: a\nB\nM: Ann <A@x>\nF: b"
+  atlas = samples.atlas_of(sections, "a\nb", preferred: "a@x")
+  expect pick(atlas, []).left_off(atlas.roster).size == 1
+  expect pick(atlas, samples.files(atlas, each("a", "b"))).left_off(atlas.roster).is_empty()
+}
+
+test "a preference changes no file's reviewers, and is either met or reported" (
+  sections: List<samples.SmallSection>,
+  is_marked: [Bool; 5],
+  skipped: samples.FewPeople,
+  preferred: samples.FewPeople,
+) {
+  plain = samples.small_atlas(sections, skipped)
+  atlas = samples.small_atlas(sections, skipped, preferred)
+  marked = atlas.tree.starting_with("").filter(file => is_marked[Int(file)])
+  list = pick(atlas, marked)
+  expect atlas.owners == plain.owners and list.unowned == pick(plain, marked).unowned
+  expect list == pick(samples.small_atlas(sections, skipped, preferred.reversed()), marked)
+
+  known = preferred.filter(person => sections.any(section => section.people().has(person)))
+  wanted = Set.of(known.map(person => copy person.name)).keys().sorted()
+  missing = list.left_off(atlas.roster).map(person => atlas.roster.people[person].name).sorted()
+  expect missing == wanted.filter(name => not names(atlas, list).has(name))
+  if missing == wanted { expect list == pick(plain, marked) }
+}
