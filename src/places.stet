@@ -77,7 +77,14 @@ fn subsystem_row(atlas: Atlas, id: SectionId) -> Row {
 
 fn person_row(atlas: Atlas, id: PersonId) -> Row {
   titles = atlas.sections_of[id].map(section => atlas.roster.sections[section].title).join(", ")
-  note = if atlas.roster.is_skipped(id) { "skipped: {titles}" } else { titles }
+  note = if atlas.roster.is_skipped(id) {
+    "skipped: {titles}"
+  } else if atlas.roster.preferred.has(id) {
+    "preferred: {titles}"
+  } else {
+    titles
+  }
+
   Row(atlas, :person(id), atlas.roster.people[id].name, note, atlas.files_of_person(id))
 }
 

@@ -235,6 +235,35 @@ test "the key help has x and m, and still fits in 80 columns" {
   expect screen_after("m").contains("m list")
 }
 
+fn preferring_dana(keys: Str, skipped: Str = "") -> Text {
+  atlas = samples.atlas_of(
+    samples.example_maintainers,
+    samples.example_paths,
+    skipped,
+    preferred: "dana@example.org",
+  )
+  type_into(atlas, keys).1.text()
+}
+
+fn rows_saying(word: Str, screen: Str) -> Text {
+  screen.lines().filter(line => line.contains(word)).join("\n")
+}
+
+test "a preferred person's row says so, unless they're skipped" {
+  away = preferring_dana("/scan.c\r 3jjj", skipped: "dana@example.org")
+  expect rows_saying("skipped:", away).contains("Dana Ruiz") and not away.contains("preferred")
+  expect rows_saying("Write to", away).trim() == "1 marked. Write to Bo Okafor"
+
+  back = preferring_dana("/scan.c\r 3jjjx", skipped: "dana@example.org")
+  expect rows_saying("preferred", back).contains("Dana Ruiz") and back.count("preferred") == 1
+  expect rows_saying("Write to", back).trim() == "1 marked. Write to Dana Ruiz"
+}
+
+test "a preference holds as the marks and the skips change" {
+  screen = preferring_dana("/ring.c\r {each("", "cu", "  ", "m", "3jjjxx", "3jjxx")}")
+  expect rows_saying("Write to", screen).trim() == "1 marked. Write to Dana Ruiz"
+}
+
 type Side = Int where 1 <= it <= 130
 type Choices = List<u8> where it.size <= 40
 
