@@ -66,12 +66,16 @@ fn survey<P: Key + Copy + Owned>(needs: [List<P>], preferred: Set<P>) -> Field<P
 // It returns none if no combination works, or the effort runs out.
 fn Field.grant_all(self, wishes: [Wish<P>], passed: Set<P>, edit effort: Int) -> Set<P>? {
   var open = List<List<Rivals<P>>>()
-  for wish in wishes {
+
+  // Most often the newest wish has no way at all, and finding that first saves the effort.
+  for wish in reverse wishes {
     if effort <= 0 { return none }
     ways = @ways_to_grant(wish, passed)
     effort -= ways.sum(rivals => 1 + rivals.sum(rival => @duties[rival].size))
     if ways.any(rivals => rivals.is_empty()) { continue }
-    open.push(ways.filter(rivals => @can_do_without(rivals, passed)))
+    possible = ways.filter(rivals => @can_do_without(rivals, passed))
+    if possible.is_empty() { return none }
+    open.push(possible)
   }
 
   fewest = open.min_by(ways => ways.size) else return passed

@@ -49,6 +49,11 @@ test "with no effort to spend on a search, the wishes that fit are still granted
   expect pass_over(needs_in(words), capitals_in(words), 100) == Set.of("bcde".bytes)
 }
 
+test "a wish that can never be granted leaves the effort for others" {
+  words = "eR fS gT hU iV z zW zX zY zZ aP bcP dQ da"
+  expect pass_over(needs_in(words), capitals_in(words), 160) == Set.of("bcdefghi".bytes)
+}
+
 // Every list that meets all of the needs, and has nobody to spare.
 fn model_lists(needs: [List<u8>]) -> List<List<u8>> {
   var lists: List<List<u8>> = [[]]
