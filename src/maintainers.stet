@@ -140,6 +140,9 @@ pub fn Maintainers.has_person(self, address: Str) -> Bool {
 }
 
 pub fn Maintainers.prefer(edit self, address: Str) {
+  // It changes nothing that a file's reviewers are found from.
+  claim identical(self, Maintainers { ..old self, preferred: @preferred })
+
   key = unicode.name_key(address)
   for id: PersonId, person in @people {
     if person.answers_to(key) { @preferred.add(id) }

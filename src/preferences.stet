@@ -3,7 +3,7 @@
 // Nobody on the list may be spare, so picking a preferred person first isn't enough: whoever is
 // picked next may meet all of their needs too. They're sure of a place only if some need is left to
 // them alone, so this finds colleagues to pass over.
-import ./cover { Duties }
+import ./cover { Duties, are_duties }
 
 // The preferred people of one need. It's granted once any of them is sure of a place.
 type Wish<P> = List<P>
@@ -17,6 +17,24 @@ type Field<P: Key + Copy + Owned> {
   // Who would be picked if it didn't matter that a preferred person was spare.
   favorites: Set<P>,
 }
+  claim are_duties(@needs, @duties)
+
+// Each need that could be met still can be, without these people.
+spec fn leaves_someone<P: Key + Copy + Owned>(needs: [List<P>], passed: Set<P>) -> Bool {
+  every need in needs {
+    need.size == 0 or any person in need { not passed.has(person) }
+  }
+}
+
+spec fn are_dispensable<P: Key + Copy + Owned>(
+  needs: [List<P>],
+  rivals: [P],
+  passed: Set<P>,
+) -> Bool {
+  every need in needs {
+    need.size == 0 or any person in need { not passed.has(person) and not rivals.has(person) }
+  }
+}
 
 // Whether several wishes can all be granted is NP-hard, so the search for that looks at only about
 // this many needs for one list.
@@ -24,6 +42,25 @@ const search_effort = 2_000_000
 
 // This is `cover.choose`, with a preferred person for each need that can be given one.
 pub fn choose<P: Key + Copy + Owned>(needs: [List<P>], preferred: Set<P>) -> List<(P, List<Size>)> {
+  // Every need is met, if it can be.
+  claim every need in needs {
+    need.size == 0 or any one in result { need.has(one.0) }
+  }
+
+  claim every one in result {
+    (every at in one.1 { at < needs.size and needs[at].has(one.0) })
+      and every at, need in needs { not need.has(one.0) or one.1.has(at) }
+  }
+
+  // Each has a need that none of the others meets.
+  claim every place, one in result {
+    any at in one.1 {
+      at < needs.size and every other_place, other in result {
+        other_place == place or not needs[at].has(other.0)
+      }
+    }
+  }
+
   if preferred.is_empty() { return cover.choose(needs, (_, _) => 0) }
 
   passed = pass_over(needs, preferred, search_effort)
@@ -32,12 +69,17 @@ pub fn choose<P: Key + Copy + Owned>(needs: [List<P>], preferred: Set<P>) -> Lis
 
 // Returns whom to leave out of the picking. If wishes clash, the earlier need's is granted.
 fn pass_over<P: Key + Copy + Owned>(needs: [List<P>], preferred: Set<P>, effort: Int) -> Set<P> {
+  claim leaves_someone(needs, result)
+
   field = survey(needs, preferred)
   var passed = Set<P>(), granted = List<Wish<P>>(), effort_left = effort
   for wish in Set.of(needs.map(need => need.filter(person => preferred.has(person)))) {
+    invariant leaves_someone(field.needs, passed)
+
     granted.push(wish)
     ways = field.ways_to_grant(wish, passed)
     if ways.first_where(rivals => field.can_do_without(rivals, passed)) is some(found) {
+      prove are_dispensable(field.needs, found, passed)
       passed.extend(found)
     } else if field.grant_all(granted, Set(), edit effort_left) is some(afresh) {
       passed = afresh
@@ -50,6 +92,8 @@ fn pass_over<P: Key + Copy + Owned>(needs: [List<P>], preferred: Set<P>, effort:
 }
 
 fn survey<P: Key + Copy + Owned>(needs: [List<P>], preferred: Set<P>) -> Field<P> {
+  claim every need in needs { result.needs.has(need) }
+
   narrowed = needs.map(need => {
     wish = need.filter(person => preferred.has(person))
     if wish.is_empty() { need } else { wish }
@@ -65,10 +109,17 @@ fn survey<P: Key + Copy + Owned>(needs: [List<P>], preferred: Set<P>) -> Field<P
 // The way that one wish was granted may block another, so this tries their ways in combination.
 // It returns none if no combination works, or the effort runs out.
 fn Field.grant_all(self, wishes: [Wish<P>], passed: Set<P>, edit effort: Int) -> Set<P>? {
+  proved require leaves_someone(@needs, passed)
+  claim if result is some(found) { leaves_someone(@needs, found) }
+
   var open = List<List<Rivals<P>>>()
 
   // Most often the newest wish has no way at all, and finding that first saves the effort.
   for wish in reverse wishes {
+    invariant every ways in open {
+      every rivals in ways { are_dispensable(@needs, rivals, passed) }
+    }
+
     if effort <= 0 { return none }
     ways = @ways_to_grant(wish, passed)
     effort -= ways.sum(rivals => 1 + rivals.sum(rival => @duties[rival].size))
@@ -80,6 +131,7 @@ fn Field.grant_all(self, wishes: [Wish<P>], passed: Set<P>, edit effort: Int) ->
 
   fewest = open.min_by(ways => ways.size) else return passed
   for rivals in fewest {
+    prove are_dispensable(@needs, rivals, passed)
     found = @grant_all(wishes, Set.of(rivals).union(passed), edit effort)
     if found is not none { return found }
   }
@@ -103,6 +155,9 @@ fn Field.ways_to_grant(self, wish: Wish<P>, passed: Set<P>) -> List<Rivals<P>> {
 
 // Whether each of the rivals' needs would still have someone to meet it.
 fn Field.can_do_without(self, rivals: Rivals<P>, passed: Set<P>) -> Bool {
+  proved require leaves_someone(@needs, passed)
+  claim if result { are_dispensable(@needs, rivals, passed) }
+
   rivals.all(rival => @duties[rival].all(at => {
     @needs[at].any(other => not passed.has(other) and not rivals.has(other))
   }))
