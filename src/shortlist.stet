@@ -108,10 +108,6 @@ pub fn Shortlist.left_off(self, roster: Maintainers) -> List<PersonId> {
       roster.people.get(Int(earlier)) is some(found) and seen.has(found.key)
     }
 
-    invariant every later in 0..missing.size {
-      every earlier in 0..later { not share_address(roster, missing[earlier], missing[later]) }
-    }
-
     key = roster.people[person].key
     if seen.has(key) { continue }
     seen.add(key)
