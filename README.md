@@ -46,6 +46,20 @@ Reviewers are then found as if that person's lines weren't there. A file goes to
 or else to the most specific claim that names someone else, or is unowned. They stay in People and
 in Details, shown as skipped.
 
+## Preferring someone
+
+`--prefer ADDRESS` picks a person ahead of a file's other reviewers, as for whoever reviewed the last
+version of your change. They come ahead of a maintainer, and of someone who would cover more files, so
+the list may get longer. It can be repeated, takes any case, and warns of an address that no person
+has. People shows them as preferred.
+
+It gives nobody a file, and a skip beats it. Nor does it put anyone on the list who could then be
+removed: if people who are needed anyway review all of a preferred person's files, that person is
+left off. Standard error names each preferred person who isn't on the list, and the exit is still 0.
+
+With one preferred person, they're listed if any list with nobody to spare has them. With several,
+the search for a list that suits them all is bounded, so with very many it can miss one that exists.
+
 ## Addressing the mail
 
 With `--mail`, or after `m`, headers are printed in place of the list:
@@ -173,8 +187,8 @@ there one for an indented `f: doc/` among a section's tags, which is skipped as 
 ## What's proved, and what's tested
 
 The proofs begin with the sections and paths as they were read, and take as given whether one pattern
-matches one path, how specific it is, what each person's address is, and who is skipped. They end at
-the data behind the list and the headers, before it's worded.
+matches one path, how specific it is, what each person's address is, and who is skipped or preferred. They
+end at the data behind the list and the headers, before it's worded.
 
 Proved, of each file (src/atlas.stet, src/ownership.stet):
 
@@ -182,9 +196,10 @@ Proved, of each file (src/atlas.stet, src/ownership.stet):
 - No claim ranks ahead of one that measures as more specific.
 - Its reviewers are exactly as defined above. It's unowned exactly if no section that names someone
   who isn't skipped has a claim on it.
-- All of that still holds after someone is skipped or brought back.
+- All of that holds whoever is preferred, and after someone is skipped or brought back.
 
-Proved, of the list (src/marks.stet, src/shortlist.stet, src/cover.stet, src/reasons.stet):
+Proved, of the list, whoever is preferred (src/marks.stet, src/shortlist.stet, src/preferences.stet,
+src/cover.stet, src/reasons.stet):
 
 - It's made for just the marked files, and marking or unmarking some files leaves the rest alone.
 - Every marked file has a reviewer on the list, or else has none and is among the unowned.
@@ -196,6 +211,8 @@ Proved, of the list (src/marks.stet, src/shortlist.stet, src/cover.stet, src/rea
   person in that role.
 - A file has a star exactly if nobody else on the list reviews it.
 - The cause that's found for an unowned file is true of the patterns that match it.
+- The people who are found for standard error are exactly the preferred ones who aren't on it, each
+  once. Preferred people who share an address count as one.
 
 Proved, of the headers (src/headers.stet, src/mergers.stet):
 
@@ -236,6 +253,9 @@ Only tested:
   projects, and a script checks the built program's names, reasons and stars on over 100,000 files.
 - **Who a skip applies to,** and that an unowned file's cause is its most specific claim that names
   a skipped person. Drawn projects have to give the reviewers that they would without those lines.
+- **That a preferred person is picked.** On drawn cases with eight people, no other list with nobody
+  to spare may suit the preferences better. Whom `--prefer` applies to, its messages and the row in
+  People have fixed examples, and a script checks the list and standard error for 100,000 files.
 - **The headers' text,** with their order, the move to To, that To has nobody else, and what
   standard error says. It's compared with a model on drawn projects, and a script has Python's mail
   parser read back the built program's names and addresses for 100,000 files. The pick between equal
