@@ -58,7 +58,8 @@ removed: if people who are needed anyway review all of a preferred person's file
 left off. Standard error names each preferred person who isn't on the list, and the exit is still 0.
 
 With one preferred person, they're listed if any list with nobody to spare has them. With several,
-the search for a list that suits them all is bounded, so with very many it can miss one that exists.
+the search for a list that suits them all is bounded. With very many people, or a change that spans
+a thousand sections or more, it can miss one that exists.
 
 ## Addressing the mail
 
@@ -186,16 +187,24 @@ there one for an indented `f: doc/` among a section's tags, which is skipped as 
 
 ## What's proved, and what's tested
 
-The proofs begin with the sections and paths as they were read, and take as given whether one pattern
-matches one path, how specific it is, what each person's address is, and who is skipped or preferred. They
-end at the data behind the list and the headers, before it's worded.
+The proofs cover the decisions: who reviews each file, who is on the list, and who is in the headers.
+They rely on these steps, which are only tested:
+
+- reading the files, including which lines name the same person, and what their address is
+- whether a pattern matches a path, and how specific it is
+- whom `--skip` and `--prefer` apply to
+- making the list again after a key changes the marks or skips someone
+- wording and printing the answers, on standard error too.
+
+There's a known gap in the first. A line such as `ann@x (ann@x)` or `ann@x, ann@old.x` counts as a
+different person from `Ann <ann@x>`. The list can then have her twice, or have someone to spare.
 
 Proved, of each file (src/atlas.stet, src/ownership.stet):
 
 - Its claims are exactly the `F:` patterns that match it, in sections whose own `X:` patterns don't.
 - No claim ranks ahead of one that measures as more specific.
-- Its reviewers are exactly as defined above. It's unowned exactly if no section that names someone
-  who isn't skipped has a claim on it.
+- Its reviewers are exactly as "The maintainers file" defines them. It's unowned exactly if every
+  section that claims it names nobody, or only people who are skipped.
 - All of that holds whoever is preferred, and after someone is skipped or brought back.
 
 Proved, of the list, whoever is preferred (src/marks.stet, src/shortlist.stet, src/preferences.stet,
@@ -210,30 +219,30 @@ src/cover.stet, src/reasons.stet):
 - Each reason is one of the claims that give the file its reviewers, and its section names that
   person in that role.
 - A file has a star exactly if nobody else on the list reviews it.
-- The cause that's found for an unowned file is true of the patterns that match it.
-- The people who are found for standard error are exactly the preferred ones who aren't on it, each
-  once. Preferred people who share an address count as one.
+- The cause that's given for an unowned file is true.
+- The people to warn of are exactly the preferred ones who aren't on the list, each once. Preferred
+  people who share an address count as one.
 
 Proved, of the headers (src/headers.stet, src/mergers.stet):
 
 - No address in them is skipped, and none comes twice.
 - Everyone on the list who has an address is in To.
-- The files that are found for standard error are exactly the marked ones with no reviewer in To.
+- The files to warn of are exactly the marked ones with no reviewer in To.
 - Every marked file that has a merger has one in To or Cc.
-- Each address in Cc is one of the mailing lists that were found, or is the only merger that some
-  marked file has in To or Cc. Finding the mailing lists is only tested.
+- No person could be dropped from Cc without leaving a marked file with no merger in To or Cc. That
+  Cc has the right mailing lists, and all of them, is only tested.
 
-Proved, of reading (src/tree.stet, src/changes.stet, src/maintainers.stet, src/main.stet):
+Proved, of the inputs (src/tree.stet, src/changes.stet, src/maintainers.stet, src/main.stet):
 
 - A list with a NUL byte is never read as paths. Input that's refused opens no screen, and the list
   isn't printed.
 - The tree has each listed path that has no other below it, each changed file that's new or that a
   folder replaced, and no path that wasn't given.
-- A changed path with no final slash is only a file if every file below it was given too.
+- A changed folder is never taken for a file, unless every file in it was given too.
 - The files that start out marked are exactly those at or below a changed path, whatever the order
-  of the paths. A final slash leaves out a file that has its folder's path.
-- Each changed path, apart from the top of an empty tree, marks a file or is refused. It's refused
-  exactly if it has a final slash and no file at or below it.
+  of the paths. If a file and a folder have the same path, a final slash marks just the folder's files.
+- Each changed path marks a file or is refused, apart from `.` in an empty tree. It's refused exactly
+  if it has a final slash and no file at or below it.
 - Once a line has been read as a title, no line changes a section above it.
 
 Only tested:
@@ -263,6 +272,5 @@ Only tested:
 - **The screen and its keys,** with what each subsystem and person holds, that Space does mark or
   unmark the selected files, undo, `x` and `m`, and that a line break in a path starts no new line.
 
-Checked at run time: lookups by id, that each recipient has a reason and a role to cite, and that a
-merger who's ranked has a line. The proofs are about calls that return, so they don't rule out a
-panic there.
+The proofs don't rule out a crash. A few things are checked as the program runs, such as that each
+person on the list has a reason to show, and it panics if one of them is false.
