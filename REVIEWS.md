@@ -79,3 +79,78 @@ Each was tried, and is either a gap that the documents name or something that th
    `**/dev7/`, 99,000 files take 45 s to load, against 0.3 s with plain folders.
 
 The known gap in ranking is as README.md describes it, and takes patterns that nobody would write.
+
+## 2027-01-08, a second review, of 3f5d33f
+
+Three bugs, none of which leaves a file without a reviewer. The code hasn't changed since the review
+above, so its two bugs still stand.
+
+### What was tried
+- What the screen shows: 750 runs of random keys typed ahead, on random projects, against a separate
+  model of the rows, counts, selection, search, undo and skips. Each last screen and printed list agreed.
+- The terminal: signals, a hangup, Ctrl-Z, pastes, a resize, escapes in names, and redirected streams.
+- Ties between people, and 6,000 projects in which the preferred person was on the list anyway.
+- Repeated options, odd lines inside a section, and README.md's git command on a checkout with a
+  moved file, and with a file and a folder that replaced each other.
+- A million files (1.2 s), 99,000 sections (0.9 s), 3,000 skips or exclusions, and very large sections.
+
+### Bug 1: the screen won't open if standard input is redirected, unless a list is given as `-`
+On a terminal, in example/, each of these fails:
+
+    cat paths.txt | ../tmp/main /dev/stdin MAINTAINERS
+    echo changed.txt | xargs ../tmp/main paths.txt MAINTAINERS --changed
+    ../tmp/main paths.txt MAINTAINERS < /dev/null
+
+So do a run inside `… | while read f`, and a piped maintainers file, for which `-` is refused.
+
+- **Right:** the screen opens. The terminal is there and can be used, since
+  `cat paths.txt | ../tmp/main - MAINTAINERS` opens on it. The first line also works with `--print`.
+- **Seen:** `can't use the terminal: the path or the operation is invalid`, and exit 1. Nothing says
+  that standard input is the cause.
+
+### Bug 2: a tie can go to a reviewer ahead of the earlier section's maintainer
+`paths` has `doc/a` and `net/a`. Run `tmp/main paths MAINTAINERS --changed paths --print` with:
+
+    NET
+    M: ann@x
+    R: bo@x
+    F: net/
+
+    DOCS
+    R: bo@x
+    R: ann@x
+    F: doc/
+
+- **Right:** Ann alone. Each covers both files, and NOTES.md says that then "the earlier section's is
+  picked, and within a section, a maintainer before a reviewer".
+- **Seen:** Bo alone, who maintains nothing. With `--mail`, he's in To and Ann is in Cc. Renaming the
+  folder `doc` to `web` gives Ann.
+
+### Bug 3: an underline of anything but `-` or `=` becomes the section's title
+`paths` has `net/a`. Run it as in bug 2, with:
+
+    NET
+    ~~~
+    M: ann@x
+    F: net/
+
+- **Right:** the reason is `maintains NET (F: net/)`. NOTES.md says that underlines don't end a section.
+- **Seen:** `maintains ~~~ (F: net/)`, with no warning, and `--ignore NET` exits with 2, saying that
+  there's no such section. `^^^`, `***` and `___` give the same kind of reason.
+
+### For the owner to decide
+1. **A second `--changed` silently replaces the first.** On the example, with net/socket.c in the
+   first and net/wireless/scan.c in the second, the list is Bo alone, and nothing mentions
+   net/socket.c. Many commands let the last one win, but `--skip`, `--prefer` and `--ignore` add up.
+   Should it add up too, or be refused?
+2. **These lines send a section's files to a wider one, with no warning.** Each was put between a
+   section's `M:` and its `F:`, and counts as prose, which ends it: `IRC: #net`, `w: https://x`,
+   `F : doc/`, and a line that looks blank but holds a no-break space. After prose such as
+   `Except generated:`, an `X:` excludes nothing.
+3. **These patterns claim nothing, with no warning:** `F: a/,b/`, `F: a/*.{c,h}`, `F: a/\[id\]/`, and
+   one with a no-break space after its colon, as when it's pasted from a web page.
+4. **These people and lists are left out with no warning:** the second address in `L: a@l, b@l`, which
+   NOTES.md and README.md allow for, and a second person on an indented line below an `M:`.
+5. **A section with hundreds of people is slow.** For 99,000 marked files in one section, `--mail` with
+   its one `R:` preferred takes 2 s with 30 maintainers, 13 s with 100, and 89 s and 3.7 GB with 300.
+   I doubt that a real project has such a section.
