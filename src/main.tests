@@ -870,3 +870,69 @@ test "a preferred person's name can't add a line to standard error" {
   expect mail_on_project("A\nM: A\rl <al@x>\nB\nM: bea@x\nF: */") == "To: bea@x\n"
   expect left_off() == [`A\x0dl <al@x>`]
 }
+
+// Gives each of these as a --changed of its own, in place of any that were given before.
+fn give_lists(lists: [Text]) {
+  Env.arguments = ["paths", "MAINTAINERS", "--print"]
+  for at, lines in lists {
+    Fs.files["list{at}"] = copy lines.bytes
+    Env.arguments.extend(["--changed", "list{at}"])
+  }
+}
+
+fn print_lists(lists: [Text]) -> Text {
+  run_as_written()
+  give_lists(lists)
+  expect main() == 0 and Log.lines.is_empty()
+  Stdout.out.utf8_lossy()
+}
+
+test "a second --changed adds to the first" {
+  lists: List<Text> = ["net/socket.c", "net/wireless/scan.c\n"]
+  expect print_lists(each(lists, lists.reversed())) == """
+    Ann Lindqvist <ann@example.org>
+      maintains NETWORKING (F: net/)
+      * net/socket.c
+
+    Bo Okafor <bo@example.org>
+      maintains WIRELESS (F: net/wireless/)
+      * net/wireless/scan.c
+
+    {legend}
+    """
+}
+
+test "a folder in one list has the file that another list adds" {
+  expect print_lists(["net/wireless/", "net/wireless/new.c"]) == """
+    Bo Okafor <bo@example.org>
+      maintains WIRELESS (F: net/wireless/)
+      * net/wireless/core.c
+      * net/wireless/new.c
+      * net/wireless/scan.c
+
+    {legend}
+    """
+}
+
+test "the run is refused if any of its lists is" {
+  run_as_written()
+  (refused, words) = each(("nowhere/", "nowhere/"), ("net/a.c\x00", "NUL"))
+  lists: List<Text> = [refused, "net/socket.c"]
+  give_lists(each(lists, lists.reversed()))
+  expect main() == 2 and Stdout.out.is_empty() and has_logged(words)
+}
+
+test "standard input can be one of several lists, but not two" {
+  run_as_written()
+  Stdin.input = copy "fs/open.c\n".bytes
+  Stdin.stays_open = false
+  (line, code) = each(
+    ("paths MAINTAINERS -c - -c changed", 0),
+    ("paths MAINTAINERS -c - -c -", 2),
+    ("paths MAINTAINERS -c - -c changed -c -", 2),
+    ("- MAINTAINERS -c - -c changed", 2),
+  )
+  Env.arguments = "{line} --print".words().map(word => copy word)
+  expect main() == code and has_logged("only one of") == (code == 2)
+  expect people_in(Stdout.out.utf8_lossy()).size == if code == 2 { 0 } else { 2 }
+}
