@@ -936,3 +936,31 @@ test "standard input can be one of several lists, but not two" {
   expect main() == code and has_logged("only one of") == (code == 2)
   expect people_in(Stdout.out.utf8_lossy()).size == if code == 2 { 0 } else { 2 }
 }
+
+type DrawnLists = List<DrawnPaths> where it.size <= 3
+
+// Returns the list and the paths that it names, or none if the run is refused.
+fn outcome_of(lists: [Text]) -> (Text, Set<Text>)? {
+  give_lists(lists)
+  (_, marks) = load(cli.read<Options>("whoreviews")) catch BadInput(_) { return none }
+  list = report.printable(marks.lines)
+  (list, Set.of(list.lines().map(line => copy line.trim().trim_prefix("* "))))
+}
+
+test "no list loses a file, and several give what their lines would in one" (
+  listed: DrawnPaths,
+  lists: DrawnLists,
+) {
+  Fs.files["MAINTAINERS"] = copy "A\nM: ann@x\nF: a/\nX: a/a/\nB\nM: bo@x\nF: */a/".bytes
+  Fs.files["paths"] = listing_of(listed).into_bytes()
+  changed = lists.flat_map(list => list)
+  files = model_tree(listed.map(path => path.names), changed)
+  (start, end) = each(("", ""), ("\u{feff}", "\r\n"))
+  outcome = outcome_of(lists.map(list => "{start}{listing_of(list)}{end}"))
+  expect outcome == outcome_of([listing_of(changed)])
+  expect (outcome is none)
+    == changed.any(path => path.has_final_slash and model_marks(files, path).is_empty())
+
+  (_, named) = outcome else return
+  expect changed.flat_map(path => model_marks(files, path)).all(file => named.has(join_names(file)))
+}
