@@ -10,7 +10,8 @@
 1. The most specific claim on a file ranks first. A pattern that matches only some of what another
    could outranks it, whatever else is in the tree. README.md gives the one known gap.
 2. An exclusion takes a file away from its own section, and from no other.
-3. Every file that I mark has a reviewer on the list, or is reported as unowned.
+3. Every file that I mark has a reviewer on the list, or is reported as unowned. So does every file
+   in every list that I give, or else the run is refused.
 4. Nobody on the list could be removed without leaving one of my files uncovered.
 5. The reason beside a name is true: that person's section claims that file by that pattern.
 6. A file is called unowned only if no section that names someone who isn't skipped claims it.

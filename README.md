@@ -25,9 +25,10 @@ Look around, and press `q` to print the list:
 
     * Nobody else on this list reviews this file.
 
-`--changed` is optional, either list of paths can be `-` for standard input, and the output can be
-redirected. `--ignore TITLE` leaves out a section's claims, which shows the gaps that a catch-all
-such as Linux's THE REST hides. In a checkout, with the program on your PATH as `whoreviews`:
+`--changed` is optional, and several add up, as if all their lines were in one list. Any one list of
+paths can be `-` for standard input, and the output can be redirected. `--ignore TITLE` leaves out a
+section's claims, which shows the gaps that a catch-all such as Linux's THE REST hides. In a
+checkout, with the program on your PATH as `whoreviews`:
 
     git ls-files | whoreviews - MAINTAINERS --changed <(git diff --name-only --no-renames HEAD) > to.txt
 
@@ -90,7 +91,7 @@ With `--mail`, or after `m`, headers are printed in place of the list:
 
 Each has one path on a line, in UTF-8, and blank lines are skipped. Other bytes, as in Latin-1, are
 taken as they stand. A list with a NUL byte, as from `git diff -z` or in UTF-16, is refused with
-exit 2.
+exit 2. If any list is refused, so is the run.
 
 | In `--changed` | Marks |
 |-|-|
@@ -257,6 +258,7 @@ Only tested:
   text that isn't UTF-8 have fixed examples.
 - **The warnings.** Drawn maintainers files have to be warned of just their slips, and give the same
   recipients as files that say the same without them.
+- **That several `--changed` add up,** and lose no file, on drawn lists.
 - **That a changed folder prints the same text as its files do,** on the example and on drawn trees.
 - **Wording, grouping and printing the list.** All of its text is compared with a model on drawn
   projects, and a script checks the built program's names, reasons and stars on over 100,000 files.

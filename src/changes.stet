@@ -6,13 +6,10 @@ pub data Change { path: Text, has_final_slash: Bool }
 
 pub data EmptyFolder { path: Text }
 
-// Repeats are dropped, since each could stand for the whole tree.
 pub fn parse(listing: [u8]) -> List<Change> {
-  changed = tree.written_paths(listing).map(written => {
+  tree.written_paths(listing).map(written => {
     Change { path: tree.normalize(written), has_final_slash: written.ends_with("/") }
   })
-
-  Set.of(changed).keys()
 }
 
 fn Change.could_be_new_file(self) -> Bool { not @has_final_slash and not @path.is_empty() }

@@ -19,14 +19,14 @@ import ./view
 
 // Browses a source tree by who maintains it, and prints who should review the files that you mark.
 data Options {
-  paths: cli.FileOrDash,     // the tree's files, one on each line, or - for standard input
-  maintainers: cli.File,     // a maintainers file in the Linux kernel's format
-  changed: cli.FileOrDash?,  // start with the paths in FILE marked
-  ignored: List<Text>,       // leave out this section's claims, as for one that claims everything
-  skipped: List<Text>,       // leave out the person or mailing list that has this address
-  preferred: List<Text>,     // pick the person who has this address ahead of other reviewers
-  mail: Bool,                // print a mail's To and Cc headers in place of the list
-  print: Bool,               // print at once, with no screen
+  paths: cli.FileOrDash,  // the tree's files, one on each line, or - for standard input
+  maintainers: cli.File,  // a maintainers file in the Linux kernel's format
+  changed: List<cli.FileOrDash>,  // start with the paths in each FILE marked
+  ignored: List<Text>,  // leave out this section's claims, as for one that claims everything
+  skipped: List<Text>,  // leave out the person or mailing list that has this address
+  preferred: List<Text>,  // pick the person who has this address ahead of other reviewers
+  mail: Bool,  // print a mail's To and Cc headers in place of the list
+  print: Bool,  // print at once, with no screen
 }
 
 Options is cli.Cli {
@@ -58,6 +58,11 @@ fn read_listing(argument: LogLine, file: cli.FileOrDash) -> List<u8> {
   }
 
   listing
+}
+
+// Repeats are dropped, since each could stand for the whole tree.
+fn read_changes(files: [cli.FileOrDash]) -> List<Change> {
+  Set.of(files.flat_map(file => changes.parse(read_listing("--changed", file)))).keys()
 }
 
 fn warn_of_line(file: cli.File, number: Int, message: LogLine) {
@@ -109,20 +114,17 @@ fn read_maintainers(file: cli.File, ignored: [Text]) -> Maintainers {
 }
 
 fn load(options: Options) -> (Atlas, Marks) {
-  if options.paths.path() is none and options.changed is some(file) and file.path() is none {
-    fail BadInput { message: "only one of PATHS and --changed can be standard input" }
+  if (options.changed + [options.paths]).count(file => file.path() is none) > 1 {
+    fail BadInput {
+      message: "only one of PATHS and --changed can be standard input, and only once",
+    }
   }
 
   var roster = read_maintainers(options.maintainers, options.ignored)
   for address in options.skipped { roster.skip(address) }
   for address in options.preferred { roster.prefer(address) }
   listed = tree.parse_paths(read_listing("PATHS", options.paths))
-  changed = if options.changed is some(file) {
-    changes.parse(read_listing("--changed", file))
-  } else {
-    []
-  }
-
+  changed = read_changes(options.changed)
   form: Form = if options.mail { :mail } else { :list }
   (atlas, marks) = mark_changes(roster, listed, changed, form) catch e {
     folder = if e.path.is_empty() { "./" } else { "{e.path}/" }

@@ -24,6 +24,7 @@ for command in [
     'cat paths | "$PROGRAM" - MAINTAINERS --changed changed',
     'cat changed | "$PROGRAM" paths MAINTAINERS --changed -',
     """bash -c '"$PROGRAM" <(cat paths) MAINTAINERS --changed <(cat changed)'""",
+    """bash -c 'head -1 changed | "$PROGRAM" paths MAINTAINERS -c - -c <(tail -1 changed)'""",
 ]:
     session = Session(command)
     session.press("", until="quit")
