@@ -964,3 +964,78 @@ test "no list loses a file, and several give what their lines would in one" (
   (_, named) = outcome else return
   expect changed.flat_map(path => model_marks(files, path)).all(file => named.has(join_names(file)))
 }
+
+// Runs the program on a project that names Ann in this way, and again as `Ann <ann@x>`.
+fn print_with_ann_as(written: Str, options: Str) -> Text {
+  sections = "A\nM: Bo <bo@x>\nM: {written}\nF: a/\n\nB\nM: Ann <ann@x>\nF: b/"
+  Fs.files["MAINTAINERS"] = sections.into_bytes()
+  Fs.files["paths"] = copy "a/1\nb/1".bytes
+  print_with(options, "a/1\nb/1")
+}
+
+const ann_for_both = """
+  Ann <ann@x>
+    maintains A (F: a/)
+    * a/1
+    maintains B (F: b/)
+    * b/1
+
+  {legend}
+  """
+
+test "a line that repeats an address names the person who has it" {
+  (options, expected) = each(("", ann_for_both), ("--mail", "To: Ann <ann@x>\n"))
+  written = each("ann@x (ann@x)", "Ann <ann@x<mailto:ann@x>>")
+  expect print_with_ann_as(written, options) == expected and Log.lines.is_empty()
+}
+
+test "a line's second address is warned of, and is nobody's" {
+  is_skipped = each(false, true)
+  options = if is_skipped { "--skip ann@old.x" } else { "" }
+  expect print_with_ann_as("ann@x, ann@old.x", options) == ann_for_both
+  expect warned_lines() == [3] and has_logged("several addresses")
+  expect has_logged("no person or mailing list") == is_skipped
+  expect Log.lines.size == if is_skipped { 2 } else { 1 }
+}
+
+test "skipping a line's first address skips its person" {
+  expect print_with_ann_as("ann@x, ann@old.x", "--skip ann@x") == """
+    Bo <bo@x>
+      maintains A (F: a/)
+      * a/1
+
+    Unowned
+      B (F: b/) names only skipped people
+        b/1
+
+    {legend}
+    """
+}
+
+test "an option's address can have a name or brackets" {
+  (option, value) = each(
+    ("--skip", "<chen@example.org>"),
+    ("--skip", "Chen Wei <CHEN@example.org>"),
+    ("--prefer", "Dana Ruiz <dana@example.org>"),
+  )
+  Env.arguments.extend([option, value])
+  expect print_with("", ring) == dana_for_ring and Log.lines.is_empty()
+}
+
+test "an unknown address gets one warning, however it's written" {
+  option = each("--skip", "--prefer")
+  expect people_in(print_with("{option} zed@x {option} <ZED@x> {option} zed@x", ring))
+    == ["Chen Wei <chen@example.org>"]
+  expect Log.lines.size == 1 and has_logged("zed@x")
+}
+
+test "a value with two addresses changes nothing, and is warned of" {
+  (option, value) = each(
+    ("--skip", "chen@example.org, dana@example.org"),
+    ("--skip", "Chen <chen@example.org> (or zed@x)"),
+    ("--prefer", "dana@example.org, chen@example.org"),
+  )
+  Env.arguments.extend([option, value, option, value.upper_ascii()])
+  expect people_in(print_with("", ring)) == ["Chen Wei <chen@example.org>"]
+  expect Log.lines.size == 1 and has_logged(value)
+}
