@@ -174,8 +174,20 @@ type Reader {
   meant_for: SectionId? = none,
   follows_blank: Bool = true,
 }
+  // `ids` has just the people's own keys.
+  claim every id: PersonId, person in @found.people { @ids.get(person.key) == id }
+  claim every key, id in @ids {
+    @found.people.get(Int(id)) is some(person) and person.key == key
+  }
 
 pub fn parse(text: Str) -> Maintainers {
+  // One address is one person.
+  claim if succeeds {
+    every later in 0..result.people.size {
+      every earlier in 0..later { result.people[earlier].key != result.people[later].key }
+    }
+  }
+
   var reader = Reader {}
   for index, line in text.trim_prefix("\u{feff}").lines() {
     number = index + 1

@@ -82,7 +82,7 @@ test "namesakes, and people with no address, are kept apart" {
     == "Ann <a@x>, Ann <a@y>, b@x, @cy, Di <>, Ed <>"
 }
 
-// Ways to write a person, with a place for their name and for their address.
+// Ways to write a person, with a place for their name and for their address. `old@x` is nobody's.
 table Form          | text: Str {
   usual             | "NAME <EMAIL>"
   bare              | "EMAIL"
@@ -96,7 +96,16 @@ table Form          | text: Str {
   with_comma        | "EMAIL, for NAME"
   bracket_in_name   | `"NAME <3" <EMAIL>`
   address_in_name   | `"NAME, once old@x" <EMAIL>`
-  address_in_remark | "NAME <EMAIL> (copy list@x)"
+  address_in_remark | "NAME <EMAIL> (copy old@x)"
+  repeated          | "EMAIL (EMAIL)"
+  pasted_link       | "NAME <EMAIL<mailto:EMAIL>>"
+  stale_link        | "NAME <EMAIL<mailto:old@x>>"
+  old_after         | "EMAIL, old@x"
+  old_before        | "old@x, NAME <EMAIL>"
+  old_before_padded | "old@x, NAME < EMAIL >"
+  old_after_link    | "NAME <mailto:EMAIL>, <old@x>"
+  old_on_both_sides | "old@x <EMAIL> <old@x>"
+  old_after_bracket | `"NAME <3 old@x" <EMAIL>`
   with_handle       | "@NAME EMAIL"
   name_only         | "NAME"
   empty_brackets    | "NAME <>"
@@ -131,6 +140,36 @@ test "people are told apart by their address, or else by all that's written" (
       expect (ids[at] == ids[other]) == (mention.known_by() == mentions[other].known_by())
     }
   }
+}
+
+test "a line's other addresses aren't shown, skipped or preferred" (mentions: List<Mention>) {
+  var found = parse(mentions.map(mention => "TITLE\nM: {mention.written()}\n").join(""))
+  found.skip("old@x")
+  found.prefer("old@x")
+  expect found.preferred.is_empty() and not found.has_address("old@x")
+  for id: PersonId, person in found.people {
+    expect not found.is_skipped(id)
+    expect not "{person.name} {person.address} {person.in_header else ""}".contains("old@x")
+  }
+}
+
+test "a person is skipped and preferred as the list shows them, or by any form of their address" (
+  mention: Mention,
+  value: Mention,
+) {
+  var found = parse("A\nM: {mention.written()}")
+  person = found.sections[0].maintainers[0]
+  (given, is_theirs) = each(
+    (found.people[person].address, true),
+    (
+      value.written(),
+      value.known_by() == mention.known_by() and not value.form.text.contains("old@x"),
+    ),
+  )
+  found.skip(given)
+  found.prefer(given)
+  expect found.is_skipped(person) == is_theirs and found.preferred.has(person) == is_theirs
+  expect found.has_address(given) == is_theirs and found.has_person(given) == is_theirs
 }
 
 test "an empty value names nobody and claims nothing" {
