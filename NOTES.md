@@ -29,6 +29,7 @@
     without losing that.
 14. Preferring someone never changes who a file's reviewers are, or which files are unowned.
 15. Everyone I prefer is on the list, or is named on standard error.
+16. One address is one person, however it's written.
 
 ## Other rules
 - Only the most specific claim that names anyone who isn't skipped, with its ties, covers a file.
@@ -43,11 +44,12 @@
 - The search for a list that suits several preferences at once has a fixed amount of work. Once
   that's spent, a file gets a preferred reviewer only if the earlier files' picks leave room.
 - A mailing list (`L:`) and a status (`S:`) own nothing and change no ranking.
-- One e-mail address, in any case and with or without angle brackets, is one person. They're shown
-  by the first line that has the form `Name <address>`, or else by their first line.
-- A line names one person. If it has several addresses, the first in angle brackets is theirs.
-  If none is in angle brackets, they're mailed at the first, and skipping any of them skips them.
-  Someone with no address, such as `Ann <unknown>`, is known by all that's written, to `--skip` too.
+- A person is shown by the first line that has the form `Name <address>`, or else by their first line.
+  If that line has another address, the name keeps just its other words, so `bo@x, Ann <ann@x>` is
+  shown as `Ann <ann@x>`. In any other form, just their own address is shown.
+- An address is in angle brackets if it's anywhere between a `<` and the `>` that closes it, as in
+  `<mailto:ann@x>`. Any word with an `@` after its first character is an address, even in a name.
+- Someone with no address, such as `Ann <unknown>`, is known by all that's written, to `--skip` too.
 - An `F:` or `X:` line names one pattern, spaces and all. Its brackets are a set.
 - A submodule is a file, so `F: vendor/lib` claims it and `F: vendor/lib/` doesn't.
 - A tag that's empty or `-` is skipped, as is an unknown tag.
@@ -82,10 +84,10 @@
   and `x` brings back both. `x` does nothing unless a person's row is selected.
 - The warning for an unknown `--skip` follows those of the slips, and isn't given if an input is
   refused. An ignored section's addresses are known. A second address on an `L:` line isn't.
-- `--prefer` applies to the people whom `--skip` would skip. Its warning for an unknown address
-  follows those of `--skip`, on the same terms, and comes once however often the address is given.
+- `--prefer` applies to the person whom `--skip` would skip. Its warning for an unknown address
+  follows those of `--skip`, on the same terms. Each gives the value as it was first written.
 - A preferred person who isn't on the list is named last on standard error, as the list would show
-  them, even if they're in Cc. Preferred people who are mailed at one address count as one there.
+  them, even if they're in Cc.
 - A claim that names a skipped person is an unowned file's cause even if a more specific one names
   nobody.
 - Two mergers are equals if they would serve as many of the files that still need one. The earlier

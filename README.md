@@ -40,8 +40,11 @@ path, and whoever looked after it there isn't listed.
 ## Skipping someone
 
 `--skip ADDRESS` leaves out a person or a mailing list, such as yourself or someone who's away. It
-can be repeated, takes any case, and warns of an address that no person or list has. In People, `x`
-skips the selected person or brings them back.
+can be repeated, and warns once of each address that no person or list has. In People, `x` skips the
+selected person or brings them back.
+
+The address can be in any case, and can have a name or brackets, as when it's copied from the list. A
+value with two different addresses changes nothing, and is warned of as unknown.
 
 Reviewers are then found as if that person's lines weren't there. A file goes to their colleagues,
 or else to the most specific claim that names someone else, or is unowned. They stay in People and
@@ -51,8 +54,8 @@ in Details, shown as skipped.
 
 `--prefer ADDRESS` picks a person ahead of a file's other reviewers, as for whoever reviewed the last
 version of your change. They come ahead of a maintainer, and of someone who would cover more files, so
-the list may get longer. It can be repeated, takes any case, and warns of an address that no person
-has. People shows them as preferred.
+the list may get longer. It can be repeated, takes an address as `--skip` does, and warns once of each
+that no person has. People shows them as preferred.
 
 It gives nobody a file, and a skip beats it. Nor does it put anyone on the list who could then be
 removed: if people who are needed anyway review all of a preferred person's files, that person is
@@ -127,6 +130,8 @@ folder replaced, as git shows one. So leave the folders out of a list from `find
 It has the Linux kernel's format, as in example/MAINTAINERS. A section is a title and then tagged
 lines: `M:` and `R:` name people, `L:` names a mailing list, `F:` claims files, and `X:` excludes
 files from that section alone.
+A person is known by their line's first address in angle brackets, or else by its first address, in
+any case. Other addresses on the line count for nothing: they aren't shown, skipped or preferred.
 The regular expressions of `N:` and `K:` aren't applied, and you get a warning if there are any.
 A line that could be either a title or a tag, such as `X:Y BUS`, gets a warning that says how it was
 read. Warnings go to standard error before the screen opens, so you see them when you quit.
@@ -197,9 +202,6 @@ They rely on these steps, which are only tested:
 - making the list again after a key changes the marks or skips someone
 - wording and printing the answers, on standard error too.
 
-There's a known gap in the first. A line such as `ann@x (ann@x)` or `ann@x, ann@old.x` counts as a
-different person from `Ann <ann@x>`. The list can then have her twice, or have someone to spare.
-
 Proved, of each file (src/atlas.stet, src/ownership.stet):
 
 - Its claims are exactly the `F:` patterns that match it, in sections whose own `X:` patterns don't.
@@ -245,6 +247,7 @@ Proved, of the inputs (src/tree.stet, src/changes.stet, src/maintainers.stet, sr
 - Each changed path marks a file or is refused, apart from `.` in an empty tree. It's refused exactly
   if it has a final slash and no file at or below it.
 - Once a line has been read as a title, no line changes a section above it.
+- No two people are known by the same address. Finding a line's address is only tested.
 
 Only tested:
 
@@ -264,6 +267,7 @@ Only tested:
   projects, and a script checks the built program's names, reasons and stars on over 100,000 files.
 - **Who a skip applies to,** and that an unowned file's cause is its most specific claim that names
   a skipped person. Drawn projects have to give the reviewers that they would without those lines.
+  Drawn ways to write an address have to skip and prefer just the person who has it.
 - **That a preferred person is picked.** On drawn cases with eight people, no other list with nobody
   to spare may suit the preferences better. Whom `--prefer` applies to, its messages and the row in
   People have fixed examples, and a script checks the list and standard error for 100,000 files.

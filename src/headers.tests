@@ -18,12 +18,13 @@ test "a reviewer who's moved to To from Cc reviews the file there" {
 test "a file is unreached even if there's no header" { expect mail_to("M: Cy") == ("", ["a"]) }
 
 test "a name can't add a line or an address" {
-  expect mail_to("M: A\rBcc: b@x\x1b <ann@x>").0 == "To: \"A�Bcc: b@x�\" <ann@x>\n"
+  expect mail_to("M: A\rBcc: b\x1b <ann@x>").0 == "To: \"A�Bcc: b�\" <ann@x>\n"
+  expect mail_to("M: A\rBcc: b@x\x1b <ann@x>").0 == "To: A�Bcc <ann@x>\n"
 }
 
-test "two people with one address are mailed once" {
+test "someone whose address is written in two ways is mailed once" {
   atlas = samples.atlas_of("A\nM: a@x (a@x)\nF: a\nB\nM: Ann <A@x>\nF: b", "a\nb")
-  expect mail_for(atlas, samples.files(atlas, "a b")) == ("To: a@x\n", [])
+  expect mail_for(atlas, samples.files(atlas, "a b")) == ("To: Ann <A@x>\n", [])
 }
 
 // How each person is written, and how a header has them, were worked out by hand.

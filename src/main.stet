@@ -6,7 +6,6 @@ import io
 import screen_io { ScreenIo }
 import system
 import terminal
-import unicode
 import extra/term_ui as ui
 import ./atlas { Atlas }
 import ./browser { Browser }
@@ -75,17 +74,22 @@ fn warn_of_slips(file: cli.File, atlas: Atlas) {
   }
 }
 
+// Keeps the first way that each address was written.
+fn without_repeats(addresses: [Text]) -> List<Text> {
+  addresses.group_by(address => maintainers.keys_in(address)).map((_, spellings) => spellings[0])
+}
+
 fn warn_of_unknown(file: cli.File, roster: Maintainers, skipped: [Text]) {
-  for address in skipped {
+  for address in without_repeats(skipped) {
     if roster.has_address(address) { continue }
     Log.line("whoreviews: warning: {file} has no person or mailing list {address} to skip")
   }
 }
 
 fn warn_of_strangers(file: cli.File, roster: Maintainers, preferred: [Text]) {
-  for _, spellings in preferred.group_by(address => unicode.name_key(address)) {
-    if roster.has_person(spellings[0]) { continue }
-    Log.line("whoreviews: warning: {file} has no person {spellings[0]} to prefer")
+  for address in without_repeats(preferred) {
+    if roster.has_person(address) { continue }
+    Log.line("whoreviews: warning: {file} has no person {address} to prefer")
   }
 }
 

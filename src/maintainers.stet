@@ -13,8 +13,6 @@ pub data Person {
   address: Text,
   // Their e-mail address as it's compared, or all that's written if they have none.
   key: Text,
-  // The rest of their line's addresses, if it doesn't say which one is theirs.
-  other_keys: List<Text> = [],
   // How a mail header has them, if they have an address.
   in_header: Text? = none,
 }
@@ -98,7 +96,9 @@ pub fn Maintainers.ignore(edit self, title: Str) -> Bool {
   not ignored.is_empty()
 }
 
-pub fn Maintainers.skip(edit self, address: Str) { @skipped.add(unicode.name_key(address)) }
+pub fn Maintainers.skip(edit self, address: Str) {
+  if key_of(address) is some(key) { @skipped.add(key) }
+}
 
 // Skips this person, or brings them back.
 pub fn Maintainers.toggle_skip(edit self, id: PersonId) {
@@ -106,16 +106,12 @@ pub fn Maintainers.toggle_skip(edit self, id: PersonId) {
   claim identical(@sections, old @sections) and identical(@people, old @people)
 
   person = @people[id]
-  if @is_skipped(id) {
-    @skipped.retain(key => key != person.key and not person.other_keys.has(key))
-  } else {
-    @skipped.add(person.key)
-  }
+  if @is_skipped(id) { @skipped.retain(key => key != person.key) } else { @skipped.add(person.key) }
 }
 
 pub fn Maintainers.is_skipped(self, id: PersonId) -> Bool {
   person = @people.get(Int(id)) else return false
-  @skipped.has(person.key) or person.other_keys.any(key => @skipped.has(key))
+  @skipped.has(person.key)
 }
 
 pub fn Maintainers.is_list_skipped(self, line: Str) -> Bool {
@@ -129,27 +125,24 @@ pub fn Maintainers.available(self, section: SectionId) -> List<PersonId> {
 
 // Whether skipping this address would skip a person or a mailing list.
 pub fn Maintainers.has_address(self, address: Str) -> Bool {
-  key = unicode.name_key(address)
+  key = key_of(address) else return false
   @has_person(address)
     or @sections.any(section => section.mailing_lists.any(line => list_key(line) == key))
 }
 
-pub fn Maintainers.has_person(self, address: Str) -> Bool {
-  key = unicode.name_key(address)
-  @people.any(person => person.answers_to(key))
-}
+pub fn Maintainers.has_person(self, address: Str) -> Bool { @find_person(address) is not none }
 
 pub fn Maintainers.prefer(edit self, address: Str) {
   // It changes nothing that a file's reviewers are found from.
   claim identical(self, Maintainers { ..old self, preferred: @preferred })
 
-  key = unicode.name_key(address)
-  for id: PersonId, person in @people {
-    if person.answers_to(key) { @preferred.add(id) }
-  }
+  if @find_person(address) is some(id) { @preferred.add(id) }
 }
 
-fn Person.answers_to(self, key: Text) -> Bool { @key == key or @other_keys.has(key) }
+fn Maintainers.find_person(self, address: Str) -> PersonId? {
+  key = try key_of(address)
+  PersonId.at(@people, try @people.find_where(person => person.key == key))
+}
 
 // A mailing list is known by its line's first address.
 fn list_key(line: Str) -> Text? { unicode.name_key(try emails_in(line).first()) }
@@ -175,7 +168,7 @@ type Reader {
   follows_blank: Bool = true,
 }
   // `ids` has just the people's own keys.
-  claim every id: PersonId, person in @found.people { @ids.get(person.key) == id }
+  claim every at, person in @found.people { @ids.get(person.key) is some(id) and Int(id) == at }
   claim every key, id in @ids {
     @found.people.get(Int(id)) is some(person) and person.key == key
   }
@@ -311,17 +304,15 @@ fn Reader.add_tag(edit self, number: Int, tag: u8, value: Str) {
 
 // Two lines name the same person if they have the same e-mail address, whatever its case.
 fn Reader.identify(edit self, written: Str) -> PersonId {
-  email = find_email(written)
-  key = unicode.name_key(email else written)
-  person = Person(written, email)
-  if @ids.get(key) is some(known) {
+  person = Person(written)
+  if @ids.get(person.key) is some(known) {
     if person.has_name() and not @found.people[known].has_name() { @found.people[known] = person }
     return known
   }
 
   @found.people.push(person)
   id = PersonId.at(@found.people, @found.people.size - 1)
-  @ids[key] = id
+  @ids[person.key] = id
   id
 }
 
@@ -333,48 +324,74 @@ fn emails_in(written: Str) -> List<Str> {
   written.split_in(around_email).filter(word => word.find('@') is some(at) and at > 0)
 }
 
-fn address_slip(written: Str) -> Slip? {
-  match Set.of(emails_in(written).map(email => unicode.name_key(email))).size {
-    0 => :no_address(written)
-    1 => none
-    else => :several_addresses(Person(written, find_email(written)).address)
-  }
+// The different addresses in a line or an option, as they're compared. With none, it's all the
+// text.
+pub fn keys_in(written: Str) -> List<Text> {
+  emails = emails_in(written)
+  if emails.is_empty() { return [unicode.name_key(written)] }
+  Set.of(emails.map(email => unicode.name_key(email))).keys().sorted()
 }
 
-// Returns the line's only address, or else the first that's in angle brackets.
+// An option's value stands for nobody if it has two different addresses.
+fn key_of(value: Str) -> Text? {
+  if keys_in(value) is [only] { only } else { none }
+}
+
+fn address_slip(written: Str) -> Slip? {
+  if emails_in(written).is_empty() { return :no_address(written) }
+  if keys_in(written).size > 1 { :several_addresses(Person(written).address) } else { none }
+}
+
+// Returns the line's first address in angle brackets, or else its first address.
 fn find_email(written: Str) -> Str? {
   from written
 
-  emails = emails_in(written)
-  if emails is [only] { return only }
-  emails.first_where(email => written.contains("<{email}>"))
+  for (start, end) in outer_brackets(written) {
+    if emails_in(written[start..end]) is [email, ..] { return email }
+  }
+
+  emails_in(written).first()
 }
 
-// Only `Name <address>` says which part is the name, so any other form is shown as it was written.
-fn Person.new(written: Str, found: Str?) -> Person {
-  emails = if found is some(email) { [email] } else { emails_in(written) }
-  keys = emails.map(email => unicode.name_key(email))
-  as_written = match keys {
-    [] => Person { name: written, address: written, key: unicode.name_key(written) }
-    [key, ..] => Person {
-      name: written,
-      address: written,
-      key,
-      other_keys: copy keys[1..],
-      in_header: mailbox.written("", emails[0]),
+// The positions of each `<` and the `>` that closes it, apart from the pairs inside another.
+fn outer_brackets(written: Str) -> List<(Size, Size)> {
+  var open = List<Size>(), pairs = List<(Size, Size)>()
+  for at, byte in written.bytes {
+    if byte == '<' { open.push(at) }
+    if byte == '>' and open.pop() is some(start) {
+      pairs.truncate(pairs.partition_point(pair => pair.0 < start))
+      pairs.push((start, at))
     }
   }
 
-  email = found else return as_written
-  (before, some(_)) = written.cut_text("<{email}>") else return as_written
-  name = before.trim().trim_chars("\"")
-  if name.is_empty() { return Person { ..as_written, name: email, address: email } }
-  Person {
-    ..as_written,
-    name,
-    address: "{before.trim()} <{email}>",
-    in_header: mailbox.written(before.trim(), email),
+  pairs
+}
+
+// Only `Name <address>` says which part is the name, so any other form is shown as it was written,
+// unless that would show another address.
+fn Person.new(written: Str) -> Person {
+  email = find_email(written)
+    else return Person { name: written, address: written, key: unicode.name_key(written) }
+
+  key = unicode.name_key(email)
+  bare = Person { name: email, address: email, key, in_header: mailbox.written("", email) }
+  (before, some(_)) = written.cut_text("<{email}>") else {
+    if keys_in(written).size > 1 { return bare }
+    return Person { ..bare, name: written, address: written }
   }
+
+  shown = without_other_emails(before.trim(), key)
+  name = shown.trim_chars("\"")
+  if name.is_empty() { return bare }
+  Person { name, address: "{shown} <{email}>", key, in_header: mailbox.written(shown, email) }
+}
+
+// A name that has another address in it keeps just its other words.
+fn without_other_emails(name: Str, key: Text) -> Text {
+  others =
+    Set.of(emails_in(name).filter(email => unicode.name_key(email) != key).map(email => copy email))
+  if others.is_empty() { return name }
+  name.split_in(around_email).filter(word => not word.is_empty() and not others.has(word)).join(" ")
 }
 
 fn Person.has_name(self) -> Bool { @name != @address }

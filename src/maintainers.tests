@@ -335,10 +335,12 @@ test "a person is skipped by their address, however it's written" (
   expect found.has_address(skip.email) == is_theirs
 }
 
-test "a line that doesn't say which address is theirs is skipped by any of them" {
+test "a line that doesn't say which address is theirs is skipped by just the first" {
   var found = parse("A\nM: a@x, B@x\nM: Cy <cy@x>, b@x")
-  found.skip(each("a@x", "b@x"))
-  expect found.sections[0].people().map(person => found.is_skipped(person)) == [true, false]
+  address = each("a@x", "b@x")
+  found.skip(address)
+  expect found.sections[0].people().map(person => found.is_skipped(person))
+    == [address == "a@x", false]
 }
 
 test "an address prefers just the people whom it would skip" {
@@ -371,7 +373,9 @@ test in_header {
   "M: ann@x (Ann)"                   => "ann@x"
   "M: ann@x (ann@x)"                 => "ann@x"
   "M: ann@x, bo@x"                   => "ann@x"
-  "M: bo@x, Ann <ann@x>"             => `"bo@x, Ann" <ann@x>`
+  "M: bo@x, Ann <ann@x>"             => "Ann <ann@x>"
+  "M: Ann (was bo@x) <ann@x>"        => "Ann was <ann@x>"
+  "M: ANN@x <ann@x>"                 => `"ANN@x" <ann@x>`
   "M: ann@x\nR: Ann <ANN@x>"         => "Ann <ANN@x>"
   "M: Ann <unknown>"                 => ""
   "M: Ann <ann@>"                    => ""

@@ -13,9 +13,9 @@ test warning_for {
   "f: doc/"       => "this line is read as a title (if it is a tag, write its letter as a capital)"
   "R: bindings"   => "this line is read as one person, bindings, who has no address"
   "M: A <none>"   => `this line is read as one person, "A <none>", who has no address`
-  "M: b@x <a@x>"  => `this line is read as one person, "b@x <a@x>", though it has several addresses`
+  "M: b@x <a@x>"  => `this line is read as one person, "a@x", though it has several addresses`
   "M: <a@x> b@x"  => `this line is read as one person, "a@x", though it has several addresses`
-  "M: a@x, b@x"   => `this line is read as one person, "a@x, b@x", though it has several addresses`
+  "M: a@x, b@x"   => `this line is read as one person, "a@x", though it has several addresses`
   "M: a@x <A@X>"  => ""
   "X: a/ # old"   => `this line is read as one pattern, "a/ # old", which matches no file`
   "F: app/[id]/x" => `the brackets in "app/[id]" are read as a set (write [[] for a plain bracket)`

@@ -4,6 +4,7 @@ import email
 import email.policy
 import os
 import random
+import re
 import subprocess
 import time
 from pathlib import Path
@@ -22,6 +23,14 @@ addresses = list(names)
 skipped = set(rng.sample(addresses, 400)) | {"list7@example.org"}
 sections = []
 lists = []
+
+
+def shown_name(address):
+    """A name that has another address in it keeps just its other words."""
+    name = names.get(address, "")
+    words = re.findall('[^ <>(),;:"]+', name)
+    kept = [word for word in words if word.find("@") < 1]
+    return name if kept == words else " ".join(kept)
 
 
 def add_section(pattern):
@@ -69,7 +78,7 @@ assert not any(header.defects for header in headers), "a header is malformed"
 to, cc = ([one.addr_spec for one in header.addresses] for header in headers)
 for header in headers:
     for one in header.addresses:
-        assert one.display_name == names.get(one.addr_spec, ""), "a name doesn't read back"
+        assert one.display_name == shown_name(one.addr_spec), "a name doesn't read back"
 
 mailed = set(to + cc)
 assert len(mailed) == len(to + cc) == len(run.stdout.splitlines()), "an address comes twice"
