@@ -223,8 +223,7 @@ src/cover.stet, src/reasons.stet):
   person in that role.
 - A file has a star exactly if nobody else on the list reviews it.
 - The cause that's given for an unowned file is true.
-- The people to warn of are exactly the preferred ones who aren't on the list, each once. Preferred
-  people who share an address count as one.
+- The people to warn of are exactly the preferred ones who aren't on the list, each once.
 
 Proved, of the headers (src/headers.stet, src/mergers.stet):
 

@@ -64,57 +64,20 @@ pub fn pick(atlas: Atlas, marked: [FileId]) -> Shortlist {
   }
 }
 
-spec fn share_address(roster: Maintainers, one: PersonId, other: PersonId) -> Bool {
-  roster.people.get(Int(one)) is some(first)
-    and roster.people.get(Int(other)) is some(second)
-    and first.key == second.key
-}
-
-spec fn has_key(roster: Maintainers, people: [PersonId], key: Text) -> Bool {
-  any id in people {
-    roster.people.get(Int(id)) is some(person) and person.key == key
-  }
-}
-
-// Returns the preferred people who aren't on the list. Those who share an address count as one.
+// Returns the preferred people who aren't on the list.
 pub fn Shortlist.left_off(self, roster: Maintainers) -> List<PersonId> {
-  // Each preferred person's address is on the list or in the result, and not in both.
-  claim every person in roster.preferred {
-    (any named in result { share_address(roster, person, named) }) != any one in @recipients {
-      roster.preferred.has(one.person) and share_address(roster, person, one.person)
-    }
+  claim every person: PersonId {
+    result.has(person)
+      == (roster.preferred.has(person) and every one in @recipients { one.person != person })
   }
 
-  // Nobody else is in the result, and no address comes twice.
-  claim every named in result { roster.preferred.has(named) }
+  // Nobody comes twice.
   claim every later in 0..result.size {
-    every earlier in 0..later { not share_address(roster, result[earlier], result[later]) }
+    every earlier in 0..later { result[earlier] != result[later] }
   }
 
-  listed = @recipients.map(one => one.person).filter(person => roster.preferred.has(person))
-  var seen = Set.of(listed.map(person => roster.people[person].key))
-  var missing = List<PersonId>()
-  wanted = roster.preferred.keys().sorted()
-  for done, person in wanted {
-    invariant every key: Text {
-      seen.has(key) == (has_key(roster, listed, key) or has_key(roster, missing, key))
-    }
-
-    invariant every key: Text {
-      not (has_key(roster, listed, key) and has_key(roster, missing, key))
-    }
-
-    invariant every earlier in wanted[..done] {
-      roster.people.get(Int(earlier)) is some(found) and seen.has(found.key)
-    }
-
-    key = roster.people[person].key
-    if seen.has(key) { continue }
-    seen.add(key)
-    missing.push(person)
-  }
-
-  missing
+  listed = Set.of(@recipients.map(one => one.person))
+  roster.preferred.keys().filter(person => not listed.has(person)).sorted()
 }
 
 proof fn skipped_review_nothing(atlas: Atlas, file: FileId) {

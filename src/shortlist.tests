@@ -53,7 +53,7 @@ test "the list is complete and has nobody to spare, by the model" (
   expect needed.keys().sorted() == listed
 }
 
-test "two preferred people with one address are left off as one, or not at all" {
+test "a preferred person who's written in two ways is left off once, or not at all" {
   sections = "A\nM: a@x (a@x)\nF: a\nB\nM: Ann <A@x>\nF: b"
   atlas = samples.atlas_of(sections, "a\nb", preferred: "a@x")
   expect pick(atlas, []).left_off(atlas.roster).size == 1
