@@ -1039,3 +1039,32 @@ test "a value with two addresses changes nothing, and is warned of" {
   expect people_in(print_with("", ring)) == ["Chen Wei <chen@example.org>"]
   expect Log.lines.size == 1 and has_logged(value)
 }
+
+const from_the_top = "from the top of the tree"
+
+test "a changed path that leaves its folder is refused, and is named" {
+  run_as_written()
+  line = each("net/../fs/open.c", "../net/socket.c", `"../net/socket.c"`, "..", "/net/socket.c")
+  Fs.files["changed"] = copy "net/socket.c\n{line}".bytes
+  if each(false, true) { Env.arguments.push("--print") }
+  Stdin.after(1s, "q")
+  expect main() == 2 and Stdout.out.is_empty()
+  expect Log.lines.size == 1 and has_logged(line) and has_logged(from_the_top)
+}
+
+test "two dots inside a name are part of it" {
+  expect print_with("", "net/a..b.c") == """
+    Ann Lindqvist <ann@example.org>
+      maintains NETWORKING (F: net/)
+      * net/a..b.c
+
+    {legend}
+    """
+}
+
+test "the tree's list and the patterns may have two dots or a first slash" {
+  Fs.files["MAINTAINERS"] = copy "A\nM: ann@x\nF: ../\nF: /b/".bytes
+  Fs.files["paths"] = copy "../a\n/b/c".bytes
+  expect print_with("", ".")
+    == "ann@x\n  maintains A (F: ../)\n  * ../a\n  maintains A (F: /b/)\n  * b/c\n\n{legend}"
+}
