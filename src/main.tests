@@ -1068,3 +1068,31 @@ test "the tree's list and the patterns may have two dots or a first slash" {
   expect print_with("", ".")
     == "ann@x\n  maintains A (F: ../)\n  * ../a\n  maintains A (F: /b/)\n  * b/c\n\n{legend}"
 }
+
+// The parts of a path between its slashes, with how git's quoting could write them.
+table Step | text: Str | quoted: Str {
+  into     | "a"       | "a"
+  dotted   | "a..b"    | "a..b"
+  dots     | "..."     | `.\056.`
+  hidden   | "..a"     | "..a"
+  stay     | "."       | `\056`
+  up       | ".."      | `\056\056`
+  nothing  | ""        | ""
+}
+
+type Steps = List<Step> where it.size <= 4
+
+test "a changed path is refused unless it only goes down from the top, and then marks its file" (
+  steps: Steps,
+) {
+  path = steps.map(step => "{step.text}/").join("") + "new"
+  quoted = steps.map(step => step.quoted + `\057`).join("") + "new"
+  line = each(path, "\"{path}\"", "\"{quoted}\"")
+  lists: List<Text> = [line, "README"]
+  outcome = outcome_of(each(lists, lists.reversed()))
+  expect (outcome is none) == (steps.first() == :nothing or steps.has(:up))
+
+  (_, named) = outcome else return
+  folders = steps.filter(step => step is not :stay and step is not :nothing)
+  expect named.has(folders.map(step => "{step.text}/").join("") + "new")
+}
