@@ -102,6 +102,9 @@ exit 2. If any list is refused, so is the run.
 | `net/wireless/` or `net/wireless` | every file below it, with those that `--changed` adds |
 | `.` or `./` | the whole tree |
 
+Give each changed path from the top of the tree. One that starts with `/`, or has `..` as one of its
+names, is refused with exit 2.
+
 A path with a final slash and no file at or below it is refused with exit 2, so list a new folder's
 files. Without the slash, it's taken for a new file.
 
@@ -243,8 +246,8 @@ Proved, of the inputs (src/tree.stet, src/changes.stet, src/maintainers.stet, sr
 - A changed folder is never taken for a file, unless every file in it was given too.
 - The files that start out marked are exactly those at or below a changed path, whatever the order
   of the paths. If a file and a folder have the same path, a final slash marks just the folder's files.
-- Each changed path marks a file or is refused, apart from `.` in an empty tree. It's refused exactly
-  if it has a final slash and no file at or below it.
+- Each changed path that has been read marks a file or is refused, apart from `.` in an empty tree.
+  It's then refused exactly if it has a final slash and no file at or below it.
 - Once a line has been read as a title, no line changes a section above it.
 - No two people are known by the same address. Finding a line's address is only tested.
 
@@ -260,7 +263,8 @@ Only tested:
   text that isn't UTF-8 have fixed examples.
 - **The warnings.** Drawn maintainers files have to be warned of just their slips, and give the same
   recipients as files that say the same without them.
-- **That several `--changed` add up,** and lose no file, on drawn lists.
+- **Reading `--changed`.** Drawn lists have to add up and lose no file, and drawn paths have to be
+  refused exactly if they start with `/` or have `..` as a name.
 - **That a changed folder prints the same text as its files do,** on the example and on drawn trees.
 - **Wording, grouping and printing the list.** All of its text is compared with a model on drawn
   projects, and a script checks the built program's names, reasons and stars on over 100,000 files.

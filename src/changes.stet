@@ -6,8 +6,12 @@ pub data Change { path: Text, has_final_slash: Bool }
 
 pub data EmptyFolder { path: Text }
 
+// A path that starts at the root of the disk, or goes up a folder. It's held as it was given.
+pub data StrayPath { path: Text }
+
 pub fn parse(listing: [u8]) -> List<Change> {
   tree.written_paths(listing).map(written => {
+    if written.starts_with("/") or written.split('/').has("..") { fail StrayPath { path: written } }
     Change { path: tree.normalize(written), has_final_slash: written.ends_with("/") }
   })
 }

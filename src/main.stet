@@ -61,7 +61,16 @@ fn read_listing(argument: LogLine, file: cli.FileOrDash) -> List<u8> {
 
 // Repeats are dropped, since each could stand for the whole tree.
 fn read_changes(files: [cli.FileOrDash]) -> List<Change> {
-  Set.of(files.flat_map(file => changes.parse(read_listing("--changed", file)))).keys()
+  var changed = Set<Change>()
+  for file in files {
+    listing = read_listing("--changed", file)
+    changed.extend(changes.parse(listing)) catch e {
+      path = system.unquoted_line("\"{e.path}\"")  // This keeps all of a long one.
+      fail BadInput { message: "--changed has {path}: give it from the top of the tree" }
+    }
+  }
+
+  changed.keys()
 }
 
 fn warn_of_line(file: cli.File, number: Int, message: LogLine) {

@@ -260,7 +260,8 @@ test "either list is refused for its bytes exactly if one is NUL" (
   input = if is_changed { "changed (--changed)" } else { "paths (PATHS)" }
   refusal = "whoreviews: {input} has a NUL byte: give one path on each line, in UTF-8"
   expect Log.lines.has(refusal) == bytes.has(0)
-  is_refused = bytes.has(0) or has_logged("list its files")
+  is_refused =
+    bytes.has(0) or has_logged("list its files") or (is_changed and has_logged(from_the_top))
   expect code == (if is_refused { 2 } else { 0 }) and Stdout.out.is_empty() == is_refused
 }
 
