@@ -1097,3 +1097,43 @@ test "a changed path is refused unless it only goes down from the top, and then 
   folders = steps.filter(step => step is not :stay and step is not :nothing)
   expect named.has(folders.map(step => "{step.text}/").join("") + "new")
 }
+
+// Bo is named first for the folder's file, but Ann maintains the earlier section.
+fn give_tie(folder: Str) {
+  sections = "NET\nM: ann@x\nR: bo@x\nF: net/\n\nDOCS\nR: bo@x\nR: ann@x\nF: {folder}/"
+  Fs.files["MAINTAINERS"] = sections.into_bytes()
+  Fs.files["paths"] = copy "{folder}/a\nnet/a".bytes
+}
+
+test "a tie goes to the earlier section's maintainer, whatever the folders are called" {
+  give_tie(each("doc", "web"))
+  (options, first) =
+    each(("", "ann@x"), ("--mail", "To: ann@x"), ("--prefer bo@x --prefer ann@x", "ann@x"))
+  expect people_in(print_with(options, ".")) == [first]
+}
+
+test "a preference comes before a tie, and an unmarked file has no say in one" {
+  give_tie("doc")
+  (options, changed) = each(("--prefer bo@x", "."), ("", "doc/a"))
+  expect people_in(print_with(options, changed)) == ["bo@x"] and Log.lines.is_empty()
+}
+
+test "of three who'd each cover two files, the earliest is picked first" {
+  (first, second, third) = each(("a", "b", "c"), ("b", "a", "c"), ("c", "b", "a"))
+  sections = """
+    A
+    M: ann@x
+    M: bo@x
+    F: {first}
+    B
+    M: bo@x
+    M: cy@x
+    F: {second}
+    C
+    M: cy@x
+    M: ann@x
+    F: {third}
+    """
+  Fs.files["MAINTAINERS"] = sections.into_bytes()
+  expect people_in(print_with("", "a\nb\nc")) == ["ann@x", "bo@x"]
+}
