@@ -30,17 +30,20 @@
 14. Preferring someone never changes who a file's reviewers are, or which files are unowned.
 15. Everyone I prefer is on the list, or is named on standard error.
 16. One address is one person, however it's written.
+17. If several people could each review all my files, and nobody is preferred, the maintainers file's
+    order alone decides between them.
 
 ## Other rules
 - Only the most specific claim that names anyone who isn't skipped, with its ties, covers a file.
   The known gap in ranking stays.
 - The maintainers file has the Linux kernel's format. `N:` and `K:` aren't applied, with a warning.
-- A maintainer (`M:`) and a reviewer (`R:`) cover a file equally. Between two people who would cover
-  as much, the earlier section's is picked, and within a section, a maintainer before a reviewer.
-  A preference comes before all of that.
+- A maintainer (`M:`) and a reviewer (`R:`) cover a file equally. Files are given someone in turn,
+  starting with those that have the fewest reviewers, and then by their sections, not their paths.
+  So a tie is between the reviewers of the file whose turn it is. Mergers are picked the same way.
 - A marked file that has a preferred reviewer gets one on the list, wherever rule 4 allows. To make
   room, a colleague who would leave them spare is passed over, for the colleague's other files too.
-  If rule 4 allows that for only some of the files, the earlier path comes first.
+  If rule 4 allows that for only some of the files, the earlier path comes first. The paths can also
+  decide which colleague is passed over, if either would make room at the same cost.
 - The search for a list that suits several preferences at once has a fixed amount of work. Once
   that's spent, a file gets a preferred reviewer only if the earlier files' picks leave room.
 - A mailing list (`L:`) and a status (`S:`) own nothing and change no ranking.

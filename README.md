@@ -163,6 +163,10 @@ claim that ties with it, not counting those who are skipped. A file with no revi
 An outranked claim doesn't cover a file, so a list can have both a driver's maintainer and the
 maintainer of the folder above it.
 
+Between two people who would cover as many of the files that still need someone, the claims that make
+them reviewers of those files decide: the earlier section, then a maintainer before a reviewer, then
+the earlier line. A preference comes first.
+
 A pattern that matches only some of the paths that another could is the more specific, apart from
 the known gap below. A file's own path, if it has no wildcards, beats any other pattern. Otherwise a
 folder such as `net/` is read as `net/**/*`, and the first of these that differs decides:
@@ -271,6 +275,9 @@ Only tested:
 - **Who a skip applies to,** and that an unowned file's cause is its most specific claim that names
   a skipped person. Drawn projects have to give the reviewers that they would without those lines.
   Drawn ways to write an address have to skip and prefer just the person who has it.
+- **Ties.** On drawn projects, of the people who could each review every file, the first in the
+  maintainers file has to be the whole list. With nobody preferred, renaming the files may change
+  neither the list nor the headers.
 - **That a preferred person is picked.** On drawn cases with eight people, no other list with nobody
   to spare may suit the preferences better. Whom `--prefer` applies to, its messages and the row in
   People have fixed examples, and a script checks the list and standard error for 100,000 files.

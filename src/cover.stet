@@ -30,8 +30,10 @@ pub spec fn are_duties<P: Key + Copy + Owned>(needs: [List<P>], duties: Duties<P
 
 // Returns the chosen people, each with all of the needs that they meet. Between two who would meet
 // as many, it takes the one with the lower `rank`, which is given those needs, or else the first.
-pub fn choose<P: Key + Copy + Owned, R: Ordered + Owned>(
+// Between two needs that leave as much choice, it starts with the one that has the lower `order`.
+pub fn choose<P: Key + Copy + Owned, O: Ordered + Copy + Owned, R: Ordered + Owned>(
   needs: [List<P>],
+  order: fn(Size) -> O,
   rank: fn(P, [Size]) -> R,
 ) -> List<(P, List<Size>)> {
   // Every need is met, if it can be.
@@ -54,7 +56,7 @@ pub fn choose<P: Key + Copy + Owned, R: Ordered + Owned>(
   }
 
   duties = find_duties(needs)
-  chosen = drop_spares(needs, duties, propose(needs, duties, rank))
+  chosen = drop_spares(needs, duties, propose(needs, duties, order, rank))
   chosen.keys().map(person => (person, copy duties[person]))
 }
 
@@ -71,9 +73,10 @@ pub fn find_duties<P: Key + Copy + Owned>(needs: [List<P>]) -> Duties<P> {
 
 // Finding the very shortest list is NP-hard. This starts with the needs that leave the least
 // choice, and gives each to the person who can meet the most of those that are still open.
-fn propose<P: Key + Copy + Owned, R: Ordered + Owned>(
+fn propose<P: Key + Copy + Owned, O: Ordered + Copy + Owned, R: Ordered + Owned>(
   needs: [List<P>],
   duties: Duties<P>,
+  order: fn(Size) -> O,
   rank: fn(P, [Size]) -> R,
 ) -> Set<P> {
   proved require are_duties(needs, duties)
@@ -81,7 +84,7 @@ fn propose<P: Key + Copy + Owned, R: Ordered + Owned>(
   claim every person in result { duties.has(person) }
 
   var chosen = Set<P>()
-  hardest_first = List.filled_by(needs.size, at => at).sorted_by(at => needs[at].size)
+  hardest_first = List.filled_by(needs.size, at => at).sorted_by(at => (needs[at].size, order(at)))
   for done, at in hardest_first {
     invariant every earlier in hardest_first[..done] { covers(needs, earlier, chosen) }
 

@@ -1,7 +1,7 @@
 // Each word is a need, whose letters are the people who would do.
 fn chosen_for(words: Str, rank: fn(u8, [Size]) -> Int) -> Text {
   needs = words.words().map(word => copy word.bytes)
-  choose(needs, rank).map(one => one.0).sorted().utf8_lossy()
+  choose(needs, at => at, rank).map(one => one.0).sorted().utf8_lossy()
 }
 
 test "a rank only decides between people who would meet as many needs" {

@@ -140,7 +140,8 @@ pub fn pick(atlas: Atlas, marked: [FileId], to: Set<Text>, lists: Set<Text>) -> 
   choices = needs.map(need => candidates(need, lists))
   prove every at, file in files { are_candidates(atlas, file, lists, choices[at]) }
 
-  chosen = cover.choose(choices, (key, open) => first_line(key, needs, open))
+  sources = needs.map(need => need.map(one => one.section))
+  chosen = cover.choose(choices, at => sources[at], (key, open) => first_line(key, needs, open))
   picked = Set.of(chosen.map(one => one.0))
   prove every at in 0..files.size {
     any key in choices[at] { picked.has(key) }
@@ -161,24 +162,14 @@ pub fn pick(atlas: Atlas, marked: [FileId], to: Set<Text>, lists: Set<Text>) -> 
   picked
 }
 
-// They're in the order of their mergers' sections.
 fn needing_merger(atlas: Atlas, marked: [FileId], to: Set<Text>) -> List<FileId> {
   claim every file in result { marked.has(file) and needs_merger(atlas, file, to) }
   claim every file in marked { result.has(file) or not needs_merger(atlas, file, to) }
 
-  var found = List<(SectionId, FileId)>()
-  for at, file in marked {
-    invariant every one in found { marked.has(one.1) and needs_merger(atlas, one.1, to) }
-    invariant every done in marked[..at] {
-      not needs_merger(atlas, done, to) or any one in found { one.1 == done }
-    }
-
+  marked.filter(file => {
     need = of_file(atlas, file)
-    if need.is_empty() or need.any(one => to.has(one.key)) { continue }
-    found.push((need[0].section, file))
-  }
-
-  found.sorted().map(one => one.1)
+    not need.is_empty() and not need.any(one => to.has(one.key))
+  })
 }
 
 // Returns the earliest line that makes this address a merger in any of the open needs.

@@ -41,7 +41,12 @@ spec fn are_dispensable<P: Key + Copy + Owned>(
 const search_effort = 2_000_000
 
 // This is `cover.choose`, with a preferred person for each need that can be given one.
-pub fn choose<P: Key + Copy + Owned>(needs: [List<P>], preferred: Set<P>) -> List<(P, List<Size>)> {
+pub fn choose<P: Key + Copy + Owned, O: Ordered + Copy + Owned, R: Ordered + Owned>(
+  needs: [List<P>],
+  preferred: Set<P>,
+  order: fn(Size) -> O,
+  rank: fn(P, [Size]) -> R,
+) -> List<(P, List<Size>)> {
   // Every need is met, if it can be.
   claim every need in needs {
     need.size == 0 or any one in result { need.has(one.0) }
@@ -61,17 +66,28 @@ pub fn choose<P: Key + Copy + Owned>(needs: [List<P>], preferred: Set<P>) -> Lis
     }
   }
 
-  if preferred.is_empty() { return cover.choose(needs, (_, _) => 0) }
+  if preferred.is_empty() { return cover.choose(needs, order, rank) }
 
-  passed = pass_over(needs, preferred, search_effort)
-  cover.choose(needs.map(need => need.filter(person => not passed.has(person))), (_, _) => 0)
+  narrowed = needs.map(need => {
+    wish = need.filter(person => preferred.has(person))
+    if wish.is_empty() { need } else { wish }
+  })
+
+  favorites = Set.of(cover.choose(narrowed, order, rank).map(one => one.0))
+  passed = pass_over(needs, preferred, favorites, search_effort)
+  cover.choose(needs.map(need => need.filter(person => not passed.has(person))), order, rank)
 }
 
 // Returns whom to leave out of the picking. If wishes clash, the earlier need's is granted.
-fn pass_over<P: Key + Copy + Owned>(needs: [List<P>], preferred: Set<P>, effort: Int) -> Set<P> {
+fn pass_over<P: Key + Copy + Owned>(
+  needs: [List<P>],
+  preferred: Set<P>,
+  favorites: Set<P>,
+  effort: Int,
+) -> Set<P> {
   claim leaves_someone(needs, result)
 
-  field = survey(needs, preferred)
+  field = survey(needs, favorites)
   var passed = Set<P>(), granted = List<Wish<P>>(), effort_left = effort
   for wish in Set.of(needs.map(need => need.filter(person => preferred.has(person)))) {
     invariant leaves_someone(field.needs, passed)
@@ -91,15 +107,8 @@ fn pass_over<P: Key + Copy + Owned>(needs: [List<P>], preferred: Set<P>, effort:
   passed
 }
 
-fn survey<P: Key + Copy + Owned>(needs: [List<P>], preferred: Set<P>) -> Field<P> {
+fn survey<P: Key + Copy + Owned>(needs: [List<P>], favorites: Set<P>) -> Field<P> {
   claim every need in needs { result.needs.has(need) }
-
-  narrowed = needs.map(need => {
-    wish = need.filter(person => preferred.has(person))
-    if wish.is_empty() { need } else { wish }
-  })
-
-  favorites = Set.of(cover.choose(narrowed, (_, _) => 0).map(one => one.0))
 
   // Many files have the same reviewers, and the smallest needs are the likeliest to run out.
   distinct = Set.of(needs).keys().sorted_by(need => need.size)

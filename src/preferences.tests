@@ -5,7 +5,10 @@ fn needs_in(words: Str) -> List<List<u8>> { words.words().map(word => copy word.
 fn capitals_in(words: Str) -> Set<u8> { Set.of(words.bytes.filter(person => person is 'A'..='Z')) }
 
 fn chosen_for(words: Str) -> Text {
-  choose(needs_in(words), capitals_in(words)).map(one => one.0).sorted().utf8_lossy()
+  choose(needs_in(words), capitals_in(words), at => at, (_, _) => 0)
+    .map(one => one.0)
+    .sorted()
+    .utf8_lossy()
 }
 
 test "a preferred person is picked ahead of an earlier one, or one who would meet more" {
@@ -45,13 +48,16 @@ test "an earlier wish is granted another way, if that makes room for a later one
 
 test "with no effort to spend on a search, the wishes that fit are still granted" {
   words = "aP bcP dQ da eR"
-  expect pass_over(needs_in(words), capitals_in(words), 0) == Set.of("ae".bytes)
-  expect pass_over(needs_in(words), capitals_in(words), 100) == Set.of("bcde".bytes)
+  expect pass_over(needs_in(words), capitals_in(words), Set.of("PQRd".bytes), 0)
+    == Set.of("ae".bytes)
+  expect pass_over(needs_in(words), capitals_in(words), Set.of("PQRd".bytes), 100)
+    == Set.of("bcde".bytes)
 }
 
 test "a wish that can never be granted leaves the effort for others" {
   words = "eR fS gT hU iV z zW zX zY zZ aP bcP dQ da"
-  expect pass_over(needs_in(words), capitals_in(words), 160) == Set.of("bcdefghi".bytes)
+  expect pass_over(needs_in(words), capitals_in(words), Set.of("PQRSTUVWXYZdz".bytes), 160)
+    == Set.of("bcdefghi".bytes)
 }
 
 // Every list that meets all of the needs, and has nobody to spare.

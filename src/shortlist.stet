@@ -1,6 +1,6 @@
 // Picks a short list of people who between them review every marked file.
 import ./atlas { Atlas, has_no_owner }
-import ./maintainers { Maintainers, PersonId }
+import ./maintainers { Maintainers, PersonId, SectionId }
 import ./preferences
 import ./tree { FileId }
 
@@ -57,11 +57,24 @@ pub fn pick(atlas: Atlas, marked: [FileId]) -> Shortlist {
   }
 
   needs = marked.map(file => atlas.owners[file].reviewers)
-  chosen = preferences.choose(needs, atlas.roster.preferred)
+  sources = marked.map(file => atlas.owners[file].leading.map(one => one.section))
+  chosen = preferences.choose(
+    needs,
+    atlas.roster.preferred,
+    at => sources[at],
+    (person, open) => first_line(atlas.roster, person, open.flat_map(at => sources[at])),
+  )
+
   Shortlist {
     recipients: chosen.map(one => Recipient { person: one.0, files: one.1.map(at => marked[at]) }),
     unowned: marked.filter(file => atlas.is_unowned(file)),
   }
+}
+
+// Returns the earliest of these sections that names this person, and their place among its people.
+fn first_line(roster: Maintainers, person: PersonId, sections: [SectionId]) -> (SectionId, Size) {
+  lines = Set.of(sections).filter_map(id => (id, try roster.sections[id].people().find(person)))
+  lines.min() else panic("a candidate reviews an open file")
 }
 
 // Returns the preferred people who aren't on the list.
