@@ -105,3 +105,4 @@
 - It exits with 2 for input that can't be read, a tag before any title, a malformed pattern, a
   maintainers file with no sections, an `--ignore` that names no section, or a list of paths that's
   refused. It exits with 1 if it can't use the terminal or print, and with 130 after Ctrl-C.
+- The screen can't open if standard input is a folder or a block device, and the exit is then 1.

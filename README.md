@@ -35,7 +35,9 @@ checkout, with the program on your PATH as `whoreviews`:
 Run that from the top of the checkout. Without `--no-renames`, git leaves out a moved file's old
 path, and whoever looked after it there isn't listed.
 
-`--print` opens no screen and needs no terminal. It prints what pressing `q` at once would.
+The screen opens even if standard input is redirected, as under `xargs` or in a `while read` loop, and
+leaves it unread unless it's one of the inputs. `--print` opens no screen and needs no terminal. It
+prints what pressing `q` at once would.
 
 ## Skipping someone
 
@@ -286,7 +288,8 @@ Only tested:
   parser read back the built program's names and addresses for 100,000 files. The pick between equal
   mergers, which addresses mail can read, and `--print` have fixed examples.
 - **The screen and its keys,** with what each subsystem and person holds, that Space does mark or
-  unmark the selected files, undo, `x` and `m`, and that a line break in a path starts no new line.
+  unmark the selected files, undo, `x` and `m`, and that a line break in a path starts no new line. A
+  script opens it on a real terminal with standard input redirected, which has to stay unread.
 
 The proofs don't rule out a crash. A few things are checked as the program runs, such as that each
 person on the list has a reason to show, and it panics if one of them is false.

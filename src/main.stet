@@ -175,6 +175,9 @@ fn mark_changes(
 
 // The screen goes to the terminal even if standard output doesn't, so the list can be redirected.
 fn run_on_screen(edit browser: Browser) -> ui.Ending {
+  // Keys come from the terminal too, and standard input is left for whoever reads it next.
+  if not Terminal.is_terminal(:input) { _ = terminal.take_over_input() }
+
   // With the mouse off, the terminal can still select an address to copy.
   options = ui.Options { uses_mouse: false, uses_alt: false }
   (ending, received) = terminal.take_over_output(() => {
