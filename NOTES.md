@@ -1,10 +1,9 @@
 # Notes
 
 ## Open questions
-- Should a preferred person be listed even if the list would do without them? Say that Chen and Dana
-  review one marked file, and Chen alone another. `--prefer` asks for Dana on the first, but Chen is
-  needed anyway, so she could be removed, against SPEC.md and rule 4. For now rule 4 wins: the list
-  is Chen alone, and standard error names Dana.
+- Is a word such as `Ann@Work` in a person's name one of the line's other addresses, which aren't
+  shown? Nothing tells it from `bo@x`, so for now it is: `Ann@Work <ann@x>` is shown as `ann@x`, with
+  the warning for two addresses.
 
 ## Rules that must always hold
 1. The most specific claim on a file ranks first. A pattern that matches only some of what another
@@ -56,8 +55,9 @@
 - An `F:` or `X:` line names one pattern, spaces and all. Its brackets are a set.
 - A submodule is a file, so `F: vendor/lib` claims it and `F: vendor/lib/` doesn't.
 - A tag that's empty or `-` is skipped, as is an unknown tag.
-- Blank lines, `#` comments and underlines don't end a section. Any other unindented prose does.
-  `# Bus` is a comment, and a wholly indented first section is an introduction, which is skipped.
+- Blank lines, `#` comments and underlines of `-` or `=` don't end a section. Any other unindented
+  prose does. `# Bus` is a comment, and a wholly indented first section is an introduction, which is
+  skipped.
 - A line such as `X:Y BUS`, with no space after its colon, is a title if it has no `@` and shows two
   of three signs: it follows a blank line, it's in capitals, it has several words. Otherwise it's a
   tag. With any one sign, there's a warning that says how it was read.

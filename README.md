@@ -61,7 +61,8 @@ that no person has. People shows them as preferred.
 
 It gives nobody a file, and a skip beats it. Nor does it put anyone on the list who could then be
 removed: if people who are needed anyway review all of a preferred person's files, that person is
-left off. Standard error names each preferred person who isn't on the list, and the exit is still 0.
+left off. Being preferred doesn't put them in Cc either. Standard error names each preferred person
+who isn't on the list, and the exit is still 0.
 
 With one preferred person, they're listed if any list with nobody to spare has them. With several,
 the search for a list that suits them all is bounded. With very many people, or a change that spans
@@ -145,9 +146,16 @@ The format has these limits:
 
 - A file that only `N:` or `K:` claims is called unowned, or goes to a wider section.
 - A line names one person or one pattern, and can't end in a comment.
+- A title such as `C: Compiler` can be read as a tag with no warning, so its tags join the section
+  above.
+- Only `-` and `=` make an underline. A line such as `~~~` is taken for the title.
+- Prose among a section's tags, such as `IRC: #net`, ends it.
 - `# Bus` is a comment and not a title, so its tags join the section above, with no warning.
 - A first section whose tags are all indented, or all in lowercase, is skipped as an introduction,
   with no warning.
+- Patterns have no braces, commas or escapes, and one with a wildcard needs a final slash to claim a
+  folder's files.
+- Thousands of patterns with an early wildcard, such as `drivers/*/dev7/`, are slow.
 - Brackets are a set, even if the tree has a name with brackets in it.
 - A submodule is a file, so `F: vendor/lib` claims it and `F: vendor/lib/` doesn't.
 

@@ -1137,3 +1137,9 @@ test "of three who'd each cover two files, the earliest is picked first" {
   Fs.files["MAINTAINERS"] = sections.into_bytes()
   expect people_in(print_with("", "a\nb\nc")) == ["ann@x", "bo@x"]
 }
+
+test "a preferred reviewer who'd be spare isn't in either header" {
+  Env.arguments.extend(["--prefer", "dana@x"])
+  expect mail_on_project("A\nM: chen@x\nR: dana@x\nF: a/\nB\nM: chen@x\nF: */") == "To: chen@x\n"
+  expect left_off() == ["dana@x"] and Log.lines.size == 1
+}
