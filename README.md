@@ -35,9 +35,9 @@ checkout, with the program on your PATH as `whoreviews`:
 Run that from the top of the checkout. Without `--no-renames`, git leaves out a moved file's old
 path, and whoever looked after it there isn't listed.
 
-The screen opens even if standard input is redirected, as under `xargs` or in a `while read` loop, and
-leaves it unread unless it's one of the inputs. `--print` opens no screen and needs no terminal. It
-prints what pressing `q` at once would.
+The screen opens even if standard input is redirected, as under `xargs` or in a `while read` loop,
+and leaves it unread unless it's one of the inputs. `--print` opens no screen and needs no terminal.
+It prints what pressing `q` at once would.
 
 ## Skipping someone
 

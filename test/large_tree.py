@@ -93,3 +93,14 @@ for changed in [folders, ["./"] * len(reviewers)]:
     print(f"{len(changed)} lines such as {changed[0]} took {time.monotonic() - start:.2f} s")
     assert session.finish("q") == whole_list, "a folder gives another list than its files"
     assert Path("warnings").read_text() == ""
+
+# So does dealing the files out to a thousand lists.
+paths = list(reviewers)
+for at in range(1000):
+    Path(f"list{at}").write_text("\n".join(paths[at::1000]))
+
+start = time.monotonic()
+session = Session('"$PROGRAM" paths MAINTAINERS ' + " ".join(f"-c list{at}" for at in range(1000)))
+session.press("", until="quit")
+print(f"1000 lists took {time.monotonic() - start:.2f} s")
+assert session.finish("q") == whole_list, "several lists give another list than one"
