@@ -1,9 +1,7 @@
 # Notes
 
 ## Open questions
-- Is a word such as `Ann@Work` in a person's name one of the line's other addresses, which aren't
-  shown? Nothing tells it from `bo@x`, so for now it is: `Ann@Work <ann@x>` is shown as `ann@x`, with
-  the warning for two addresses.
+There are none.
 
 ## Rules that must always hold
 1. The most specific claim on a file ranks first. A pattern that matches only some of what another
@@ -33,76 +31,79 @@
     order alone decides between them.
 
 ## Other rules
-- Only the most specific claim that names anyone who isn't skipped, with its ties, covers a file.
-  The known gap in ranking stays.
-- The maintainers file has the Linux kernel's format. `N:` and `K:` aren't applied, with a warning.
+These are the rules that neither SPEC.md nor README.md gives.
+
+### Reading the maintainers file
+- Blank lines, `#` comments and underlines don't end a section. A tag that's empty, `-` or unknown is
+  skipped, and so are indented tags right below a title.
+- A line such as `X:Y BUS`, with no space after its colon, is a title if it has no `@` and shows two
+  of three signs: it follows a blank line, it's in capitals, it has several words. Otherwise it's a
+  tag.
+- A mailing list (`L:`) and a status (`S:`) own nothing and change no ranking.
+
+### People and addresses
+- Any word with an `@` after its first character is an address, even one in a name, such as
+  `Ann@Work`. It's in angle brackets if it's anywhere between a `<` and the `>` that closes it, as in
+  `<mailto:ann@x>`. Someone with no address, such as `Ann <unknown>`, is known by all that's written,
+  to `--skip` and `--prefer` too.
+- A person is shown by the first line that has the form `Name <address>`, or else by their first line.
+  If that line has another address, the name keeps just its other words, so `bo@x, Ann <ann@x>` is
+  shown as `Ann <ann@x>`, and a line in any other form is shown as just their own address.
+- Only the form `Name <address>` gives a name for a header, so `ann@x (Ann)` is `ann@x` there. What
+  mail couldn't read as one address, such as `ann@`, `a@b@x`, `[ann@x]` or a link, counts as no address
+  in the headers.
+- A skip is of an address, so skipping a person also skips a mailing list that has their address,
+  and `x` brings back both.
+
+### Paths
+- Paths and patterns are case-sensitive. `./` and doubled slashes are dropped, git's quoting is
+  undone, and a listed path that has others below it is a folder.
+- A changed path with a final slash marks just the files below it, even if a file has the same path.
+  With nothing below it, it marks that file. So `./` is refused if the tree is empty.
+- A line break in a path is shown as `?` on the screen. It, or a control character in a name, is `�`
+  in what's printed, and an escape such as `\x0a` on standard error.
+
+### Picking
 - A maintainer (`M:`) and a reviewer (`R:`) cover a file equally. Files are given someone in turn,
   starting with those that have the fewest reviewers, and then by their sections, not their paths.
-  So a tie is between the reviewers of the file whose turn it is. Mergers are picked the same way.
+  So a tie is between the reviewers of the file whose turn it is.
+- Mergers are picked in the same way, for the files that still need one. But a merger whose address
+  is in Cc anyway, as a mailing list's, is picked before any other.
 - A marked file that has a preferred reviewer gets one on the list, wherever rule 4 allows. To make
   room, a colleague who would leave them spare is passed over, for the colleague's other files too.
   If rule 4 allows that for only some of the files, the earlier path comes first. The paths can also
-  decide which colleague is passed over, if either would make room at the same cost.
-- The search for a list that suits several preferences at once has a fixed amount of work. Once
-  that's spent, a file gets a preferred reviewer only if the earlier files' picks leave room.
-- A mailing list (`L:`) and a status (`S:`) own nothing and change no ranking.
-- A person is shown by the first line that has the form `Name <address>`, or else by their first line.
-  If that line has another address, the name keeps just its other words, so `bo@x, Ann <ann@x>` is
-  shown as `Ann <ann@x>`. In any other form, just their own address is shown.
-- An address is in angle brackets if it's anywhere between a `<` and the `>` that closes it, as in
-  `<mailto:ann@x>`. Any word with an `@` after its first character is an address, even in a name.
-- Someone with no address, such as `Ann <unknown>`, is known by all that's written, to `--skip` too.
-- An `F:` or `X:` line names one pattern, spaces and all. Its brackets are a set.
-- A submodule is a file, so `F: vendor/lib` claims it and `F: vendor/lib/` doesn't.
-- A tag that's empty or `-` is skipped, as is an unknown tag.
-- Blank lines, `#` comments and underlines of `-` or `=` don't end a section. Any other unindented
-  prose does. `# Bus` is a comment, and a wholly indented first section is an introduction, which is
-  skipped.
-- A line such as `X:Y BUS`, with no space after its colon, is a title if it has no `@` and shows two
-  of three signs: it follows a blank line, it's in capitals, it has several words. Otherwise it's a
-  tag. With any one sign, there's a warning that says how it was read.
-- There's also a warning for what may be a title but is read as more of the section above: after a
-  blank line, `X: Y BUS`, `#9 BUS` or indented prose. Indented tags right below a title are skipped,
-  with a warning unless they're an introduction's, which ends before the first section's title.
-- The slips that README.md lists are judged against the tree with the files that `--changed` adds.
-  They're warned of last, in the order of their lines, and not at all if an input is refused.
-- A line such as `f: doc/` is warned of even if no tag follows it, and then counts as part of the
-  section above. If a tag follows, it starts its own, so ignoring the one above keeps the warning.
-- Paths and patterns are case-sensitive. `./` and doubled slashes are dropped, git's quoting is
-  undone, and a listed path that has others below it is a folder.
-- A line break in a path is shown as `?` on the screen, as `�` in the printed list, and as an escape
-  such as `\x0a` on standard error.
-- A changed path is a folder if the tree has files below it, counting those that `--changed` adds.
-  It marks them all, and isn't itself a file, unless it has no final slash and they're all given by
-  their own paths too. Any other path with no final slash is a file, and is added if it's new.
-- A changed path with a final slash and nothing below it is the file of that name, and is refused if
-  there's none. So `./` is refused if the tree is empty. If a file and a folder have the same path,
-  a final slash marks just the folder's files.
+  decide which colleague is passed over, if either would make room at the same cost. Once the
+  search's fixed amount of work is spent, a file gets a preferred reviewer only if the earlier files'
+  picks leave room.
+- The list doesn't depend on the order of marking, and starts with whoever has the most files. With
+  no marks, nothing is printed.
+- A claim that names a skipped person is an unowned file's cause even if a more specific one names
+  nobody.
+
+### The screen
 - Marking a folder in the Unowned tab, or inside a subsystem, marks only the files that it has there.
 - The Marked tab has every marked file. One that's unmarked there keeps its row until the tab is
   left or its search changes.
-- The list doesn't depend on the order of marking, and starts with whoever has the most files. With
-  no marks, nothing is printed. Marks and skips aren't saved.
-- A skip is of an address, so skipping a person also skips a mailing list that has their address,
-  and `x` brings back both. `x` does nothing unless a person's row is selected.
-- The warning for an unknown `--skip` follows those of the slips, and isn't given if an input is
-  refused. An ignored section's addresses are known. A second address on an `L:` line isn't.
-- `--prefer` applies to the person whom `--skip` would skip. Its warning for an unknown address
-  follows those of `--skip`, on the same terms. Each gives the value as it was first written.
-- A preferred person who isn't on the list is named last on standard error, as the list would show
-  them, even if they're in Cc.
-- A claim that names a skipped person is an unowned file's cause even if a more specific one names
-  nobody.
-- Two mergers are equals if they would serve as many of the files that still need one. The earlier
-  section and line are taken from the claims on those files.
-- A merger whose address is in Cc anyway, as a mailing list's, is picked before any other.
-- Only the form `Name <address>` gives a name for a header, so `ann@x (Ann)` is printed as `ann@x`.
-  A control character in a name is printed as `�`.
-- What mail couldn't read as one address, such as `ann@`, `a@b@x`, `[ann@x]` or a link, counts as no
-  address in the headers.
-- Standard error goes by To as it's printed, after any move from Cc. It names the files even if both
-  headers are empty.
+- Marks and skips aren't saved.
+
+### Warnings and exit codes
+- Warnings come in this order, and a refused input stops those that are still to come:
+  1. Lines that could be a title or a tag, as soon as the maintainers file is read, even in an ignored
+     section.
+  2. The count of `N:` and `K:` lines, once each `--ignore` has found its section.
+  3. Once every input is accepted, README.md's slips, in the order of their lines. They're judged
+     against the tree with the files that `--changed` adds.
+  4. Unknown values of `--skip`, and then of `--prefer`, each as it was first written. An ignored
+     section's addresses are known, and a second address on an `L:` line isn't.
+  5. After the output, the files with no reviewer in To as it's printed, after any move from Cc, even
+     if both headers are empty.
+  6. The preferred people who aren't on the list, as the list would show them, even if they're in Cc.
+- A line could be a title or a tag if it's like `X:Y BUS` and shows any of the three signs, if it's
+  `X: Y BUS`, `#9 BUS` or indented prose after a blank line, or if it's an indented tag right below a
+  title. An introduction's indented tags, which come before the first section's title, don't count.
+- A line such as `f: doc/` is warned of even if no tag follows it, and then counts as part of the
+  section above. If a tag follows, it starts its own, so ignoring the one above keeps the warning.
 - It exits with 2 for input that can't be read, a tag before any title, a malformed pattern, a
   maintainers file with no sections, an `--ignore` that names no section, or a list of paths that's
-  refused. It exits with 1 if it can't use the terminal or print, and with 130 after Ctrl-C.
-- The screen can't open if standard input is a folder or a block device, and the exit is then 1.
+  refused. It exits with 1 if it can't print or use the terminal, as when standard input is a folder
+  or a block device, and with 130 after Ctrl-C.
