@@ -1,9 +1,141 @@
-// These tests run the real main on a fake terminal. Time is simulated, so waiting takes no time.
+// `run` runs the real main on a fake machine. This file tests how a run ends, and end_to_end/ has
+// a file for each other subject.
+import shlex
 import sockets { FakeSignals }
 import system { FakeDisk, FakeEnv, FakeLog, FakeStdin, FakeStdout }
 import unix { FakeTerminal }
-import ./samples
+import ./samples { dana_for_ring, example_headers, example_list, legend, ring }
 
+pub data Outcome {
+  code: u8,
+  has_opened_screen: Bool,
+  output: Text,  // What's on standard output after the screen, if there was one.
+  errors: List<Text>,
+  exit_signal: unix.SignalKind?,
+}
+
+pub type Mishap = sigterm | full_disk
+
+// The files `paths`, `MAINTAINERS` and `changed` are the example's, unless they're given here.
+// There's only a terminal if there are keys to press.
+pub fn run(
+  options: Str,  // These are split as a shell would.
+  changed: [u8] = samples.example_changes,
+  maintainers: [u8] = samples.example_maintainers,
+  paths: [u8] = samples.example_paths,
+  keys: [Str] = [],  // Each group is typed a simulated second after the one before.
+  inputs: Str = "paths MAINTAINERS --changed changed",
+  lists: [Text] = [],  // Each is given as one more --changed.
+  piped: [u8] = [],
+  mishap: Mishap? = none,
+) -> Outcome {
+  var arguments = shlex.split("{inputs} {options}") else panic("a quote is never closed")
+  var disk = FakeDisk.new()
+  disk.files["paths"] = paths
+  disk.files["MAINTAINERS"] = maintainers
+  disk.files["changed"] = changed
+  for at, list in lists {
+    disk.files["list{at}"] = copy list.bytes
+    arguments.extend(["--changed", "list{at}"])
+  }
+
+  has_terminal = not keys.is_empty()
+  if has_terminal { run_as_written() }  // If a key were lost, the program would rightly wait.
+
+  with Env = FakeEnv { arguments },
+      Fs, Disk = take disk,
+      Log = FakeLog.new(),
+      Signals = FakeSignals.new(),
+      Stdin = FakeStdin { input: piped, stays_open: has_terminal },
+      Stdout, Console = FakeStdout.new(),
+      Terminal = FakeTerminal { attached: has_terminal } {
+    for at, group in keys { Stdin.after(1s * (at + 1), group) }
+    if mishap == :sigterm { Signals.after(1s * (keys.size + 1), :term) }
+    if mishap == :full_disk { Stdout.write_unbuffered.answer_next(:failed(:full)) }
+
+    code = main()
+    expect Terminal.mode is :normal
+    written = Stdout.out.utf8_lossy()
+    (_, after_screen) = written.cut_text(leave_screen)
+    Outcome {
+      code,
+      has_opened_screen: after_screen is not none,
+      output: after_screen else written,
+      errors: Log.lines,
+      exit_signal: Signals.exit_signal,
+    }
+  }
+}
+
+const leave_screen = "\x1b[?1049l"
+
+// Returns the output of a run that has to have succeeded.
+pub fn Outcome.printed(self) -> Text {
+  expect @code == 0
+  @output
+}
+
+// This is `printed`, for a run that has to have given no warning either.
+pub fn Outcome.printed_quietly(self) -> Text {
+  expect @errors == []
+  @printed()
+}
+
+// The lines of the output that have an address.
+pub fn Outcome.people(self) -> List<Text> {
+  @printed().lines().filter(line => line.has('@')).map(line => copy line)
+}
+
+pub fn Outcome.says(self, words: Str) -> Bool { @errors.any(line => line.contains(words)) }
+
+pub fn Outcome.is_refused(self, words: Str) -> Bool {
+  @code == 2 and not @has_opened_screen and @output.is_empty() and @says(words)
+}
+
+test "q puts the terminal back, and then prints the list" {
+  outcome = run("", "net/socket.c\n", keys: ["q"])
+  expect outcome.has_opened_screen
+  expect outcome.printed()
+    .contains("<ann@example.org>\n  maintains NETWORKING (F: net/)\n  * net/socket.c\n")
+}
+
+test "what's printed follows the marks made on the screen" {
+  list = run("", "net/socket.c\n", keys: ["cjj\rjj q"]).printed()
+  expect list.contains("* fs/inode.c\n") and not list.contains("Ann")
+}
+
+test "--print needs no terminal, and prints what q would" {
+  expect each(run("--print"), run("", keys: ["q"])).printed_quietly() == example_list
+}
+
+test "--print prints nothing if nothing has changed" {
+  expect run(each("--print", "--print --mail"), changed: "").printed_quietly() == ""
+}
+
+test "--print prints nothing if an input is refused" {
+  expect run(each("--print", "--print --mail"), "net/mesh/\n").is_refused("list its files")
+}
+
+test "Ctrl-C isn't a success, and prints no list" {
+  outcome = run("", keys: ["\x03"])
+  expect outcome.code == 130 and outcome.has_opened_screen and not outcome.output.contains("Ann")
+}
+
+test "the terminal is put back after SIGTERM" {
+  expect run("", keys: ["j"], mishap: :sigterm).exit_signal == :term
+}
+
+test "it says so if there's no terminal" {
+  outcome = run("")
+  expect outcome.code == 1 and outcome.says("can't use the terminal")
+}
+
+test "it says so if the list can't be printed" {
+  outcome = run("--print", mishap: :full_disk)
+  expect outcome.code == 1 and outcome.says("can't print the list")
+}
+
+// The tests from here on have yet to move to `run`.
 fn example_disk() -> FakeDisk {
   var disk = FakeDisk.new()
   disk.files["paths"] = copy samples.example_paths.bytes
@@ -20,15 +152,11 @@ with Env = FakeEnv { vars: Map(), arguments: ["paths", "MAINTAINERS", "--changed
   Stdout, Console = FakeStdout.new(),
   Terminal = FakeTerminal.new()
 
-const leave_screen = "\x1b[?1049l"
-
 fn printed() -> Text {
   (Stdout.out.cut_bytes(leave_screen).1 else panic("the screen was never left")).utf8_lossy()
 }
 
 fn has_logged(words: Str) -> Bool { Log.lines.any(line => line.contains(words)) }
-
-fn latin1(text: Str) -> List<u8> { text.char_list().map(char => u8(Int(char))) }
 
 // Runs the program with these lines in --changed, presses q, and returns the list.
 fn run_with_changed(lines: Str) -> Text {
@@ -47,21 +175,6 @@ fn load_changed(lines: Str) -> (Atlas, Marks) {
 // Returns the list without opening the screen, so that one test can compare several.
 fn list_for(lines: Str) -> Text { report.printable(load_changed(lines).1.lines) }
 
-test "q puts the terminal back, and then prints the list" {
-  run_as_written()  // If the q were lost, the program would rightly keep running.
-  Stdin.after(1s, "q")
-  expect main() == 0 and Terminal.mode is :normal
-  expect printed()
-    .contains("<ann@example.org>\n  maintains NETWORKING (F: net/)\n  * net/socket.c\n")
-}
-
-test "what's printed follows the marks made on the screen" {
-  run_as_written()
-  Stdin.after(1s, "cjj\rjj q")
-  expect main() == 0
-  expect printed().contains("* fs/inode.c\n") and not printed().contains("Ann")
-}
-
 test "a changed file that isn't listed is still covered or reported" {
   run_as_written()
   Fs.files["changed"] = copy "./fs/new.c\nNEWS\n".bytes
@@ -77,8 +190,6 @@ test "a changed file is reported even if a folder has its name" {
   expect main() == 0
   expect printed().contains("* scripts/release.sh\n") and printed().contains("    scripts\n")
 }
-
-const legend = "* Nobody else on this list reviews this file.\n"
 
 test "a changed folder goes to the reviewer of its files" {
   changed = each("net/wireless/", "net/wireless", "net/wireless\nnet/wireless/scan.c")
@@ -229,81 +340,6 @@ test "changed paths mark what a model does, and give the list of just those file
   expect report.printable(marks.lines) == list_for(listing_of(changed.reversed()))
 }
 
-test "a list of paths with NUL bytes is refused, and its input is named" {
-  utf16 = "\u{feff}net/socket.c\nnet/wireless/scan.c\n".char_list()
-    .flat_map(char => { copy u16(Int(char)).le_bytes()[..] })
-
-  listing = each(copy "net/socket.c\x00net/wireless/scan.c\x00".bytes, utf16)
-  (operand, name) = each(("nul.txt", "nul.txt"), ("-", "standard input"))
-  Env.arguments[each(0, 3)] = operand
-  if operand == "-" {
-    Stdin.input = listing
-    Stdin.stays_open = false
-  } else {
-    Fs.files[operand] = listing
-    Stdin.after(1s, "q")
-  }
-
-  run_as_written()
-  expect main() == 2 and Stdout.out.is_empty()
-  expect has_logged(name) and has_logged("one path on each line, in UTF-8")
-}
-
-test "either list is refused for its bytes exactly if one is NUL" (
-  bytes: List<u8>,
-  is_changed: Bool,
-) {
-  run_as_written()
-  Fs.files[if is_changed { "changed" } else { "paths" }] = bytes
-  Stdin.after(1s, "q")
-  code = main()
-  input = if is_changed { "changed (--changed)" } else { "paths (PATHS)" }
-  refusal = "whoreviews: {input} has a NUL byte: give one path on each line, in UTF-8"
-  expect Log.lines.has(refusal) == bytes.has(0)
-  is_refused =
-    bytes.has(0) or has_logged("list its files") or (is_changed and has_logged(from_the_top))
-  expect code == (if is_refused { 2 } else { 0 }) and Stdout.out.is_empty() == is_refused
-}
-
-test "Ctrl-C isn't a success, and prints no list" {
-  run_as_written()
-  Stdin.after(1s, "\x03")
-  expect main() == 130 and not printed().contains("Ann")
-}
-
-test "the terminal is put back after SIGTERM" {
-  run_as_written()  // If the signal were lost, the program would rightly keep running.
-  Signals.after(1s, :term)
-  _ = main()
-  expect Terminal.mode is :normal and Signals.exit_signal == :term
-}
-
-test "it says so if there's no terminal" {
-  Terminal.attached = false
-  expect main() == 1 and has_logged("can't use the terminal")
-}
-
-test "a missing file is named" {
-  name = each("paths", "MAINTAINERS", "changed")
-  _ = Fs.files.swap_remove(name)
-  expect main() == 2 and has_logged(name)
-}
-
-test "a malformed pattern is refused by its line" {
-  Fs.files["MAINTAINERS"] = copy "A\nF: [[:no:]]".bytes
-  expect main() == 2 and has_logged("line 2: this pattern's wildcards are malformed")
-}
-
-test "swapping the operands is noticed" {
-  Env.arguments = ["MAINTAINERS", "paths"]
-  expect main() == 2 and has_logged("isn't a maintainers file")
-}
-
-test "standard input can't be both lists" {
-  Env.arguments = ["-", "MAINTAINERS", "-c", "-"]
-  expect main() == 2 and has_logged("only one of")
-}
-
 test "ignoring a catch-all section shows what's unowned without it" {
   run_as_written()
   is_ignored = each(false, true)
@@ -334,17 +370,6 @@ test "a title that looks like an exclusion starts its own section, with a warnin
   expect main() == 0 and has_logged("line 5: this line is read as a title")
   expect printed().contains("ann\n  maintains NET (F: net/)\n  * net/a.c\n\n")
   expect printed().contains("Unowned\n  X:Y BUS (F: bus/) names nobody\n    bus/b.c\n")
-}
-
-test "a pattern that isn't UTF-8 claims and excludes just the paths that have its bytes" {
-  run_as_written()
-  Fs.files["MAINTAINERS"] = latin1("ALL\nM: lee\nF: */\nX: café/\nCAFE\nM: ann\nF: café/*.c")
-  Fs.files["changed"] = latin1("café/a.c\ncafé/b.h\ncafè/c.c")
-  Stdin.after(1s, "q")
-  expect main() == 0
-  expect printed().contains("lee\n  maintains ALL (F: */)\n  * caf�/c.c\n\n")
-  expect printed().contains("ann\n  maintains CAFE (F: caf�/*.c)\n  * caf�/a.c\n\n")
-  expect printed().contains("Unowned\n  excluded from ALL (X: caf�/)\n    caf�/b.h\n\n")
 }
 
 test "the first section's maintainer isn't skipped without a warning" {
@@ -378,11 +403,6 @@ test "a submodule is a file, even if it's given with a final slash" {
   Fs.files["paths"] = copy "vendor/lib".bytes
   expect run_with_changed(each("vendor/lib", "vendor/lib/"))
     == "bo@x\n  maintains B (F: vendor/lib)\n  * vendor/lib\n\n{legend}"
-}
-
-test "a path with a newline is printed on one line" {
-  expect run_on_project("A\nM: Ann <ann@x.org>\nF: *", `"a\nb.c"`)
-    == "Ann <ann@x.org>\n  maintains A (F: *)\n  * a�b.c\n\n{legend}"
 }
 
 test "slips in the maintainers file are warned of, and read as they're written" {
@@ -523,44 +543,6 @@ fn print_with(options: Str, changed: Str = samples.example_changes) -> Text {
   Stdout.out.utf8_lossy()
 }
 
-const example_list = """
-  Dana Ruiz <dana@example.org>
-    reviews KESTREL ETHERNET (F: drivers/net/kestrel/)
-    * drivers/net/kestrel/ring.c
-    reviews WIRELESS (F: net/wireless/)
-    * net/wireless/scan.c
-
-  Ann Lindqvist <ann@example.org>
-    maintains NETWORKING (F: net/)
-    * net/ipv4/tcp.c
-    * net/socket.c
-
-  Unowned
-    FLOPPY DRIVER (F: drivers/block/floppy.[ch]) names nobody
-      drivers/block/floppy.c
-
-  {legend}
-  """
-
-test "--print needs no terminal, and prints what q would" {
-  list = if each(true, false) { print_with("") } else { run_with_changed(samples.example_changes) }
-  expect list == example_list and Log.lines.is_empty()
-}
-
-test "--print prints nothing if nothing has changed" {
-  expect print_with(each("", "--mail"), changed: "") == "" and Log.lines.is_empty()
-}
-
-test "--print prints nothing if an input is refused" {
-  Terminal.attached = false
-  Fs.files["changed"] = copy "net/mesh/\n".bytes
-  Env.arguments.push("--print")
-  if each(false, true) { Env.arguments.push("--mail") }
-  expect main() == 2 and Stdout.out.is_empty() and has_logged("list its files")
-}
-
-const ring = "drivers/net/kestrel/ring.c"
-
 test "a skipped person's file goes to their colleague" {
   expect print_with("--skip CHEN@example.org", ring) == """
     Dana Ruiz <dana@example.org>
@@ -605,17 +587,6 @@ test "x brings back someone whom --skip left out" {
 fn unreached() -> List<Text> {
   Log.lines.filter_map(line => copy line.strip_prefix("whoreviews: warning: nobody in To reviews "))
 }
-
-const example_headers = """
-  To: Dana Ruiz <dana@example.org>,
-      Ann Lindqvist <ann@example.org>
-  Cc: Chen Wei <chen@example.org>,
-      Bo Okafor <bo@example.org>,
-      block@lists.example.org,
-      net@lists.example.org,
-      wireless@lists.example.org
-
-  """
 
 test "--mail prints the headers, and names the file that has no reviewer" {
   expect print_with("--mail") == example_headers
@@ -744,14 +715,6 @@ test "m brings back the list, and then no file is named on standard error" {
   Stdin.after(500ms, "m")
   expect run_with_changed(samples.example_changes) == example_list and Log.lines.is_empty()
 }
-
-const dana_for_ring = """
-  Dana Ruiz <dana@example.org>
-    reviews KESTREL ETHERNET (F: drivers/net/kestrel/)
-    * {ring}
-
-  {legend}
-  """
 
 test "a preferred reviewer is picked ahead of the maintainer" {
   expect print_with("--prefer DANA@example.org ".repeat(each(1, 2)), ring) == dana_for_ring
@@ -923,21 +886,6 @@ test "the run is refused if any of its lists is" {
   expect main() == 2 and Stdout.out.is_empty() and has_logged(words)
 }
 
-test "standard input can be one of several lists, but not two" {
-  run_as_written()
-  Stdin.input = copy "fs/open.c\n".bytes
-  Stdin.stays_open = false
-  (line, code) = each(
-    ("paths MAINTAINERS -c - -c changed", 0),
-    ("paths MAINTAINERS -c - -c -", 2),
-    ("paths MAINTAINERS -c - -c changed -c -", 2),
-    ("- MAINTAINERS -c - -c changed", 2),
-  )
-  Env.arguments = "{line} --print".words().map(word => copy word)
-  expect main() == code and has_logged("only one of") == (code == 2)
-  expect people_in(Stdout.out.utf8_lossy()).size == if code == 2 { 0 } else { 2 }
-}
-
 type DrawnLists = List<DrawnPaths> where it.size <= 3
 
 // Returns the list and the paths that it names, or none if the run is refused.
@@ -1061,13 +1009,6 @@ test "two dots inside a name are part of it" {
 
     {legend}
     """
-}
-
-test "the tree's list and the patterns may have two dots or a first slash" {
-  Fs.files["MAINTAINERS"] = copy "A\nM: ann@x\nF: ../\nF: /b/".bytes
-  Fs.files["paths"] = copy "../a\n/b/c".bytes
-  expect print_with("", ".")
-    == "ann@x\n  maintains A (F: ../)\n  * ../a\n  maintains A (F: /b/)\n  * b/c\n\n{legend}"
 }
 
 // The parts of a path between its slashes, with how git's quoting could write them.

@@ -7,6 +7,50 @@ pub const example_maintainers: Str = embed "../example/MAINTAINERS"
 pub const example_paths: Str = embed "../example/paths.txt"
 pub const example_changes: Str = embed "../example/changed.txt"
 
+pub const legend = "* Nobody else on this list reviews this file.\n"
+
+// What's printed for the example's changes, without and with --mail.
+pub const example_list = """
+  Dana Ruiz <dana@example.org>
+    reviews KESTREL ETHERNET (F: drivers/net/kestrel/)
+    * drivers/net/kestrel/ring.c
+    reviews WIRELESS (F: net/wireless/)
+    * net/wireless/scan.c
+
+  Ann Lindqvist <ann@example.org>
+    maintains NETWORKING (F: net/)
+    * net/ipv4/tcp.c
+    * net/socket.c
+
+  Unowned
+    FLOPPY DRIVER (F: drivers/block/floppy.[ch]) names nobody
+      drivers/block/floppy.c
+
+  {legend}
+  """
+
+pub const example_headers = """
+  To: Dana Ruiz <dana@example.org>,
+      Ann Lindqvist <ann@example.org>
+  Cc: Chen Wei <chen@example.org>,
+      Bo Okafor <bo@example.org>,
+      block@lists.example.org,
+      net@lists.example.org,
+      wireless@lists.example.org
+
+  """
+
+// Chen maintains this file of the example, Dana reviews it, and Ann's claim on it is outranked.
+pub const ring = "drivers/net/kestrel/ring.c"
+
+pub const dana_for_ring = """
+  Dana Ruiz <dana@example.org>
+    reviews KESTREL ETHERNET (F: drivers/net/kestrel/)
+    * {ring}
+
+  {legend}
+  """
+
 pub fn atlas_of(sections: Str, paths: Str, skipped: Str = "", preferred: Str = "") -> Atlas {
   var roster = maintainers.parse(sections) catch _ { panic("the sections are malformed") }
   for address in skipped.words() { roster.skip(address) }
