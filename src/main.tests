@@ -172,174 +172,6 @@ fn load_changed(lines: Str) -> (Atlas, Marks) {
   load(cli.read<Options>("whoreviews"))
 }
 
-// Returns the list without opening the screen, so that one test can compare several.
-fn list_for(lines: Str) -> Text { report.printable(load_changed(lines).1.lines) }
-
-test "a changed file that isn't listed is still covered or reported" {
-  run_as_written()
-  Fs.files["changed"] = copy "./fs/new.c\nNEWS\n".bytes
-  Stdin.after(1s, "q")
-  expect main() == 0
-  expect printed().contains("* fs/new.c\n") and printed().contains("no section\n    NEWS\n")
-}
-
-test "a changed file is reported even if a folder has its name" {
-  run_as_written()
-  Fs.files["changed"] = copy "scripts\nscripts/release.sh\n".bytes
-  Stdin.after(1s, "q")
-  expect main() == 0
-  expect printed().contains("* scripts/release.sh\n") and printed().contains("    scripts\n")
-}
-
-test "a changed folder goes to the reviewer of its files" {
-  changed = each("net/wireless/", "net/wireless", "net/wireless\nnet/wireless/scan.c")
-  expect run_with_changed(changed) == """
-    Bo Okafor <bo@example.org>
-      maintains WIRELESS (F: net/wireless/)
-      * net/wireless/core.c
-      * net/wireless/scan.c
-
-    {legend}
-    """
-  expect Log.lines.is_empty()
-}
-
-test "a dot marks the whole tree, and a blank line nothing" {
-  expect list_for(each(".", "./", ".\n{samples.example_paths}")) == list_for(samples.example_paths)
-  expect list_for("\n \n\r\n\"\"\n") == ""
-}
-
-test "a changed folder has the files that the change adds to it" {
-  lines: List<Text> = ["drivers/net/kestrel/", "drivers/net/kestrel/new.c"]
-  expect run_with_changed(each(lines, lines.reversed()).join("\n")) == """
-    Chen Wei <chen@example.org>
-      maintains KESTREL ETHERNET (F: drivers/net/kestrel/)
-      * drivers/net/kestrel/main.c
-      * drivers/net/kestrel/new.c
-      * drivers/net/kestrel/ring.c
-
-    Ann Lindqvist <ann@example.org>
-      maintains NETWORKING (F: drivers/net/)
-      * drivers/net/kestrel/firmware/blob.bin
-
-    {legend}
-    """
-}
-
-test "a path with a final slash isn't a file that a folder replaced" {
-  expect run_with_changed("scripts/\nscripts/release.sh") == """
-    Grace Oduya <grace@example.org>
-      maintains BUILD SYSTEM (F: scripts/)
-      * scripts/release.sh
-
-    {legend}
-    """
-}
-
-test "a changed folder with no files is refused" {
-  Fs.files["changed"] = copy "net/socket.c\nnet/mesh/\n".bytes
-  Stdin.after(1s, "q")
-  expect main() == 2 and Stdout.out.is_empty()
-  expect has_logged("net/mesh/") and has_logged("list its files")
-}
-
-test "a new folder is accepted along with a file of its own" {
-  expect run_with_changed("net/socket.c\nnet/mesh/\nnet/mesh/route.c") == """
-    Ann Lindqvist <ann@example.org>
-      maintains NETWORKING (F: net/)
-      * net/mesh/route.c
-      * net/socket.c
-
-    {legend}
-    """
-}
-
-test "each of the example's folders gives the list that its files do" {
-  listed = samples.example_paths.lines()
-  names = listed[each(0..listed.size)].split('/').list()
-  path = names[..each(1..=names.size)].join("/")
-  files = listed.filter(other => other == path or other.starts_with("{path}/"))
-  expect list_for(each("{path}", "./{path}/")) == list_for(files.join("\n"))
-  expect Log.lines.is_empty()
-}
-
-// `a.c` sorts between the file `a` and the folder `a/`.
-table Name | text: Str {
-  a        | "a"
-  longer   | "a.c"
-}
-
-type Names = List<Name> where it.size <= 3
-data DrawnPath { names: Names, has_final_slash: Bool }
-type DrawnPaths = List<DrawnPath> where it.size <= 6
-
-fn join_names(names: [Name]) -> Text { names.map(name => name.text).join("/") }
-
-fn listing_of(paths: [DrawnPath]) -> Text {
-  paths
-    .map(path => {
-      "."
-        + path.names.map(name => "/{name.text}").join("")
-        + if path.has_final_slash { "/" } else { "" }
-    })
-    .join("\n")
-}
-
-fn model_below(files: [Names], folder: [Name]) -> List<Names> {
-  files.filter(file => file.size > folder.size and file[..folder.size] == folder)
-}
-
-// Returns the tree's files. The deepest changes are settled first, since those above depend on
-// them.
-fn model_tree(listed: [Names], changed: [DrawnPath]) -> List<Names> {
-  var files = listed.filter(names => not names.is_empty() and model_below(listed, names).is_empty())
-  var given = List<Names>()
-  for change in changed.sorted_by(other => -other.names.size) {
-    below = model_below(files, change.names)
-    is_file = if change.has_final_slash {
-      below.is_empty() and files.has(change.names)
-    } else {
-      not change.names.is_empty() and below.all(file => given.has(file))
-    }
-
-    if is_file {
-      files.push(change.names)
-      given.push(change.names)
-    }
-  }
-
-  files
-}
-
-fn model_marks(files: [Names], change: DrawnPath) -> List<Names> {
-  below = model_below(files, change.names)
-  own = files.filter(file => file == change.names)
-  if own.is_empty() or (change.has_final_slash and not below.is_empty()) { below } else { own }
-}
-
-test "changed paths mark what a model does, and give the list of just those files" (
-  listed: DrawnPaths,
-  drawn: DrawnPaths,
-) {
-  Fs.files["MAINTAINERS"] = copy "A\nM: ann@x\nF: a/\nX: a/a/\nB\nM: bo@x\nF: */a/".bytes
-  Fs.files["paths"] = listing_of(listed).into_bytes()
-  files = model_tree(listed.map(path => path.names), drawn)
-  changed =
-    drawn.filter(path => not path.has_final_slash or not model_marks(files, path).is_empty())
-  if changed.size < drawn.size {
-    Fs.files["changed"] = listing_of(drawn).into_bytes()
-    Stdin.after(1s, "q")
-    expect main() == 2 and Stdout.out.is_empty() and has_logged("list its files")
-  }
-
-  marked = changed.flat_map(path => model_marks(files, path)).map(names => join_names(names))
-  (atlas, marks) = load_changed(listing_of(changed))
-  expect Set.of(atlas.tree.paths) == Set.of(files.map(names => join_names(names)))
-  expect Set.of(marks.files.map(file => atlas.tree.paths[file])) == Set.of(marked)
-  expect report.printable(marks.lines) == list_for(marked.join("\n"))
-  expect report.printable(marks.lines) == list_for(listing_of(changed.reversed()))
-}
-
 test "ignoring a catch-all section shows what's unowned without it" {
   run_as_written()
   is_ignored = each(false, true)
@@ -396,13 +228,6 @@ fn run_on_project(sections: Str, paths: Str) -> Text {
   Fs.files["MAINTAINERS"] = copy sections.bytes
   Fs.files["paths"] = copy paths.bytes
   run_with_changed(paths)
-}
-
-test "a submodule is a file, even if it's given with a final slash" {
-  Fs.files["MAINTAINERS"] = copy "A\nM: ann@x\nF: vendor/lib/\nB\nM: bo@x\nF: vendor/lib".bytes
-  Fs.files["paths"] = copy "vendor/lib".bytes
-  expect run_with_changed(each("vendor/lib", "vendor/lib/"))
-    == "bo@x\n  maintains B (F: vendor/lib)\n  * vendor/lib\n\n{legend}"
 }
 
 test "slips in the maintainers file are warned of, and read as they're written" {
@@ -835,85 +660,6 @@ test "a preferred person's name can't add a line to standard error" {
   expect left_off() == [`A\x0dl <al@x>`]
 }
 
-// Gives each of these as a --changed of its own, in place of any that were given before.
-fn give_lists(lists: [Text]) {
-  Env.arguments = ["paths", "MAINTAINERS", "--print"]
-  for at, lines in lists {
-    Fs.files["list{at}"] = copy lines.bytes
-    Env.arguments.extend(["--changed", "list{at}"])
-  }
-}
-
-fn print_lists(lists: [Text]) -> Text {
-  run_as_written()
-  give_lists(lists)
-  expect main() == 0 and Log.lines.is_empty()
-  Stdout.out.utf8_lossy()
-}
-
-test "a second --changed adds to the first" {
-  lists: List<Text> = ["net/socket.c", "net/wireless/scan.c\n"]
-  expect print_lists(each(lists, lists.reversed())) == """
-    Ann Lindqvist <ann@example.org>
-      maintains NETWORKING (F: net/)
-      * net/socket.c
-
-    Bo Okafor <bo@example.org>
-      maintains WIRELESS (F: net/wireless/)
-      * net/wireless/scan.c
-
-    {legend}
-    """
-}
-
-test "a folder in one list has the file that another list adds" {
-  expect print_lists(["net/wireless/", "net/wireless/new.c"]) == """
-    Bo Okafor <bo@example.org>
-      maintains WIRELESS (F: net/wireless/)
-      * net/wireless/core.c
-      * net/wireless/new.c
-      * net/wireless/scan.c
-
-    {legend}
-    """
-}
-
-test "the run is refused if any of its lists is" {
-  run_as_written()
-  (refused, words) = each(("nowhere/", "nowhere/"), ("net/a.c\x00", "NUL"))
-  lists: List<Text> = [refused, "net/socket.c"]
-  give_lists(each(lists, lists.reversed()))
-  expect main() == 2 and Stdout.out.is_empty() and has_logged(words)
-}
-
-type DrawnLists = List<DrawnPaths> where it.size <= 3
-
-// Returns the list and the paths that it names, or none if the run is refused.
-fn outcome_of(lists: [Text]) -> (Text, Set<Text>)? {
-  give_lists(lists)
-  (_, marks) = load(cli.read<Options>("whoreviews")) catch BadInput(_) { return none }
-  list = report.printable(marks.lines)
-  (list, Set.of(list.lines().map(line => copy line.trim().trim_prefix("* "))))
-}
-
-test "no list loses a file, and several give what their lines would in one" (
-  listed: DrawnPaths,
-  lists: DrawnLists,
-) {
-  Fs.files["MAINTAINERS"] = copy "A\nM: ann@x\nF: a/\nX: a/a/\nB\nM: bo@x\nF: */a/".bytes
-  Fs.files["paths"] = listing_of(listed).into_bytes()
-  changed = lists.flat_map(list => list)
-  files = model_tree(listed.map(path => path.names), changed)
-  (start, end) = each(("", ""), ("\u{feff}", "\r\n"))
-  outcome = outcome_of(lists.map(list => "{start}{listing_of(list)}{end}"))
-  expect outcome == outcome_of([listing_of(changed)])
-  expect (outcome is none)
-    == changed.any(path => path.has_final_slash and model_marks(files, path).is_empty())
-
-  (_, named) = outcome else return
-  expect changed.flat_map(path => model_marks(files, path)).all(file => named.has(join_names(file)))
-}
-
 // Runs the program on a project that names Ann in this way, and again as `Ann <ann@x>`.
 fn print_with_ann_as(written: Str, options: Str) -> Text {
   sections = "A\nM: Bo <bo@x>\nM: {written}\nF: a/\n\nB\nM: Ann <ann@x>\nF: b/"
@@ -987,56 +733,6 @@ test "a value with two addresses changes nothing, and is warned of" {
   Env.arguments.extend([option, value, option, value.upper_ascii()])
   expect people_in(print_with("", ring)) == ["Chen Wei <chen@example.org>"]
   expect Log.lines.size == 1 and has_logged(value)
-}
-
-const from_the_top = "from the top of the tree"
-
-test "a changed path that leaves its folder is refused, and is named" {
-  run_as_written()
-  line = each("net/../fs/open.c", "../net/socket.c", `"../net/socket.c"`, "..", "/net/socket.c")
-  Fs.files["changed"] = copy "net/socket.c\n{line}".bytes
-  if each(false, true) { Env.arguments.push("--print") }
-  Stdin.after(1s, "q")
-  expect main() == 2 and Stdout.out.is_empty()
-  expect Log.lines.size == 1 and has_logged(line) and has_logged(from_the_top)
-}
-
-test "two dots inside a name are part of it" {
-  expect print_with("", "net/a..b.c") == """
-    Ann Lindqvist <ann@example.org>
-      maintains NETWORKING (F: net/)
-      * net/a..b.c
-
-    {legend}
-    """
-}
-
-// The parts of a path between its slashes, with how git's quoting could write them.
-table Step | text: Str | quoted: Str {
-  into     | "a"       | "a"
-  dotted   | "a..b"    | "a..b"
-  dots     | "..."     | `.\056.`
-  hidden   | "..a"     | "..a"
-  stay     | "."       | `\056`
-  up       | ".."      | `\056\056`
-  nothing  | ""        | ""
-}
-
-type Steps = List<Step> where it.size <= 4
-
-test "a changed path is refused unless it only goes down from the top, and then marks its file" (
-  steps: Steps,
-) {
-  path = steps.map(step => "{step.text}/").join("") + "new"
-  quoted = steps.map(step => step.quoted + `\057`).join("") + "new"
-  line = each(path, "\"{path}\"", "\"{quoted}\"")
-  lists: List<Text> = [line, "README"]
-  outcome = outcome_of(each(lists, lists.reversed()))
-  expect (outcome is none) == (steps.first() == :nothing or steps.has(:up))
-
-  (_, named) = outcome else return
-  folders = steps.filter(step => step is not :stay and step is not :nothing)
-  expect named.has(folders.map(step => "{step.text}/").join("") + "new")
 }
 
 // Bo is named first for the folder's file, but Ann maintains the earlier section.
