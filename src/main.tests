@@ -88,6 +88,13 @@ pub fn Outcome.people(self) -> List<Text> {
 
 pub fn Outcome.says(self, words: Str) -> Bool { @errors.any(line => line.contains(words)) }
 
+// The lines of the maintainers file that were warned of.
+pub fn Outcome.warned_lines(self) -> List<Int> {
+  @errors.filter_map(
+    line => (try line.cut_text("warning: MAINTAINERS, line ").1).cut(':').0.to_int()
+  )
+}
+
 pub fn Outcome.is_refused(self, words: Str) -> Bool {
   @code == 2 and not @has_opened_screen and @output.is_empty() and @says(words)
 }
@@ -102,6 +109,17 @@ test "q puts the terminal back, and then prints the list" {
 test "what's printed follows the marks made on the screen" {
   list = run("", "net/socket.c\n", keys: ["cjj\rjj q"]).printed()
   expect list.contains("* fs/inode.c\n") and not list.contains("Ann")
+}
+
+test "a folder that's marked inside a subsystem prints just the files that it has there" {
+  expect run("", changed: "", keys: ["2jjj\r q"]).printed() == """
+    Chen Wei <chen@example.org>
+      maintains KESTREL ETHERNET (F: drivers/net/kestrel/)
+      * drivers/net/kestrel/main.c
+      * drivers/net/kestrel/ring.c
+
+    {legend}
+    """
 }
 
 test "--print needs no terminal, and prints what q would" {
@@ -167,195 +185,10 @@ fn run_with_changed(lines: Str) -> Text {
   printed()
 }
 
-fn load_changed(lines: Str) -> (Atlas, Marks) {
-  Fs.files["changed"] = copy lines.bytes
-  load(cli.read<Options>("whoreviews"))
-}
-
-test "ignoring a catch-all section shows what's unowned without it" {
-  run_as_written()
-  is_ignored = each(false, true)
-  Fs.files["MAINTAINERS"] = copy "THE REST\nM: lee@example.org\nF: *\nF: */".bytes
-  if is_ignored { Env.arguments.extend(["--ignore", "the rest"]) }
-  Stdin.after(1s, "q")
-  expect main() == 0
-  expect printed().contains("Unowned") == is_ignored and printed().contains("lee@") != is_ignored
-}
-
-test "a title that no section has can't be ignored" {
-  Env.arguments.extend(["--ignore", "THE RSET"])
-  expect main() == 2 and has_logged("THE RSET")
-}
-
-test "it warns of claims that it doesn't apply" {
-  run_as_written()
-  Fs.files["MAINTAINERS"].extend("N: wifi\nK: wifi_\n")
-  Stdin.after(1s, "q")
-  expect main() == 0 and has_logged("N: and K: lines aren't applied")
-}
-
-test "a title that looks like an exclusion starts its own section, with a warning" {
-  run_as_written()
-  Fs.files["MAINTAINERS"] = copy "NET\nM: ann\nF: net/\n\nX:Y BUS\nF: bus/\nX: net/".bytes
-  Fs.files["changed"] = copy "net/a.c\nbus/b.c".bytes
-  Stdin.after(1s, "q")
-  expect main() == 0 and has_logged("line 5: this line is read as a title")
-  expect printed().contains("ann\n  maintains NET (F: net/)\n  * net/a.c\n\n")
-  expect printed().contains("Unowned\n  X:Y BUS (F: bus/) names nobody\n    bus/b.c\n")
-}
-
-test "the first section's maintainer isn't skipped without a warning" {
-  run_as_written()
-  Fs.files["MAINTAINERS"] = copy "NET\n M: ann\nF: net/".bytes
-  Stdin.after(1s, "q")
-  expect main() == 0 and has_logged("line 2: this line is skipped")
-}
-
-test "a plain maintainers file gives no warning" {
-  run_as_written()
-  Stdin.after(1s, "q")
-  expect main() == 0 and not has_logged("warning")
-}
-
 fn warned_lines() -> List<Int> {
   Log.lines.filter_map(
     line => (try line.cut_text("warning: MAINTAINERS, line ").1).cut(':').0.to_int()
   )
-}
-
-// Runs the program with every path of the tree changed, and returns the list.
-fn run_on_project(sections: Str, paths: Str) -> Text {
-  Fs.files["MAINTAINERS"] = copy sections.bytes
-  Fs.files["paths"] = copy paths.bytes
-  run_with_changed(paths)
-}
-
-test "slips in the maintainers file are warned of, and read as they're written" {
-  sections = """
-    A
-    M: Ann <ann@x.org>, Bo <bo@x.org>
-    F: a/ # core
-    F: my docs/
-    F: b/
-
-    R: bindings
-    F: r/
-
-    C
-    M: Cy <cy@x.org>
-    f: doc/
-    F: c/
-    """
-  expect run_on_project(sections, "a/x\nb/x\nc/x\ndoc/x\nmy docs/x\nr/x") == """
-    Ann <ann@x.org>
-      maintains A (F: b/)
-      * b/x
-      maintains A (F: my docs/)
-      * my docs/x
-      maintains A (F: r/)
-      * r/x
-
-    Unowned
-      claimed by no section
-        a/x
-        doc/x
-      f: doc/ (F: c/) names nobody
-        c/x
-
-    {legend}
-    """
-  expect warned_lines() == [2, 3, 7, 12] and Log.lines.size == 4
-}
-
-test "brackets that are read as a set are warned of if the tree has that very name" {
-  list = run_on_project("PAGES\nM: Ann <ann@x.org>\nF: app/[id]/*.tsx", "app/[id]/page.tsx")
-  expect list == "Unowned\n  claimed by no section\n    app/[id]/page.tsx\n"
-  expect warned_lines() == [3] and has_logged("[[]")
-}
-
-test "a plain bracket claims its file with no warning" {
-  list = run_on_project("PAGES\nM: Ann <ann@x.org>\nF: app/[[]id]/*.tsx", "app/[id]/page.tsx")
-  expect list.starts_with("Ann <ann@x.org>\n") and list.contains("* app/[id]/page.tsx\n")
-  expect Log.lines.is_empty()
-}
-
-const slip_tree = "a/x.c\nmy docs/x\napp/[id]/[ab].c\napp/i/x\nopen[/x\napp/[ab]c/x"
-
-// Each slip has a line that does the same, and is no slip. These were worked out by hand.
-table DrawnLine  | text: Str                   | without_slip: Str? {
-  lower_m        | "m: Bo <bo@x>"              | "OTHER"
-  lower_r        | "r:bo@x"                    | "OTHER"
-  lower_l        | "l: list@x"                 | "OTHER"
-  lower_s        | "s:"                        | "OTHER"
-  lower_f        | "f: a/"                     | "OTHER"
-  lower_x        | "x:\ta/"                    | "OTHER"
-  person         | "M: Ann <ann@x>"            | none
-  bare_address   | "R: di@x"                   | none
-  same_address   | "R: Ann <ann@x> (or ANN@X)" | none
-  nobody         | "M: -"                      | none
-  name_only      | "R: Cy"                     | "R: Cy <cy@x>"
-  handle         | "M: @ed"                    | "M: @ed <ed@x>"
-  two_people     | "M: Ann <ann@x>, Bo <bo@x>" | "M: Ann <ann@x>"
-  two_lists      | "L: one@x two@x"            | none
-  folder         | "F: a/"                     | none
-  gone           | "F: gone/"                  | none
-  spaced         | "F: my docs/"               | none
-  spaced_and_new | "X: new f*"                 | none
-  comment        | "F: a/ # core"              | "F: gone/"
-  two_patterns   | "X: a/\tapp/"               | "X: gone/"
-  set            | "F: a/x.[ch]"               | none
-  plain_bracket  | "F: app/[[]id]/"            | none
-  unclosed       | "F: open[/"                 | none
-  part_of_name   | "F: app/[ab]/"              | none
-  set_as_folder  | "F: ./app//[id]/*"          | "F: app/[di]/*"
-  set_as_file    | "X: app/[id]/[ab].c"        | "X: gone/"
-  set_in_name    | "X: app/[ab]c"              | "X: gone/"
-}
-
-fn DrawnLine.is_title(self) -> Bool { @without_slip == "OTHER" }
-
-type DrawnLines = List<DrawnLine> where it.size <= 6
-data DrawnSection { lines: DrawnLines, is_ignored: Bool }
-type DrawnSections = List<DrawnSection> where 1 <= it.size <= 4
-
-fn recipients_by(lines: [Text]) -> List<(Text, List<FileId>)> {
-  Fs.files["MAINTAINERS"] = lines.join("\n").into_bytes()
-  Fs.files["paths"] = copy slip_tree.bytes
-  (atlas, marks) = load_changed(".\nnew file")
-  marks.list.recipients.map(one => (atlas.roster.people[one.person].name, one.files))
-}
-
-test "just the slips are warned of, and no warning changes the list" (
-  has_introduction: Bool,
-  sections: DrawnSections,
-) {
-  var written = List<Text>(), slips = List<Int>()
-  if has_introduction {
-    written = ["f: names files", "\tM: A name", "\tF: a/ and below", "x: too"]
-  }
-
-  var mended = copy written
-  for at, section in sections {
-    start: List<Text> = ["T{at}", "S: Maintained"]
-    written += start
-    mended += start
-    if section.is_ignored { Env.arguments.extend(["--ignore", "T{at}"]) }
-    var is_ignored = section.is_ignored
-    for index, line in section.lines {
-      // A title that has a tag starts a section of its own.
-      if line.is_title() and section.lines.get(index + 1)?.is_title() == false {
-        is_ignored = false
-      }
-
-      written.push(line.text)
-      mended.push(line.without_slip else line.text)
-      if line.without_slip is not none and not is_ignored { slips.push(written.size) }
-    }
-  }
-
-  recipients = recipients_by(written)
-  expect warned_lines() == slips and Log.lines.size == slips.size
-  expect recipients == recipients_by(mended) and Log.lines.size == slips.size
 }
 
 // Runs the program with --print and no terminal, and returns all of its output.

@@ -84,6 +84,13 @@ test "a subsystem shows its people and patterns" {
   expect screen_after("2jj").contains("This section names nobody.")
 }
 
+test "an ignored subsystem says so" {
+  var roster = copy samples.example().roster
+  expect roster.ignore("WIRELESS")
+  atlas = Atlas(roster, samples.example().tree)
+  expect type_into(atlas, "2jjjjj").1.text().contains("│WIRELESS (ignored) ")
+}
+
 test "a subsystem holds what it claims and doesn't exclude, without the folders on the way" {
   expect names_after("2jjj\r") == "drivers/net/kestrel/, docs/net/kestrel.md"
   expect names_after("2jjj\r\r") == "main.c, ring.c"
