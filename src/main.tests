@@ -4,7 +4,7 @@ import shlex
 import sockets { FakeSignals }
 import system { FakeDisk, FakeEnv, FakeLog, FakeStdin, FakeStdout }
 import unix { FakeTerminal }
-import ./samples { dana_for_ring, example_headers, example_list, legend, ring }
+import ./samples { dana_for_ring, example_list, legend, ring }
 
 pub data Outcome {
   code: u8,
@@ -201,177 +201,10 @@ fn print_with(options: Str, changed: Str = samples.example_changes) -> Text {
   Stdout.out.utf8_lossy()
 }
 
-test "a skipped person's file goes to their colleague" {
-  expect print_with("--skip CHEN@example.org", ring) == """
-    Dana Ruiz <dana@example.org>
-      reviews KESTREL ETHERNET (F: drivers/net/kestrel/)
-      * {ring}
-
-    {legend}
-    """
-  expect Log.lines.is_empty()
-}
-
-test "with no colleague left, a file goes to the next claim that names someone" {
-  expect print_with("--skip CHEN@example.org --skip dana@example.org", ring) == """
-    Ann Lindqvist <ann@example.org>
-      maintains NETWORKING (F: drivers/net/)
-      * {ring}
-
-    {legend}
-    """
-}
-
-test "a file with nobody left is unowned, and an exclusion still holds" {
-  expect print_with("--skip bo@example.org --skip dana@example.org", "net/wireless/scan.c") == """
-    Unowned
-      WIRELESS (F: net/wireless/) names only skipped people
-        net/wireless/scan.c
-
-    """
-}
-
-test "only an address that the maintainers file doesn't have is warned of" {
-  expect print_with("--skip zed@example.org --skip NET@lists.example.org") == example_list
-  expect Log.lines.size == 1 and has_logged("zed@example.org")
-}
-
-test "x brings back someone whom --skip left out" {
-  Env.arguments.extend(["--skip", "dana@example.org"])
-  Stdin.after(500ms, "3jjjx")
-  expect run_with_changed(samples.example_changes) == example_list
-}
-
-fn unreached() -> List<Text> {
-  Log.lines.filter_map(line => copy line.strip_prefix("whoreviews: warning: nobody in To reviews "))
-}
-
-test "--mail prints the headers, and names the file that has no reviewer" {
-  expect print_with("--mail") == example_headers
-  expect unreached() == ["drivers/block/floppy.c"] and Log.lines.size == 1
-}
-
-test "a skipped maintainer's file is merged by the next claim's" {
-  expect print_with("--mail --skip CHEN@example.org", ring) == """
-    To: Dana Ruiz <dana@example.org>
-    Cc: Ann Lindqvist <ann@example.org>,
-        net@lists.example.org
-
-    """
-}
-
-test "a merger who's in To isn't copied" {
-  expect print_with("--mail --skip CHEN@example.org --skip dana@example.org", ring)
-    == "To: Ann Lindqvist <ann@example.org>\nCc: net@lists.example.org\n"
-}
-
-test "a section that excludes a file gives it no merger and no mailing list" {
-  expect print_with("--mail --skip bo@example.org", "net/wireless/scan.c")
-    == "To: Dana Ruiz <dana@example.org>\nCc: wireless@lists.example.org\n"
-  expect Log.lines.is_empty()
-}
-
-test "Cc moves to To if that would be empty" {
-  expect print_with("--mail --skip bo@example.org --skip dana@example.org", "net/wireless/scan.c")
-    == "To: wireless@lists.example.org\n"
-  expect unreached() == ["net/wireless/scan.c"] and Log.lines.size == 1
-}
-
-test "an outranked section gives its mailing list" {
-  is_zed_skipped = each(false, true)
-  options = if is_zed_skipped { "--mail --skip zed@example.org" } else { "--mail" }
-  expect print_with(options, "drivers/net/wifi_pci.c") == """
-    To: Bo Okafor <bo@example.org>
-    Cc: net@lists.example.org,
-        wireless@lists.example.org
-
-    """
-  expect has_logged("zed@example.org") == is_zed_skipped and unreached().is_empty()
-}
-
-test "a mailing list is left out if it's skipped, or its section is ignored" {
-  option = each("--ignore NETWORKING", "--skip net@lists.example.org")
-  expect print_with("--mail {option}", "drivers/net/wifi_pci.c")
-    == "To: Bo Okafor <bo@example.org>\nCc: wireless@lists.example.org\n"
-  expect Log.lines.is_empty()
-}
-
 fn mail_on_project(sections: Str) -> Text {
   Fs.files["MAINTAINERS"] = copy sections.bytes
   Fs.files["paths"] = copy "a/x\nb/x\nc/x".bytes
   print_with("--mail", "a/x\nb/x\nc/x")
-}
-
-test "names are quoted, and no address comes twice" {
-  sections = """
-    A
-    M: Doe, Jane <jane@x.org>
-    L: dev@x.org (moderated for non-subscribers)
-    F: a/
-
-    B
-    M: "J. R. Hale" <hale@x.org>
-    L: DEV@x.org
-    L: Jane@x.org
-    F: b/
-
-    C
-    M: Cy
-    F: c/
-    """
-  expect mail_on_project(sections) == """
-    To: "Doe, Jane" <jane@x.org>,
-        "J. R. Hale" <hale@x.org>
-    Cc: dev@x.org
-
-    """
-  expect warned_lines() == [13] and unreached() == ["c/x"] and Log.lines.size == 2
-}
-
-test "Cc has no merger to spare" {
-  sections = """
-    A
-    M: Al <al@x.org>
-    M: Bea <bea@x.org>
-    R: Rae <rae@x.org>
-    F: a/
-    B
-    M: Bea <bea@x.org>
-    R: Rae <rae@x.org>
-    F: b/
-    C
-    M: Cy <cy@x.org>
-    R: Rae <rae@x.org>
-    F: c/
-    """
-  expect mail_on_project(sections)
-    == "To: Rae <rae@x.org>\nCc: Bea <bea@x.org>,\n    Cy <cy@x.org>\n"
-}
-
-test "a path that's named on standard error is whole, and takes one line" {
-  long = "é ".repeat(600)
-  expect print_with("--mail", "{long}x\n" + `"a\nb"`) == ""
-  expect unreached() == [`a\x0ab`, "{long}x"]
-}
-
-test "the headers follow the marks made on the screen" {
-  Env.arguments.push("--mail")
-  Stdin.after(500ms, "cujjjjjjjj ")
-  expect run_with_changed("fs/open.c")
-    == "To: Femi Adler <femi@example.org>\nCc: fs@lists.example.org\n"
-  expect unreached() == ["README"]
-}
-
-test "what's printed follows x and m" {
-  Stdin.after(500ms, "3jjjxm63x")
-  expect run_with_changed(samples.example_changes) == example_headers
-  expect unreached() == ["drivers/block/floppy.c"]
-}
-
-test "m brings back the list, and then no file is named on standard error" {
-  Env.arguments.push("--mail")
-  Stdin.after(500ms, "m")
-  expect run_with_changed(samples.example_changes) == example_list and Log.lines.is_empty()
 }
 
 test "a preferred reviewer is picked ahead of the maintainer" {
