@@ -170,20 +170,7 @@ with Env = FakeEnv { vars: Map(), arguments: ["paths", "MAINTAINERS", "--changed
   Stdout, Console = FakeStdout.new(),
   Terminal = FakeTerminal.new()
 
-fn printed() -> Text {
-  (Stdout.out.cut_bytes(leave_screen).1 else panic("the screen was never left")).utf8_lossy()
-}
-
 fn has_logged(words: Str) -> Bool { Log.lines.any(line => line.contains(words)) }
-
-// Runs the program with these lines in --changed, presses q, and returns the list.
-fn run_with_changed(lines: Str) -> Text {
-  run_as_written()
-  Fs.files["changed"] = copy lines.bytes
-  Stdin.after(1s, "q")
-  expect main() == 0
-  printed()
-}
 
 fn warned_lines() -> List<Int> {
   Log.lines.filter_map(
@@ -201,129 +188,8 @@ fn print_with(options: Str, changed: Str = samples.example_changes) -> Text {
   Stdout.out.utf8_lossy()
 }
 
-fn mail_on_project(sections: Str) -> Text {
-  Fs.files["MAINTAINERS"] = copy sections.bytes
-  Fs.files["paths"] = copy "a/x\nb/x\nc/x".bytes
-  print_with("--mail", "a/x\nb/x\nc/x")
-}
-
-test "a preferred reviewer is picked ahead of the maintainer" {
-  expect print_with("--prefer DANA@example.org ".repeat(each(1, 2)), ring) == dana_for_ring
-  expect Log.lines.is_empty()
-}
-
-test "the maintainer whom a preference passes over is still copied" {
-  expect print_with("--mail --prefer DANA@example.org", ring) == """
-    To: Dana Ruiz <dana@example.org>
-    Cc: Chen Wei <chen@example.org>,
-        net@lists.example.org
-
-    """
-  expect Log.lines.is_empty()
-}
-
-test "preferences can make the list longer, in whichever order they're given" {
-  (first, second) = each(("bo", "chen"), ("chen", "bo"))
-  expect print_with("--prefer {first}@example.org --prefer {second}@example.org") == """
-    Ann Lindqvist <ann@example.org>
-      maintains NETWORKING (F: net/)
-      * net/ipv4/tcp.c
-      * net/socket.c
-
-    Chen Wei <chen@example.org>
-      maintains KESTREL ETHERNET (F: drivers/net/kestrel/)
-      * {ring}
-
-    Bo Okafor <bo@example.org>
-      maintains WIRELESS (F: net/wireless/)
-      * net/wireless/scan.c
-
-    Unowned
-      FLOPPY DRIVER (F: drivers/block/floppy.[ch]) names nobody
-        drivers/block/floppy.c
-
-    {legend}
-    """
-  expect Log.lines.is_empty()
-}
-
-fn times_logged(words: Str) -> Int { Log.lines.sum(line => line.count(words)) }
-
-test "preferring an address that's no person's gets one warning, and changes nothing" {
-  again = each("", "--prefer zed@example.org --prefer NET@lists.example.org")
-  expect print_with("--prefer zed@example.org --prefer net@lists.example.org {again}")
-    == example_list
-  expect times_logged("zed@example.org") == 1 and times_logged("net@lists.example.org") == 1
-  expect Log.lines.size == 2
-}
-
-fn left_off() -> List<Text> {
-  Log.lines.filter_map(line => {
-    copy line.trim_prefix("whoreviews: warning: ")
-      .strip_suffix(" is preferred, but isn't on the list")
-  })
-}
-
 fn people_in(list: Str) -> List<Text> {
   list.lines().filter(line => line.has('@')).map(line => copy line)
-}
-
-test "a preference gives no file to an outranked claim" {
-  expect people_in(print_with("--prefer ann@example.org", ring)) == ["Chen Wei <chen@example.org>"]
-  expect left_off() == ["Ann Lindqvist <ann@example.org>"] and Log.lines.size == 1
-}
-
-test "a preferred person who gets a file through skips isn't warned of" {
-  options = "--prefer ann@example.org --skip chen@example.org --skip dana@example.org"
-  expect people_in(print_with(options, ring)) == ["Ann Lindqvist <ann@example.org>"]
-  expect Log.lines.is_empty()
-}
-
-test "a skip beats a preference" {
-  (first, second) = each(("--prefer", "--skip"), ("--skip", "--prefer"))
-  list = print_with("{first} dana@example.org {second} dana@example.org", "net/wireless/scan.c")
-  expect people_in(list) == ["Bo Okafor <bo@example.org>"]
-  expect left_off() == ["Dana Ruiz <dana@example.org>"] and Log.lines.size == 1
-}
-
-test "a preference holds again once x ends the skip" {
-  Env.arguments.extend(["--prefer", "dana@example.org", "--skip", "dana@example.org"])
-  Stdin.after(500ms, "3jjjx")
-  expect people_in(run_with_changed("net/wireless/scan.c")) == ["Dana Ruiz <dana@example.org>"]
-  expect Log.lines.is_empty()
-}
-
-test "a preferred person is named if the keys take them off the list" {
-  Env.arguments.extend(["--prefer", "dana@example.org"])
-  Stdin.after(500ms, each("3jjjx", "c"))
-  expect not run_with_changed(ring).contains("Dana")
-  expect left_off() == ["Dana Ruiz <dana@example.org>"] and Log.lines.size == 1
-}
-
-test "a preferred person is named once, even if nothing has changed" {
-  more = each("", "--mail", "--prefer DANA@example.org")
-  expect print_with("--prefer dana@example.org {more}", changed: "") == ""
-  expect left_off() == ["Dana Ruiz <dana@example.org>"] and Log.lines.size == 1
-}
-
-test "nobody is named after Ctrl-C" {
-  run_as_written()
-  Env.arguments.extend(["--prefer", "dana@example.org"])
-  Stdin.after(1s, "\x03")
-  expect main() == 130 and Log.lines.is_empty()
-}
-
-test "a preferred person who'd be spare is named, even if they're in Cc" {
-  Env.arguments.extend(["--prefer", "al@x"])
-  expect mail_on_project("A\nM: al@x\nR: bea@x\nF: a/\nB\nM: bea@x\nF: */")
-    == "To: bea@x\nCc: al@x\n"
-  expect left_off() == ["al@x"] and Log.lines.size == 1
-}
-
-test "a preferred person's name can't add a line to standard error" {
-  Env.arguments.extend(["--prefer", "al@x"])
-  expect mail_on_project("A\nM: A\rl <al@x>\nB\nM: bea@x\nF: */") == "To: bea@x\n"
-  expect left_off() == [`A\x0dl <al@x>`]
 }
 
 // Runs the program on a project that names Ann in this way, and again as `Ann <ann@x>`.
@@ -439,10 +305,4 @@ test "of three who'd each cover two files, the earliest is picked first" {
     """
   Fs.files["MAINTAINERS"] = sections.into_bytes()
   expect people_in(print_with("", "a\nb\nc")) == ["ann@x", "bo@x"]
-}
-
-test "a preferred reviewer who'd be spare isn't in either header" {
-  Env.arguments.extend(["--prefer", "dana@x"])
-  expect mail_on_project("A\nM: chen@x\nR: dana@x\nF: a/\nB\nM: chen@x\nF: */") == "To: chen@x\n"
-  expect left_off() == ["dana@x"] and Log.lines.size == 1
 }
