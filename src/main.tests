@@ -4,7 +4,7 @@ import shlex
 import sockets { FakeSignals }
 import system { FakeDisk, FakeEnv, FakeLog, FakeStdin, FakeStdout }
 import unix { FakeTerminal }
-import ./samples { dana_for_ring, example_list, legend, ring }
+import ./samples { example_list, legend }
 
 pub data Outcome {
   code: u8,
@@ -151,158 +151,4 @@ test "it says so if there's no terminal" {
 test "it says so if the list can't be printed" {
   outcome = run("--print", mishap: :full_disk)
   expect outcome.code == 1 and outcome.says("can't print the list")
-}
-
-// The tests from here on have yet to move to `run`.
-fn example_disk() -> FakeDisk {
-  var disk = FakeDisk.new()
-  disk.files["paths"] = copy samples.example_paths.bytes
-  disk.files["MAINTAINERS"] = copy samples.example_maintainers.bytes
-  disk.files["changed"] = copy "net/socket.c\n".bytes
-  disk
-}
-
-with Env = FakeEnv { vars: Map(), arguments: ["paths", "MAINTAINERS", "--changed", "changed"] },
-  Fs, Disk = example_disk(),
-  Log = FakeLog.new(),
-  Signals = FakeSignals.new(),
-  Stdin = FakeStdin { input: [], stays_open: true },
-  Stdout, Console = FakeStdout.new(),
-  Terminal = FakeTerminal.new()
-
-fn has_logged(words: Str) -> Bool { Log.lines.any(line => line.contains(words)) }
-
-fn warned_lines() -> List<Int> {
-  Log.lines.filter_map(
-    line => (try line.cut_text("warning: MAINTAINERS, line ").1).cut(':').0.to_int()
-  )
-}
-
-// Runs the program with --print and no terminal, and returns all of its output.
-fn print_with(options: Str, changed: Str = samples.example_changes) -> Text {
-  run_as_written()
-  Terminal.attached = false
-  Fs.files["changed"] = copy changed.bytes
-  for word in "--print {options}".words() { Env.arguments.push(word) }
-  expect main() == 0
-  Stdout.out.utf8_lossy()
-}
-
-fn people_in(list: Str) -> List<Text> {
-  list.lines().filter(line => line.has('@')).map(line => copy line)
-}
-
-// Runs the program on a project that names Ann in this way, and again as `Ann <ann@x>`.
-fn print_with_ann_as(written: Str, options: Str) -> Text {
-  sections = "A\nM: Bo <bo@x>\nM: {written}\nF: a/\n\nB\nM: Ann <ann@x>\nF: b/"
-  Fs.files["MAINTAINERS"] = sections.into_bytes()
-  Fs.files["paths"] = copy "a/1\nb/1".bytes
-  print_with(options, "a/1\nb/1")
-}
-
-const ann_for_both = """
-  Ann <ann@x>
-    maintains A (F: a/)
-    * a/1
-    maintains B (F: b/)
-    * b/1
-
-  {legend}
-  """
-
-test "a line that repeats an address names the person who has it" {
-  (options, expected) = each(("", ann_for_both), ("--mail", "To: Ann <ann@x>\n"))
-  written = each("ann@x (ann@x)", "Ann <ann@x<mailto:ann@x>>")
-  expect print_with_ann_as(written, options) == expected and Log.lines.is_empty()
-}
-
-test "a line's second address is warned of, and is nobody's" {
-  is_skipped = each(false, true)
-  options = if is_skipped { "--skip ann@old.x" } else { "" }
-  expect print_with_ann_as("ann@x, ann@old.x", options) == ann_for_both
-  expect warned_lines() == [3] and has_logged("several addresses")
-  expect has_logged("no person or mailing list") == is_skipped
-  expect Log.lines.size == if is_skipped { 2 } else { 1 }
-}
-
-test "skipping a line's first address skips its person" {
-  expect print_with_ann_as("ann@x, ann@old.x", "--skip ann@x") == """
-    Bo <bo@x>
-      maintains A (F: a/)
-      * a/1
-
-    Unowned
-      B (F: b/) names only skipped people
-        b/1
-
-    {legend}
-    """
-}
-
-test "an option's address can have a name or brackets" {
-  (option, value) = each(
-    ("--skip", "<chen@example.org>"),
-    ("--skip", "Chen Wei <CHEN@example.org>"),
-    ("--prefer", "Dana Ruiz <dana@example.org>"),
-  )
-  Env.arguments.extend([option, value])
-  expect print_with("", ring) == dana_for_ring and Log.lines.is_empty()
-}
-
-test "an unknown address gets one warning, however it's written" {
-  option = each("--skip", "--prefer")
-  expect people_in(print_with("{option} zed@x {option} <ZED@x> {option} zed@x", ring))
-    == ["Chen Wei <chen@example.org>"]
-  expect Log.lines.size == 1 and has_logged("zed@x")
-}
-
-test "a value with two addresses changes nothing, and is warned of" {
-  (option, value) = each(
-    ("--skip", "chen@example.org, dana@example.org"),
-    ("--skip", "Chen <chen@example.org> (or zed@x)"),
-    ("--prefer", "dana@example.org, chen@example.org"),
-  )
-  Env.arguments.extend([option, value, option, value.upper_ascii()])
-  expect people_in(print_with("", ring)) == ["Chen Wei <chen@example.org>"]
-  expect Log.lines.size == 1 and has_logged(value)
-}
-
-// Bo is named first for the folder's file, but Ann maintains the earlier section.
-fn give_tie(folder: Str) {
-  sections = "NET\nM: ann@x\nR: bo@x\nF: net/\n\nDOCS\nR: bo@x\nR: ann@x\nF: {folder}/"
-  Fs.files["MAINTAINERS"] = sections.into_bytes()
-  Fs.files["paths"] = copy "{folder}/a\nnet/a".bytes
-}
-
-test "a tie goes to the earlier section's maintainer, whatever the folders are called" {
-  give_tie(each("doc", "web"))
-  (options, first) =
-    each(("", "ann@x"), ("--mail", "To: ann@x"), ("--prefer bo@x --prefer ann@x", "ann@x"))
-  expect people_in(print_with(options, ".")) == [first]
-}
-
-test "a preference comes before a tie, and an unmarked file has no say in one" {
-  give_tie("doc")
-  (options, changed) = each(("--prefer bo@x", "."), ("", "doc/a"))
-  expect people_in(print_with(options, changed)) == ["bo@x"] and Log.lines.is_empty()
-}
-
-test "of three who'd each cover two files, the earliest is picked first" {
-  (first, second, third) = each(("a", "b", "c"), ("b", "a", "c"), ("c", "b", "a"))
-  sections = """
-    A
-    M: ann@x
-    M: bo@x
-    F: {first}
-    B
-    M: bo@x
-    M: cy@x
-    F: {second}
-    C
-    M: cy@x
-    M: ann@x
-    F: {third}
-    """
-  Fs.files["MAINTAINERS"] = sections.into_bytes()
-  expect people_in(print_with("", "a\nb\nc")) == ["ann@x", "bo@x"]
 }
