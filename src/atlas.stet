@@ -1,13 +1,13 @@
 // Who looks after each file in the tree. It's worked out ahead, so that browsing only looks it up.
 part proofs/atlas
 
-import ./maintainers { Maintainers, PersonId, SectionId }
 import ./ownership { Claim, Exclusion, Ownership }
 import ./pattern { Pattern }
+import ./roster { PersonId, Roster, SectionId }
 import ./tree { FileId, Tree }
 
 pub type Atlas {
-  pub readonly roster: Maintainers,
+  pub readonly roster: Roster,
   pub readonly tree: Tree,
   pub readonly owners: SideTable<FileId, Ownership>,
   // The files that each section claims and doesn't exclude, in order, whoever outranks it.
@@ -18,24 +18,24 @@ pub type Atlas {
   claim @owners.size == @tree.paths.size
   claim every file: FileId, path in @tree.paths { describes(@roster, path, @owners[file]) }
 
-spec fn describes(roster: Maintainers, path: Str, owners: Ownership) -> Bool {
+spec fn describes(roster: Roster, path: Str, owners: Ownership) -> Bool {
   (every one: Claim { owners.claims.has(one) == stands(roster, one, path) })
     and (every one: Exclusion { owners.exclusions.has(one) == cancels(roster, one, path) })
     and owners.follows_from_claims(roster)
 }
 
 // A claim stands if its pattern matches, and no exclusion of its own section does.
-pub spec fn stands(roster: Maintainers, one: Claim, path: Str) -> Bool {
+pub spec fn stands(roster: Roster, one: Claim, path: Str) -> Bool {
   section = roster.sections.get(Int(one.section)) else return false
   matches_at(section.includes, one.pattern, path) and not any_matches(section.excludes, path)
 }
 
-pub spec fn cancels(roster: Maintainers, one: Exclusion, path: Str) -> Bool {
+pub spec fn cancels(roster: Roster, one: Exclusion, path: Str) -> Bool {
   section = roster.sections.get(Int(one.section)) else return false
   matches_at(section.excludes, one.pattern, path) and any_matches(section.includes, path)
 }
 
-pub spec fn has_no_owner(roster: Maintainers, path: Str) -> Bool {
+pub spec fn has_no_owner(roster: Roster, path: Str) -> Bool {
   every id: SectionId, section in roster.sections {
     ownership.available_in(roster, id).size == 0
       or not any_matches(section.includes, path)
@@ -43,7 +43,7 @@ pub spec fn has_no_owner(roster: Maintainers, path: Str) -> Bool {
   }
 }
 
-pub spec fn is_unclaimed(roster: Maintainers, path: Str) -> Bool {
+pub spec fn is_unclaimed(roster: Roster, path: Str) -> Bool {
   every _: SectionId, section in roster.sections { not any_matches(section.includes, path) }
 }
 
@@ -55,7 +55,7 @@ spec fn any_matches(patterns: [Pattern], path: Str) -> Bool {
   any at in 0..patterns.size { matches_at(patterns, at, path) }
 }
 
-pub fn Atlas.new(take roster: Maintainers, take tree: Tree) -> Atlas {
+pub fn Atlas.new(take roster: Roster, take tree: Tree) -> Atlas {
   claim identical(result.roster, old roster) and identical(result.tree, old tree)
 
   owners = find_owners(roster, tree)
@@ -89,7 +89,7 @@ pub fn Atlas.toggle_skip(edit self, person: PersonId) {
   find_reviewers(@roster, @tree, edit @owners)
 }
 
-fn find_reviewers(roster: Maintainers, tree: Tree, edit owners: SideTable<FileId, Ownership>) {
+fn find_reviewers(roster: Roster, tree: Tree, edit owners: SideTable<FileId, Ownership>) {
   proved require owners.size == tree.paths.size
   proved require every file: FileId, path in tree.paths {
     has_ranked_matches(roster, path, owners[file])
@@ -125,7 +125,7 @@ pub fn matching_files(tree: Tree, pattern: Pattern) -> List<FileId> {
   tree.starting_with(pattern.prefix).filter(file => pattern.matches(tree.paths[file]))
 }
 
-fn find_owners(roster: Maintainers, tree: Tree) -> SideTable<FileId, Ownership> {
+fn find_owners(roster: Roster, tree: Tree) -> SideTable<FileId, Ownership> {
   claim result.size == tree.paths.size
   claim every file: FileId, path in tree.paths { describes(roster, path, result[file]) }
 

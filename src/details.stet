@@ -1,10 +1,10 @@
 // Explains the selected row: who claims it, and by which pattern.
 import ./atlas { Atlas, matching_files }
-import ./maintainers { PersonId, SectionId }
 import ./ownership { Claim, Exclusion }
 import ./pattern { Pattern }
 import ./places { Row }
 import ./report { Line, Tone }
+import ./roster { PersonId, SectionId }
 import ./tree { FileId }
 
 pub fn describe(atlas: Atlas, row: Row) -> List<Line> {

@@ -1,9 +1,10 @@
 // Addresses the mail: who goes in To, and who in Cc.
 import ./atlas { Atlas }
 import ./mailbox { Mailbox }
-import ./maintainers { PersonId, SectionId, list_mailbox }
+import ./maintainers { list_mailbox }
 import ./mergers { has_no_merger, is_merger, is_only_merger }
 import ./report { Line }
+import ./roster { PersonId, SectionId }
 import ./shortlist { Shortlist, reviewers }
 import ./tree { FileId }
 

@@ -10,9 +10,10 @@ import extra/term_ui as ui
 import ./atlas { Atlas }
 import ./browser { Browser }
 import ./changes { Change }
-import ./maintainers { Maintainers }
+import ./maintainers
 import ./marks { Form, Marks }
 import ./report
+import ./roster { Roster }
 import ./tree { FileId }
 import ./view
 
@@ -88,21 +89,21 @@ fn without_repeats(addresses: [Text]) -> List<Text> {
   addresses.group_by(address => maintainers.keys_in(address)).map((_, spellings) => spellings[0])
 }
 
-fn warn_of_unknown(file: cli.File, roster: Maintainers, skipped: [Text]) {
+fn warn_of_unknown(file: cli.File, roster: Roster, skipped: [Text]) {
   for address in without_repeats(skipped) {
     if roster.has_address(address) { continue }
     Log.line("whoreviews: warning: {file} has no person or mailing list {address} to skip")
   }
 }
 
-fn warn_of_strangers(file: cli.File, roster: Maintainers, preferred: [Text]) {
+fn warn_of_strangers(file: cli.File, roster: Roster, preferred: [Text]) {
   for address in without_repeats(preferred) {
     if roster.has_person(address) { continue }
     Log.line("whoreviews: warning: {file} has no person {address} to prefer")
   }
 }
 
-fn read_maintainers(file: cli.File, ignored: [Text]) -> Maintainers {
+fn read_maintainers(file: cli.File, ignored: [Text]) -> Roster {
   // This is decoded as paths are, so that a pattern that isn't UTF-8 can still match one.
   text = system.decode_file_name(read_input(file.path()))
   var roster = maintainers.parse(text) catch e {
@@ -151,7 +152,7 @@ fn load(options: Options) -> (Atlas, Marks) {
 }
 
 fn mark_changes(
-  take roster: Maintainers,
+  take roster: Roster,
   listed: [Text],
   changed: [Change],
   form: Form,

@@ -2,10 +2,8 @@
 import unicode
 import ./mailbox
 import ./pattern { Pattern }
+import ./roster { PersonId, Roster, Section, SectionId }
 import ./slips { Slip }
-
-pub type PersonId = index of Maintainers.people
-pub type SectionId = index of Maintainers.sections
 
 // `address` is how the list shows them, and `name` is the short form for the screen.
 pub data Person {
@@ -15,23 +13,6 @@ pub data Person {
   key: Text,
   // How a mail header has them, if they have an address.
   in_header: Text? = none,
-}
-
-pub table Role | verb: Str {
-  maintainer   | "maintains"
-  reviewer     | "reviews"
-}
-
-pub data Section {
-  title: Text,
-  maintainers: List<PersonId> = [],
-  reviewers: List<PersonId> = [],
-  mailing_lists: List<Text> = [],
-  status: Text = "",
-  includes: List<Pattern> = [],
-  excludes: List<Pattern> = [],
-  // The `N:` and `K:` lines, which claim by regular expressions. They're shown but not applied.
-  unapplied: List<Text> = [],
 }
 
 pub table LineKind | doubt: LogLine {
@@ -46,17 +27,6 @@ pub data Doubt { number: Int, kind: LineKind }
 // A line that may have a slip. Its section is none if it comes after a title that never got a tag.
 pub data Suspect { number: Int, section: SectionId?, slip: Slip }
 
-pub data Maintainers {
-  sections: List<Section> = [],
-  people: List<Person> = [],
-  doubts: List<Doubt> = [],
-  suspects: List<Suspect> = [],
-  // The keys of the people and mailing lists that mustn't be asked.
-  skipped: Set<Text> = Set(),
-  // The people to pick ahead of a file's other reviewers. A skip doesn't take anyone out of this.
-  preferred: Set<PersonId> = Set(),
-}
-
 pub table Problem | message: LogLine {
   no_title        | "this line comes before any section's title"
   bad_pattern     | "this pattern's wildcards are malformed"
@@ -64,88 +34,8 @@ pub table Problem | message: LogLine {
 
 pub data InvalidLine { number: Int, problem: Problem }
 
-// Everyone that the section names, with its maintainers first.
-pub fn Section.people(self) -> List<PersonId> { @maintainers + @reviewers }
-
-pub fn Section.role_of(self, person: PersonId) -> Role? {
-  if @maintainers.has(person) { return :maintainer }
-  if @reviewers.has(person) { :reviewer } else { none }
-}
-
-// Someone who is named in both roles is a maintainer.
-fn Section.add(edit self, person: PersonId, role: Role) {
-  match role {
-    :maintainer => @maintainers.push_unique(person)
-    :reviewer => @reviewers.push_unique(person)
-  }
-
-  if @maintainers.has(person) { @reviewers.retain(other => other != person) }
-}
-
-// Drops the claims and slips of every section that has this title. Returns false if none has it.
-pub fn Maintainers.ignore(edit self, title: Str) -> Bool {
-  var ignored = Set<SectionId>()
-  for id: SectionId, edit section in @sections {
-    if unicode.name_key(section.title) != unicode.name_key(title) { continue }
-    section.includes.clear()
-    section.status = "ignored"
-    ignored.add(id)
-  }
-
-  @suspects.retain(suspect => not (suspect.section is some(id) and ignored.has(id)))
-  not ignored.is_empty()
-}
-
-pub fn Maintainers.skip(edit self, address: Str) {
-  if key_of(address) is some(key) { @skipped.add(key) }
-}
-
-// Skips this person, or brings them back.
-pub fn Maintainers.toggle_skip(edit self, id: PersonId) {
-  claim @is_skipped(id) != (old self).is_skipped(id)
-  claim identical(@sections, old @sections) and identical(@people, old @people)
-
-  person = @people[id]
-  if @is_skipped(id) { @skipped.retain(key => key != person.key) } else { @skipped.add(person.key) }
-}
-
-pub fn Maintainers.is_skipped(self, id: PersonId) -> Bool {
-  person = @people.get(Int(id)) else return false
-  @skipped.has(person.key)
-}
-
-pub fn Maintainers.is_list_skipped(self, line: Str) -> Bool {
-  list_key(line) is some(key) and @skipped.has(key)
-}
-
-// Everyone that the section names who can be asked.
-pub fn Maintainers.available(self, section: SectionId) -> List<PersonId> {
-  @sections[section].people().filter(person => not @is_skipped(person))
-}
-
-// Whether skipping this address would skip a person or a mailing list.
-pub fn Maintainers.has_address(self, address: Str) -> Bool {
-  key = key_of(address) else return false
-  @has_person(address)
-    or @sections.any(section => section.mailing_lists.any(line => list_key(line) == key))
-}
-
-pub fn Maintainers.has_person(self, address: Str) -> Bool { @find_person(address) is not none }
-
-pub fn Maintainers.prefer(edit self, address: Str) {
-  // It changes nothing that a file's reviewers are found from.
-  claim identical(self, Maintainers { ..old self, preferred: @preferred })
-
-  if @find_person(address) is some(id) { @preferred.add(id) }
-}
-
-fn Maintainers.find_person(self, address: Str) -> PersonId? {
-  key = try key_of(address)
-  PersonId.at(@people, try @people.find_where(person => person.key == key))
-}
-
 // A mailing list is known by its line's first address.
-fn list_key(line: Str) -> Text? { unicode.name_key(try emails_in(line).first()) }
+pub fn list_key(line: Str) -> Text? { unicode.name_key(try emails_in(line).first()) }
 
 pub fn Person.mailbox(self) -> mailbox.Mailbox? {
   mailbox.Mailbox { key: @key, text: try @in_header }
@@ -159,7 +49,7 @@ pub fn list_mailbox(line: Str) -> mailbox.Mailbox? {
 }
 
 type Reader {
-  found: Maintainers = Maintainers {},
+  found: Roster = Roster {},
   ids: Map<Text, PersonId> = Map(),
   // The latest line of prose, which becomes a title only if a tagged line follows it.
   title: Text? = none,
@@ -173,7 +63,7 @@ type Reader {
     @found.people.get(Int(id)) is some(person) and person.key == key
   }
 
-pub fn parse(text: Str) -> Maintainers {
+pub fn parse(text: Str) -> Roster {
   // One address is one person.
   claim if succeeds {
     every later in 0..result.people.size {
@@ -333,7 +223,7 @@ pub fn keys_in(written: Str) -> List<Text> {
 }
 
 // An option's value stands for nobody if it has two different addresses.
-fn key_of(value: Str) -> Text? {
+pub fn key_of(value: Str) -> Text? {
   if keys_in(value) is [only] { only } else { none }
 }
 

@@ -1,6 +1,6 @@
 import ./samples
 
-fn names(found: Maintainers, people: [PersonId]) -> Text {
+fn names(found: Roster, people: [PersonId]) -> Text {
   people.map(person => found.people[person].name).join(", ")
 }
 

@@ -3,15 +3,15 @@ part proofs/mergers
 
 import ./atlas { Atlas }
 import ./cover
-import ./maintainers { Maintainers, PersonId, SectionId }
 import ./ownership { Claim, is_ranked, rank }
+import ./roster { Roster, SectionId }
 import ./tree { FileId }
 
 // `key` is their address, and `line` is their position among the section's maintainers.
 data Merger { key: Text, section: SectionId, line: Size }
 
 // The section has a maintainer with this address, who isn't skipped.
-spec fn can_merge(roster: Maintainers, id: SectionId, key: Text) -> Bool {
+spec fn can_merge(roster: Roster, id: SectionId, key: Text) -> Bool {
   section = roster.sections.get(Int(id)) else return false
   any person in section.maintainers {
     roster.people.get(Int(person)) is some(found)
@@ -21,11 +21,11 @@ spec fn can_merge(roster: Maintainers, id: SectionId, key: Text) -> Bool {
   }
 }
 
-spec fn has_merger(roster: Maintainers, id: SectionId) -> Bool {
+spec fn has_merger(roster: Roster, id: SectionId) -> Bool {
   any key: Text { can_merge(roster, id, key) }
 }
 
-spec fn is_unbeaten(roster: Maintainers, claims: [Claim], one: Claim) -> Bool {
+spec fn is_unbeaten(roster: Roster, claims: [Claim], one: Claim) -> Bool {
   every other in claims {
     rank(roster, other) <= rank(roster, one) or not has_merger(roster, other.section)
   }
@@ -43,7 +43,7 @@ pub spec fn has_no_merger(atlas: Atlas, file: FileId) -> Bool {
   every key: Text { not is_merger(atlas, file, key) }
 }
 
-pub spec fn has_mailbox(roster: Maintainers, key: Text) -> Bool {
+pub spec fn has_mailbox(roster: Roster, key: Text) -> Bool {
   any person in roster.people { person.key == key and person.in_header is not none }
 }
 
@@ -63,7 +63,7 @@ pub spec fn is_only_merger(
   }
 }
 
-fn of_section(roster: Maintainers, section: SectionId) -> List<Merger> {
+fn of_section(roster: Roster, section: SectionId) -> List<Merger> {
   claim every one in result { can_merge(roster, section, one.key) }
   claim every key: Text {
     not can_merge(roster, section, key) or any one in result { one.key == key }
@@ -105,7 +105,7 @@ fn of_file(atlas: Atlas, file: FileId) -> List<Merger> {
   found
 }
 
-fn leaders(roster: Maintainers, claims: [Claim]) -> List<Claim> {
+fn leaders(roster: Roster, claims: [Claim]) -> List<Claim> {
   proved require is_ranked(roster, claims)
   claim every one in result { claims.has(one) and is_unbeaten(roster, claims, one) }
   claim every one in claims {

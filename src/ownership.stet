@@ -1,5 +1,5 @@
 // Decides who looks after one file, given the patterns that match it.
-import ./maintainers { Maintainers, PersonId, SectionId }
+import ./roster { PersonId, Roster, SectionId }
 import ./specificity { Specificity }
 
 // `pattern` is a position among the section's includes for a claim, and among its excludes for an
@@ -18,7 +18,7 @@ pub data Ownership {
   exclusions: List<Exclusion>,
 }
 
-pub spec fn named_by(roster: Maintainers, section: SectionId) -> [PersonId] {
+pub spec fn named_by(roster: Roster, section: SectionId) -> [PersonId] {
   if roster.sections.get(Int(section)) is some(found) {
     found.maintainers + found.reviewers
   } else {
@@ -28,28 +28,28 @@ pub spec fn named_by(roster: Maintainers, section: SectionId) -> [PersonId] {
 
 // Reviewers are found as if a skipped person's lines weren't there, so below, a section only counts
 // as naming these.
-pub spec fn available_in(roster: Maintainers, section: SectionId) -> [PersonId] {
+pub spec fn available_in(roster: Roster, section: SectionId) -> [PersonId] {
   named_by(roster, section).filter(person => not roster.is_skipped(person))
 }
 
-pub spec fn rank(roster: Maintainers, one: Claim) -> Specificity {
+pub spec fn rank(roster: Roster, one: Claim) -> Specificity {
   section = roster.sections.get(Int(one.section)) else return Specificity {}
   if section.includes.get(one.pattern) is some(found) { found.specificity } else { Specificity {} }
 }
 
-pub spec fn is_ranked(roster: Maintainers, claims: [Claim]) -> Bool {
+pub spec fn is_ranked(roster: Roster, claims: [Claim]) -> Bool {
   every later in 0..claims.size {
     every earlier in 0..later { rank(roster, claims[earlier]) >= rank(roster, claims[later]) }
   }
 }
 
-spec fn leads(roster: Maintainers, claims: [Claim], one: Claim) -> Bool {
+spec fn leads(roster: Roster, claims: [Claim], one: Claim) -> Bool {
   available_in(roster, one.section).size > 0 and every other in claims {
     available_in(roster, other.section).size == 0 or rank(roster, other) <= rank(roster, one)
   }
 }
 
-pub spec fn Ownership.follows_from_claims(self, roster: Maintainers) -> Bool {
+pub spec fn Ownership.follows_from_claims(self, roster: Roster) -> Bool {
   // No claim ranks ahead of a more specific one.
   is_ranked(roster, @claims)
     // A claim leads if it names someone, and no claim that names someone is more specific.
@@ -67,13 +67,13 @@ pub spec fn Ownership.follows_from_claims(self, roster: Maintainers) -> Bool {
       == every one in @claims { available_in(roster, one.section).size == 0 }
 }
 
-pub fn Claim.specificity(self, roster: Maintainers) -> read Specificity {
+pub fn Claim.specificity(self, roster: Roster) -> read Specificity {
   from roster
 
   roster.sections[@section].includes[@pattern].specificity
 }
 
-pub fn decide(roster: Maintainers, matched: [Claim], exclusions: [Exclusion]) -> Ownership {
+pub fn decide(roster: Roster, matched: [Claim], exclusions: [Exclusion]) -> Ownership {
   // A claim stands unless its own section excludes the file, and no claim is made up.
   claim every one in matched {
     result.claims.has(one) == every exclusion in exclusions { exclusion.section != one.section }
@@ -105,7 +105,7 @@ pub fn decide(roster: Maintainers, matched: [Claim], exclusions: [Exclusion]) ->
 }
 
 // This has to be done again whenever someone is skipped or brought back.
-pub fn Ownership.find_reviewers(edit self, roster: Maintainers) {
+pub fn Ownership.find_reviewers(edit self, roster: Roster) {
   proved require is_ranked(roster, @claims)
   claim @claims == old @claims and @exclusions == old @exclusions
   claim @follows_from_claims(roster)
@@ -121,7 +121,7 @@ pub fn Ownership.find_reviewers(edit self, roster: Maintainers) {
 }
 
 // Returns the claim that makes this person a reviewer of the file.
-pub fn Ownership.reason_for(self, roster: Maintainers, person: PersonId) -> Claim? {
+pub fn Ownership.reason_for(self, roster: Roster, person: PersonId) -> Claim? {
   claim (result is not none)
     == any one in @leading { available_in(roster, one.section).has(person) }
   claim if result is some(reason) {
@@ -131,7 +131,7 @@ pub fn Ownership.reason_for(self, roster: Maintainers, person: PersonId) -> Clai
   @leading.first_where(one => roster.available(one.section).has(person))
 }
 
-fn leaders(roster: Maintainers, claims: [Claim]) -> List<Claim> {
+fn leaders(roster: Roster, claims: [Claim]) -> List<Claim> {
   proved require is_ranked(roster, claims)
   claim every one in result { claims.has(one) }
   claim every one in claims { result.has(one) == leads(roster, claims, one) }
@@ -152,7 +152,7 @@ fn leaders(roster: Maintainers, claims: [Claim]) -> List<Claim> {
   found
 }
 
-fn people_behind(roster: Maintainers, claims: [Claim]) -> List<PersonId> {
+fn people_behind(roster: Roster, claims: [Claim]) -> List<PersonId> {
   claim every one in claims {
     every person in available_in(roster, one.section) { result.has(person) }
   }

@@ -1,4 +1,6 @@
-fn example() -> Maintainers {
+import ./maintainers
+
+fn example() -> Roster {
   sections = ["WIDE\nM: ann", "NARROW\nR: cy\nM: bo", "ORPHAN\nS: Orphan", "RIVAL\nM: di\nR: bo"]
   text = sections.map(heading => "{heading}\nF: a/\nF: a/b/\nF: a/b/c/\n").join("")
   maintainers.parse(text) catch _ { panic("the example is malformed") }

@@ -1,8 +1,8 @@
 // The places that a contributor can browse, and the rows that each one lists.
 import unicode
 import ./atlas { Atlas }
-import ./maintainers { PersonId, SectionId }
 import ./query { Query }
+import ./roster { PersonId, SectionId }
 import ./tree { FileId }
 
 // Which of a folder's files are shown.

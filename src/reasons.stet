@@ -1,7 +1,7 @@
 // Works out what's said beside each name and each unowned file. report.stet only adds the words.
 import ./atlas { Atlas, cancels, is_unclaimed, no_match_means_unclaimed, stands }
-import ./maintainers { Maintainers, PersonId, Role }
 import ./ownership { Claim, Exclusion, named_by }
+import ./roster { PersonId, Role, Roster }
 import ./shortlist { Recipient, Shortlist, reviewers }
 import ./tree { FileId }
 
@@ -12,7 +12,7 @@ pub data Entry { person: PersonId, duties: List<Duty> }
 
 pub type Cause = all_skipped(Claim) | names_nobody(Claim) | excluded(Exclusion) | unclaimed
 
-spec fn has_role(roster: Maintainers, reason: Claim, person: PersonId, role: Role) -> Bool {
+spec fn has_role(roster: Roster, reason: Claim, person: PersonId, role: Role) -> Bool {
   section = roster.sections.get(Int(reason.section)) else return false
   match role {
     :maintainer => section.maintainers.has(person)

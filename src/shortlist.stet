@@ -1,7 +1,7 @@
 // Picks a short list of people who between them review every marked file.
 import ./atlas { Atlas, has_no_owner }
-import ./maintainers { Maintainers, PersonId, SectionId }
 import ./preferences
+import ./roster { PersonId, Roster, SectionId }
 import ./tree { FileId }
 
 // `files` has all of the marked files that this person reviews.
@@ -72,13 +72,13 @@ pub fn pick(atlas: Atlas, marked: [FileId]) -> Shortlist {
 }
 
 // Returns the earliest of these sections that names this person, and their place among its people.
-fn first_line(roster: Maintainers, person: PersonId, sections: [SectionId]) -> (SectionId, Size) {
+fn first_line(roster: Roster, person: PersonId, sections: [SectionId]) -> (SectionId, Size) {
   lines = Set.of(sections).filter_map(id => (id, try roster.sections[id].people().find(person)))
   lines.min() else panic("a candidate reviews an open file")
 }
 
 // Returns the preferred people who aren't on the list.
-pub fn Shortlist.left_off(self, roster: Maintainers) -> List<PersonId> {
+pub fn Shortlist.left_off(self, roster: Roster) -> List<PersonId> {
   claim every person: PersonId {
     result.has(person)
       == (roster.preferred.has(person) and every one in @recipients { one.person != person })

@@ -1,19 +1,19 @@
 // The steps that show that an atlas holds what the patterns say.
 part of atlas
 
-spec fn is_claimed(roster: Maintainers, one: Claim, path: Str) -> Bool {
+spec fn is_claimed(roster: Roster, one: Claim, path: Str) -> Bool {
   roster.sections.get(Int(one.section)) is some(section)
     and matches_at(section.includes, one.pattern, path)
 }
 
-spec fn is_excluded(roster: Maintainers, one: Exclusion, path: Str) -> Bool {
+spec fn is_excluded(roster: Roster, one: Exclusion, path: Str) -> Bool {
   roster.sections.get(Int(one.section)) is some(section)
     and matches_at(section.excludes, one.pattern, path)
 }
 
 // The table has the matches of all the patterns that come before this one of this section.
 spec fn has_claims(
-  roster: Maintainers,
+  roster: Roster,
   tree: Tree,
   found: SideTable<FileId, List<Claim>>,
   section: Int,
@@ -30,7 +30,7 @@ spec fn has_claims(
 }
 
 spec fn has_exclusions(
-  roster: Maintainers,
+  roster: Roster,
   tree: Tree,
   found: SideTable<FileId, List<Exclusion>>,
   section: Int,
@@ -47,7 +47,7 @@ spec fn has_exclusions(
 }
 
 proof fn decided_rightly(
-  roster: Maintainers,
+  roster: Roster,
   path: Str,
   matched: [Claim],
   exclusions: [Exclusion],
@@ -82,7 +82,7 @@ proof fn decided_rightly(
   }
 }
 
-proof fn unowned_means_unclaimed(roster: Maintainers, path: Str, owners: Ownership) {
+proof fn unowned_means_unclaimed(roster: Roster, path: Str, owners: Ownership) {
   require describes(roster, path, owners)
   claim (owners.reviewers.size == 0) == has_no_owner(roster, path)
 
@@ -94,7 +94,7 @@ proof fn unowned_means_unclaimed(roster: Maintainers, path: Str, owners: Ownersh
   }
 }
 
-pub proof fn no_match_means_unclaimed(roster: Maintainers, path: Str, owners: Ownership) {
+pub proof fn no_match_means_unclaimed(roster: Roster, path: Str, owners: Ownership) {
   require describes(roster, path, owners)
   claim if owners.claims.size == 0 and owners.exclusions.size == 0 { is_unclaimed(roster, path) }
 
@@ -114,18 +114,13 @@ pub proof fn no_match_means_unclaimed(roster: Maintainers, path: Str, owners: Ow
 }
 
 // This is the part of `describes` that doesn't depend on who is skipped.
-spec fn has_ranked_matches(roster: Maintainers, path: Str, owners: Ownership) -> Bool {
+spec fn has_ranked_matches(roster: Roster, path: Str, owners: Ownership) -> Bool {
   (every one: Claim { owners.claims.has(one) == stands(roster, one, path) })
     and (every one: Exclusion { owners.exclusions.has(one) == cancels(roster, one, path) })
     and ownership.is_ranked(roster, owners.claims)
 }
 
-proof fn skips_change_no_match(
-  before: Maintainers,
-  after: Maintainers,
-  path: Str,
-  owners: Ownership,
-) {
+proof fn skips_change_no_match(before: Roster, after: Roster, path: Str, owners: Ownership) {
   require identical(before.sections, after.sections) and describes(before, path, owners)
   claim has_ranked_matches(after, path, owners)
 }
