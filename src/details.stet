@@ -17,8 +17,8 @@ pub fn describe(atlas: Atlas, row: Row) -> List<Line> {
   }
 }
 
-fn address_of(atlas: Atlas, person: PersonId) -> Text {
-  places.noting_skip(atlas.roster.people[person].address, atlas.roster.is_skipped(person))
+fn label_of(atlas: Atlas, person: PersonId) -> Text {
+  places.noting_skip(atlas.roster.people[person].label, atlas.roster.is_skipped(person))
 }
 
 fn describe_file(atlas: Atlas, file: FileId) -> List<Line> {
@@ -35,7 +35,7 @@ fn describe_file(atlas: Atlas, file: FileId) -> List<Line> {
     lines.push(Line(:pattern, "{rank}. {report.cite_claim(atlas, one)}"))
     people = atlas.roster.sections[one.section].people()
     if owners.leading.has(one) {
-      for person in people { lines.push(Line(:plain, "   {address_of(atlas, person)}")) }
+      for person in people { lines.push(Line(:plain, "   {label_of(atlas, person)}")) }
     } else if people.is_empty() {
       lines.push(Line(:muted, "   names nobody"))
     } else if atlas.roster.available(one.section).is_empty() {
@@ -86,8 +86,8 @@ fn describe_subsystem(atlas: Atlas, id: SectionId) -> List<Line> {
   status = if section.status.is_empty() { "" } else { " ({section.status})" }
   var lines: List<Line> = [Line(:heading, section.title + status)]
   if section.people().is_empty() { lines.push(Line(:warning, "This section names nobody.")) }
-  lines += section.maintainers.map(one => Line(:plain, "M: {address_of(atlas, one)}"))
-  lines += section.reviewers.map(one => Line(:plain, "R: {address_of(atlas, one)}"))
+  lines += section.maintainers.map(one => Line(:plain, "M: {label_of(atlas, one)}"))
+  lines += section.reviewers.map(one => Line(:plain, "R: {label_of(atlas, one)}"))
   lines += section.mailing_lists.map(list => {
     Line(:plain, "L: {places.noting_skip(list, atlas.roster.is_list_skipped(list))}")
   })
@@ -106,7 +106,7 @@ fn pattern_line(atlas: Atlas, tag: Str, pattern: Pattern) -> Line {
 fn describe_person(atlas: Atlas, person: PersonId, files: [FileId]) -> List<Line> {
   reviewed = files.count(file => atlas.owners[file].reviewers.has(person))
   var lines: List<Line> = [
-    Line(:heading, address_of(atlas, person)),
+    Line(:heading, label_of(atlas, person)),
     Line(
       :muted,
       "Claims {files.size.with_noun("file")}, and ranks first for {reviewed.with_commas()}.",

@@ -1,7 +1,6 @@
 // Addresses the mail: who goes in To, and who in Cc.
+import ./addresses { Mailbox }
 import ./atlas { Atlas }
-import ./mailbox { Mailbox }
-import ./maintainers { list_mailbox }
 import ./mergers { has_no_merger, is_merger, is_only_merger }
 import ./report { Line }
 import ./roster { PersonId, SectionId }
@@ -126,7 +125,7 @@ fn mailing_lists(atlas: Atlas, marked: [FileId]) -> List<Mailbox> {
   claiming.keys()
     .sorted()
     .flat_map(id => atlas.roster.sections[id].mailing_lists)
-    .filter_map(line => list_mailbox(line))
+    .filter_map(line => addresses.mailing_list_mailbox(line))
     .filter(list => not atlas.roster.skipped.has(list.key))
 }
 

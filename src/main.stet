@@ -7,6 +7,7 @@ import screen_io { ScreenIo }
 import system
 import terminal
 import extra/term_ui as ui
+import ./addresses
 import ./atlas { Atlas }
 import ./browser { Browser }
 import ./changes { Change }
@@ -85,20 +86,20 @@ fn warn_of_slips(file: cli.File, atlas: Atlas) {
 }
 
 // Keeps the first way that each address was written.
-fn without_repeats(addresses: [Text]) -> List<Text> {
-  addresses.group_by(address => maintainers.keys_in(address)).map((_, spellings) => spellings[0])
+fn without_repeats(values: [Text]) -> List<Text> {
+  values.group_by(value => addresses.distinct_keys(value)).map((_, spellings) => spellings[0])
 }
 
 fn warn_of_unknown(file: cli.File, roster: Roster, skipped: [Text]) {
   for address in without_repeats(skipped) {
-    if roster.has_address(address) { continue }
+    if roster.can_skip(address) { continue }
     Log.line("whoreviews: warning: {file} has no person or mailing list {address} to skip")
   }
 }
 
 fn warn_of_strangers(file: cli.File, roster: Roster, preferred: [Text]) {
   for address in without_repeats(preferred) {
-    if roster.has_person(address) { continue }
+    if roster.can_prefer(address) { continue }
     Log.line("whoreviews: warning: {file} has no person {address} to prefer")
   }
 }
@@ -206,8 +207,8 @@ fn print_recipients(atlas: Atlas, marks: Marks) -> u8 {
   }
 
   for person in marks.list.left_off(atlas.roster) {
-    address = system.unquoted_line(atlas.roster.people[person].address)
-    Log.line("whoreviews: warning: {address} is preferred, but isn't on the list")
+    label = system.unquoted_line(atlas.roster.people[person].label)
+    Log.line("whoreviews: warning: {label} is preferred, but isn't on the list")
   }
 
   0

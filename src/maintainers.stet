@@ -1,19 +1,8 @@
 // Reads a maintainers file in the Linux kernel's format: a title, and then lines such as `F: net/`.
-import unicode
-import ./mailbox
 import ./pattern { Pattern }
+import ./person { Person }
 import ./roster { PersonId, Roster, Section, SectionId }
 import ./slips { Slip }
-
-// `address` is how the list shows them, and `name` is the short form for the screen.
-pub data Person {
-  name: Text,
-  address: Text,
-  // Their e-mail address as it's compared, or all that's written if they have none.
-  key: Text,
-  // How a mail header has them, if they have an address.
-  in_header: Text? = none,
-}
 
 pub table LineKind | doubt: LogLine {
   title            | "this line is read as a title (if it is a tag, put a space after its colon)"
@@ -33,20 +22,6 @@ pub table Problem | message: LogLine {
 }
 
 pub data InvalidLine { number: Int, problem: Problem }
-
-// A mailing list is known by its line's first address.
-pub fn list_key(line: Str) -> Text? { unicode.name_key(try emails_in(line).first()) }
-
-pub fn Person.mailbox(self) -> mailbox.Mailbox? {
-  mailbox.Mailbox { key: @key, text: try @in_header }
-}
-
-pub fn list_mailbox(line: Str) -> mailbox.Mailbox? {
-  mailbox.Mailbox {
-    key: try list_key(line),
-    text: try mailbox.written("", try emails_in(line).first()),
-  }
-}
 
 type Reader {
   found: Roster = Roster {},
@@ -171,7 +146,7 @@ fn Reader.add_tag(edit self, number: Int, tag: u8, value: Str) {
   if value.is_empty() or value == "-" { return }
 
   if tag is 'M' | 'R' {
-    if address_slip(value) is some(slip) { @suspect(number, slip) }
+    if slips.in_person(value) is some(slip) { @suspect(number, slip) }
     person = @identify(value)
     return @found.sections[current].add(person, if tag == 'M' { :maintainer } else { :reviewer })
   }
@@ -192,11 +167,12 @@ fn Reader.add_tag(edit self, number: Int, tag: u8, value: Str) {
   }
 }
 
-// Two lines name the same person if they have the same e-mail address, whatever its case.
+// Two lines name the same person if they have the same address, whatever its case. They're shown by
+// the first line that gives their name, or else by their first line.
 fn Reader.identify(edit self, written: Str) -> PersonId {
   person = Person(written)
   if @ids.get(person.key) is some(known) {
-    if person.has_name() and not @found.people[known].has_name() { @found.people[known] = person }
+    if person.has_name and not @found.people[known].has_name { @found.people[known] = person }
     return known
   }
 
@@ -205,83 +181,3 @@ fn Reader.identify(edit self, written: Str) -> PersonId {
   @ids[person.key] = id
   id
 }
-
-const around_email = ascii_set(" \t<>(),;:\"")
-
-fn emails_in(written: Str) -> List<Str> {
-  from written
-
-  written.split_in(around_email).filter(word => word.find('@') is some(at) and at > 0)
-}
-
-// The different addresses in a line or an option, as they're compared. With none, it's all the
-// text.
-pub fn keys_in(written: Str) -> List<Text> {
-  emails = emails_in(written)
-  if emails.is_empty() { return [unicode.name_key(written)] }
-  Set.of(emails.map(email => unicode.name_key(email))).keys().sorted()
-}
-
-// An option's value stands for nobody if it has two different addresses.
-pub fn key_of(value: Str) -> Text? {
-  if keys_in(value) is [only] { only } else { none }
-}
-
-fn address_slip(written: Str) -> Slip? {
-  if emails_in(written).is_empty() { return :no_address(written) }
-  if keys_in(written).size > 1 { :several_addresses(Person(written).address) } else { none }
-}
-
-// Returns the line's first address in angle brackets, or else its first address.
-fn find_email(written: Str) -> Str? {
-  from written
-
-  for (start, end) in outer_brackets(written) {
-    if emails_in(written[start..end]) is [email, ..] { return email }
-  }
-
-  emails_in(written).first()
-}
-
-// The positions of each `<` and the `>` that closes it, apart from the pairs inside another.
-fn outer_brackets(written: Str) -> List<(Size, Size)> {
-  var open = List<Size>(), pairs = List<(Size, Size)>()
-  for at, byte in written.bytes {
-    if byte == '<' { open.push(at) }
-    if byte == '>' and open.pop() is some(start) {
-      pairs.truncate(pairs.partition_point(pair => pair.0 < start))
-      pairs.push((start, at))
-    }
-  }
-
-  pairs
-}
-
-// Only `Name <address>` says which part is the name, so any other form is shown as it was written,
-// unless that would show another address.
-fn Person.new(written: Str) -> Person {
-  email = find_email(written)
-    else return Person { name: written, address: written, key: unicode.name_key(written) }
-
-  key = unicode.name_key(email)
-  bare = Person { name: email, address: email, key, in_header: mailbox.written("", email) }
-  (before, some(_)) = written.cut_text("<{email}>") else {
-    if keys_in(written).size > 1 { return bare }
-    return Person { ..bare, name: written, address: written }
-  }
-
-  shown = without_other_emails(before.trim(), key)
-  name = shown.trim_chars("\"")
-  if name.is_empty() { return bare }
-  Person { name, address: "{shown} <{email}>", key, in_header: mailbox.written(shown, email) }
-}
-
-// A name that has another address in it keeps just its other words.
-fn without_other_emails(name: Str, key: Text) -> Text {
-  others =
-    Set.of(emails_in(name).filter(email => unicode.name_key(email) != key).map(email => copy email))
-  if others.is_empty() { return name }
-  name.split_in(around_email).filter(word => not word.is_empty() and not others.has(word)).join(" ")
-}
-
-fn Person.has_name(self) -> Bool { @name != @address }

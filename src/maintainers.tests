@@ -1,3 +1,4 @@
+import ./addresses
 import ./samples
 
 fn names(found: Roster, people: [PersonId]) -> Text {
@@ -60,7 +61,8 @@ test "one address is one person, however it's written" {
   expect found.people == [
     Person {
       name: "Ann B. Cole",
-      address: `"Ann B. Cole" <ann@example.org>`,
+      has_name: true,
+      label: `"Ann B. Cole" <ann@example.org>`,
       key: "ann@example.org",
       in_header: `"Ann B. Cole" <ann@example.org>`,
     },
@@ -72,13 +74,20 @@ test "one address is one person, however it's written" {
 
 test "a name that's only given later is still shown" {
   found = parse("A\nM: ann@x\nB\nM: Ann <ann@x>\nC\nM: Annie <ann@x>")
-  expect found.people
-    == [Person { name: "Ann", address: "Ann <ann@x>", key: "ann@x", in_header: "Ann <ann@x>" }]
+  expect found.people == [
+    Person {
+      name: "Ann",
+      has_name: true,
+      label: "Ann <ann@x>",
+      key: "ann@x",
+      in_header: "Ann <ann@x>",
+    },
+  ]
 }
 
 test "namesakes, and people with no address, are kept apart" {
   found = parse("A\nM: Ann <a@x>\nM: Ann <a@y>\nM: <b@x>\nM: @cy\nM: Di <>\nM: Ed <>")
-  expect found.people.map(person => person.address).join(", ")
+  expect found.people.map(person => person.label).join(", ")
     == "Ann <a@x>, Ann <a@y>, b@x, @cy, Di <>, Ed <>"
 }
 
@@ -135,7 +144,7 @@ test "people are told apart by their address, or else by all that's written" (
   found = parse(mentions.map(mention => "TITLE\nM: {mention.written()}\n").join(""))
   ids = found.sections.map(section => section.maintainers[0])
   for at, mention in mentions {
-    expect found.people[ids[at]].address.lower_ascii().contains(mention.known_by())
+    expect found.people[ids[at]].label.lower_ascii().contains(mention.known_by())
     for other in 0..at {
       expect (ids[at] == ids[other]) == (mention.known_by() == mentions[other].known_by())
     }
@@ -146,10 +155,10 @@ test "a line's other addresses aren't shown, skipped or preferred" (mentions: Li
   var found = parse(mentions.map(mention => "TITLE\nM: {mention.written()}\n").join(""))
   found.skip("old@x")
   found.prefer("old@x")
-  expect found.preferred.is_empty() and not found.has_address("old@x")
+  expect found.preferred.is_empty() and not found.can_skip("old@x")
   for id: PersonId, person in found.people {
     expect not found.is_skipped(id)
-    expect not "{person.name} {person.address} {person.in_header else ""}".contains("old@x")
+    expect not "{person.name} {person.label} {person.in_header else ""}".contains("old@x")
   }
 }
 
@@ -160,7 +169,7 @@ test "a person is skipped and preferred as the list shows them, or by any form o
   var found = parse("A\nM: {mention.written()}")
   person = found.sections[0].maintainers[0]
   (given, is_theirs) = each(
-    (found.people[person].address, true),
+    (found.people[person].label, true),
     (
       value.written(),
       value.known_by() == mention.known_by() and not value.form.text.contains("old@x"),
@@ -169,7 +178,7 @@ test "a person is skipped and preferred as the list shows them, or by any form o
   found.skip(given)
   found.prefer(given)
   expect found.is_skipped(person) == is_theirs and found.preferred.has(person) == is_theirs
-  expect found.has_address(given) == is_theirs and found.has_person(given) == is_theirs
+  expect found.can_skip(given) == is_theirs and found.can_prefer(given) == is_theirs
 }
 
 test "an empty value names nobody and claims nothing" {
@@ -310,7 +319,7 @@ test "any text is read or refused" (lines: List<(Start, Text)>) {
   found = parse("TITLE\n{text}") catch _ { return }
   for section in found.sections {
     expect Set.of(section.people()).size == section.people().size
-    expect section.people().all(person => not found.people[person].address.is_empty())
+    expect section.people().all(person => not found.people[person].label.is_empty())
   }
 }
 
@@ -332,7 +341,7 @@ test "a person is skipped by their address, however it's written" (
   found.skip(skip.email.upper_ascii())
   is_theirs = mention.known_by() == skip.email
   expect found.is_skipped(found.sections[0].maintainers[0]) == is_theirs
-  expect found.has_address(skip.email) == is_theirs
+  expect found.can_skip(skip.email) == is_theirs
 }
 
 test "a line that doesn't say which address is theirs is skipped by just the first" {
@@ -350,18 +359,18 @@ test "an address prefers just the people whom it would skip" {
   found.skip(address)
   skipped = found.sections[0].people().filter(person => found.is_skipped(person))
   expect found.preferred == Set.of(skipped)
-  expect found.has_person(address) == not skipped.is_empty()
+  expect found.can_prefer(address) == not skipped.is_empty()
 }
 
 test "a mailing list is known by its line's first address" {
   found = parse("A\nL: Dev <Dev@x> (ask owner@x)\nL: none")
-  expect found.has_address("dev@X") and not found.has_address(each("owner@x", "none", ""))
+  expect found.can_skip("dev@X") and not found.can_skip(each("owner@x", "none", ""))
 }
 
 fn in_header(line: Str) -> Text {
   found = parse("A\n{line}")
   boxes = found.people.filter_map(person => person.mailbox())
-    + found.sections[0].mailing_lists.filter_map(list => list_mailbox(list))
+    + found.sections[0].mailing_lists.filter_map(list => addresses.mailing_list_mailbox(list))
   expect boxes.all(one => one.text.lower_ascii().trim_suffix(">").ends_with(one.key))
   boxes.map(one => one.text).join(" and ")
 }

@@ -52,9 +52,7 @@ pub fn search(atlas: Atlas, marked: [FileId], place: Place, query: Query) -> Lis
     :folder(scope, folder) => search_files(atlas, scope, folder, query)
     :subsystem(section) => search_files(atlas, :claimed_by(section), "", query)
     else => rows(atlas, marked, place).filter(row => {
-      query.matches(
-        if row.place is :person(id) { atlas.roster.people[id].address } else { row.name }
-      )
+      query.matches(if row.place is :person(id) { atlas.roster.people[id].label } else { row.name })
     })
   }
 }

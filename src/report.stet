@@ -36,7 +36,7 @@ pub fn busiest_first(list: Shortlist) -> List<Recipient> {
 }
 
 fn describe_entry(atlas: Atlas, entry: Entry) -> List<Line> {
-  var lines: List<Line> = [Line(:heading, atlas.roster.people[entry.person].address)]
+  var lines: List<Line> = [Line(:heading, atlas.roster.people[entry.person].label)]
   for (role, reason), duties in entry.duties.group_by(duty => (duty.role, duty.reason)) {
     lines.push(Line(:pattern, "  {role.verb} {cite_claim(atlas, reason)}"))
     for duty in duties {

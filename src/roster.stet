@@ -1,7 +1,9 @@
 // The sections and people of a maintainers file, with who is skipped and who is preferred.
 import unicode
+import ./addresses
 import ./maintainers
 import ./pattern { Pattern }
+import ./person { Person }
 
 pub type PersonId = index of Roster.people
 pub type SectionId = index of Roster.sections
@@ -25,7 +27,7 @@ pub data Section {
 
 pub data Roster {
   sections: List<Section> = [],
-  people: List<maintainers.Person> = [],
+  people: List<Person> = [],
   doubts: List<maintainers.Doubt> = [],
   suspects: List<maintainers.Suspect> = [],
   // The keys of the people and mailing lists that mustn't be asked.
@@ -66,8 +68,9 @@ pub fn Roster.ignore(edit self, title: Str) -> Bool {
   not ignored.is_empty()
 }
 
-pub fn Roster.skip(edit self, address: Str) {
-  if maintainers.key_of(address) is some(key) { @skipped.add(key) }
+// This and the other methods that take a `value` read it as --skip and --prefer do.
+pub fn Roster.skip(edit self, value: Str) {
+  if addresses.option_key(value) is some(key) { @skipped.add(key) }
 }
 
 // Skips this person, or brings them back.
@@ -85,7 +88,7 @@ pub fn Roster.is_skipped(self, id: PersonId) -> Bool {
 }
 
 pub fn Roster.is_list_skipped(self, line: Str) -> Bool {
-  maintainers.list_key(line) is some(key) and @skipped.has(key)
+  addresses.mailing_list_key(line) is some(key) and @skipped.has(key)
 }
 
 // Everyone that the section names who can be asked.
@@ -93,25 +96,26 @@ pub fn Roster.available(self, section: SectionId) -> List<PersonId> {
   @sections[section].people().filter(person => not @is_skipped(person))
 }
 
-// Whether skipping this address would skip a person or a mailing list.
-pub fn Roster.has_address(self, address: Str) -> Bool {
-  key = maintainers.key_of(address) else return false
-  @has_person(address)
+// Whether `skip` would find a person or a mailing list.
+pub fn Roster.can_skip(self, value: Str) -> Bool {
+  key = addresses.option_key(value) else return false
+  @can_prefer(value)
     or @sections.any(
-      section => section.mailing_lists.any(line => maintainers.list_key(line) == key)
+      section => section.mailing_lists.any(line => addresses.mailing_list_key(line) == key)
     )
 }
 
-pub fn Roster.has_person(self, address: Str) -> Bool { @find_person(address) is not none }
+// Whether `prefer` would find a person.
+pub fn Roster.can_prefer(self, value: Str) -> Bool { @find_person(value) is not none }
 
-pub fn Roster.prefer(edit self, address: Str) {
+pub fn Roster.prefer(edit self, value: Str) {
   // It changes nothing that a file's reviewers are found from.
   claim identical(self, Roster { ..old self, preferred: @preferred })
 
-  if @find_person(address) is some(id) { @preferred.add(id) }
+  if @find_person(value) is some(id) { @preferred.add(id) }
 }
 
-fn Roster.find_person(self, address: Str) -> PersonId? {
-  key = try maintainers.key_of(address)
+fn Roster.find_person(self, value: Str) -> PersonId? {
+  key = try addresses.option_key(value)
   PersonId.at(@people, try @people.find_where(person => person.key == key))
 }

@@ -1,6 +1,8 @@
 // Lines of a maintainers file that are read by the rules, but probably not as their writer meant.
+import ./addresses
 import ./atlas { matching_files }
 import ./pattern { Pattern }
+import ./person { Person }
 import ./tree { Tree }
 import ./wildcards
 
@@ -11,6 +13,11 @@ pub type Slip =
   | several_addresses(person: Text)
   | space_in(Pattern)
   | set_in(Pattern)
+
+pub fn in_person(written: Str) -> Slip? {
+  if addresses.all_in(written).is_empty() { return :no_address(written) }
+  if addresses.has_several(written) { :several_addresses(Person(written).label) } else { none }
+}
 
 // Only the tree can show whether these are real slips.
 pub fn possible_in(pattern: Pattern) -> List<Slip> {

@@ -18,12 +18,12 @@ test "each of the special characters is quoted, and no other" {
 }
 
 test "an address is kept as it's written" {
-  email = each("Ann@X", "o'neil+net%a@lists.x-y.org", "a..b@x", "zoë@bücher.de", "a@[10.0.0.1]")
-  expect written("", email) == email and written("A.", email) == "\"A.\" <{email}>"
+  address = each("Ann@X", "o'neil+net%a@lists.x-y.org", "a..b@x", "zoë@bücher.de", "a@[10.0.0.1]")
+  expect for_header("", address) == address and for_header("A.", address) == "\"A.\" <{address}>"
 }
 
 test "what mail couldn't read as one address isn't written" {
-  email = each(
+  address = each(
     "ann",
     "ann@",
     "@x",
@@ -40,5 +40,5 @@ test "what mail couldn't read as one address isn't written" {
     "a\r@x",
     "a@x\u{a0}",
   )
-  expect written("Ann", email) is none
+  expect for_header("Ann", address) is none
 }
