@@ -81,7 +81,7 @@ fn warn_of_line(file: cli.File, number: Int, message: LogLine) {
 
 fn warn_of_slips(file: cli.File, atlas: Atlas) {
   for suspect in atlas.roster.suspects {
-    warn_of_line(file, suspect.number, suspect.slip.warning(atlas.tree) else continue)
+    warn_of_line(file, suspect.number, suspect.slip.late_warning(atlas.tree) else continue)
   }
 }
 
@@ -111,7 +111,10 @@ fn read_maintainers(file: cli.File, ignored: [Text]) -> Roster {
     fail BadInput { message: "{file}, line {e.number}: {e.problem.message}" }
   }
 
-  for doubt in roster.doubts { warn_of_line(file, doubt.number, doubt.kind.doubt) }
+  for suspect in roster.suspects {
+    warn_of_line(file, suspect.number, suspect.slip.early_warning() else continue)
+  }
+
   if roster.sections.is_empty() {
     fail BadInput { message: "{file} has no sections, so it isn't a maintainers file" }
   }

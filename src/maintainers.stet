@@ -2,19 +2,10 @@
 import ./pattern { Pattern }
 import ./person { Person }
 import ./roster { PersonId, Roster, Section, SectionId }
-import ./slips { Slip }
+import ./slips { Slip, Suspect }
 
-pub table LineKind | doubt: LogLine {
-  title            | "this line is read as a title (if it is a tag, put a space after its colon)"
-  tag              | "this line is read as a tag, though it looks like a section's title"
-  skipped          | "this line is skipped, though it looks like a section's title or first tag"
-}
-
-// Misreading a title would give one section another's claims and exclusions, so any doubt is kept.
-pub data Doubt { number: Int, kind: LineKind }
-
-// A line that may have a slip. Its section is none if it comes after a title that never got a tag.
-pub data Suspect { number: Int, section: SectionId?, slip: Slip }
+// How a line is read.
+pub type LineKind = title | tag | skipped
 
 pub table Problem | message: LogLine {
   no_title        | "this line comes before any section's title"
@@ -70,15 +61,20 @@ fn Reader.add_line(edit self, number: Int, line: Str) {
 
   content = line.trim()
   (kind, is_doubtful) = @classify(line)
-  if is_doubtful { @found.doubts.push(Doubt { number, kind }) }
+
+  // Misreading a title would give one section another's claims, so no --ignore drops a doubt.
+  if is_doubtful {
+    @found.suspects.push(Suspect { number, section: none, slip: :doubtful(kind) })
+  }
+
   @follows_blank = content.is_empty()
   match kind {
     :skipped => {}
     :title => {
-      // What was skipped has turned out to be an introduction, which is no cause for a warning.
+      // What was skipped has turned out to be an introduction, which is no cause for a warning,
+      // unless a line of it could have been a tag.
       if @found.sections.is_empty() {
-        @found.doubts.retain(doubt => doubt.kind is not :skipped)
-        @found.suspects.clear()
+        @found.suspects.retain(suspect => suspect.slip is :doubtful(:title))
       }
 
       if is_lowercase_tag(content) { @suspect(number, :lowercase_tag) } else { @meant_for = none }
@@ -105,7 +101,10 @@ fn Reader.start_section(edit self, title: Str) {
 
   // This title's slip now has claims of its own, which ignoring the section above won't drop.
   if is_lowercase_tag(title) {
-    @found.suspects[@found.suspects.size - 1].section = @meant_for
+    at = @found.suspects.find_last_where(suspect => suspect.slip is :lowercase_tag)
+      else panic("a title in lowercase is a suspect")
+
+    @found.suspects[at].section = @meant_for
   }
 }
 

@@ -2,6 +2,13 @@ fn names(found: Roster, people: [PersonId]) -> Text {
   people.map(person => found.people[person].name).join(", ")
 }
 
+// The lines that could be a title or a tag, with how each was read.
+fn doubts(found: Roster) -> List<(Int, LineKind)> {
+  found.suspects.filter_map(suspect => {
+    if suspect.slip is :doubtful(read_as) { (suspect.number, read_as) } else { none }
+  })
+}
+
 test "a section has its people, lists, status and patterns" {
   found = parse(
     """
@@ -43,7 +50,7 @@ test "an introduction and its headings aren't sections" {
     F: video/
     """)
   expect found.sections.map(section => section.title) == ["SOUND", "VIDEO"]
-  expect found.people.is_empty() and found.doubts.is_empty()
+  expect found.people.is_empty() and found.suspects.is_empty()
 }
 
 test "an empty value names nobody and claims nothing" {
@@ -59,7 +66,7 @@ expect parse("A\nF: a\nX: [[:no:]]") fails InvalidLine { number: 3, problem: :ba
 fn reading_of(line: Str) -> Text {
   found = parse("NET\nF: net/\n{line}\nF: bus/") catch _ { return "refused" }
   titles = found.sections.map(section => section.title).join(", ")
-  titles + found.doubts.map(doubt => " ({doubt.kind.name} at {doubt.number}?)").join("")
+  titles + doubts(found).map(((number, kind)) => " ({kind.name} at {number}?)").join("")
 }
 
 test reading_of {
@@ -163,7 +170,7 @@ test "each tag of a section is read or warned of, wherever the section is" (
   found = parse(text)
   claimed =
     found.sections.flat_map(section => section.includes.filter_map(one => one.text.to_int()))
-  warned = found.doubts.map(doubt => doubt.number)
+  warned = doubts(found).map(((number, _)) => number)
   expect sections.is_empty() or (claimed + warned).sorted() == numbers
 }
 

@@ -1,9 +1,9 @@
 // The sections and people of a maintainers file, with who is skipped and who is preferred.
 import unicode
 import ./addresses
-import ./maintainers
 import ./pattern { Pattern }
 import ./person { Person }
+import ./slips { Suspect }
 
 pub type PersonId = index of Roster.people
 pub type SectionId = index of Roster.sections
@@ -28,8 +28,7 @@ pub data Section {
 pub data Roster {
   sections: List<Section> = [],
   people: List<Person> = [],
-  doubts: List<maintainers.Doubt> = [],
-  suspects: List<maintainers.Suspect> = [],
+  suspects: List<Suspect> = [],  // These are in the order of their lines.
   // The keys of the people and mailing lists that mustn't be asked.
   skipped: Set<Text> = Set(),
   // The people to pick ahead of a file's other reviewers. A skip doesn't take anyone out of this.

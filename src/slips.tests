@@ -3,7 +3,7 @@ import ./maintainers
 fn warnings(text: Str) -> List<(Int, Text)> {
   source = Tree(tree.parse_paths("a/x\napp/[id]/x\napp/i/x"))
   maintainers.parse(text).suspects.filter_map(suspect => {
-    (suspect.number, (try suspect.slip.warning(source)).unquoted())
+    (suspect.number, (try suspect.slip.late_warning(source)).unquoted())
   })
 }
 
@@ -29,6 +29,12 @@ test warned_lines {
   "A\nm: Ann <ann@x>\nF: a/"          => [2]
   "A\nF: a/\nf: b/\n\nB\nF: b/"       => [3]
   "A\nF: a/\nw: web\nfs: core\nF: b/" => []
+}
+
+test "a doubtful line between a title in lowercase and its tag doesn't take that title's place" {
+  var found = maintainers.parse("A\nF: a/\nf: b/\n X: c/\nF:README")
+  expect found.ignore("A") and found.suspects.map(suspect => suspect.number) == [3, 4, 5]
+  expect found.ignore("f: b/") and found.suspects.map(suspect => suspect.number) == [4, 5]
 }
 
 test "ignoring a section doesn't hide a slip under the next title" {
