@@ -7,7 +7,6 @@ import screen_io { ScreenIo }
 import system
 import terminal
 import extra/term_ui as ui
-import ./addresses
 import ./atlas { Atlas }
 import ./browser { Browser }
 import ./changes { Change }
@@ -17,6 +16,7 @@ import ./report
 import ./roster { Roster }
 import ./tree { FileId }
 import ./view
+import ./warnings
 
 // Browses a source tree by who maintains it, and prints who should review the files that you mark.
 data Options {
@@ -75,35 +75,6 @@ fn read_changes(files: [cli.FileOrDash]) -> List<Change> {
   changed.keys()
 }
 
-fn warn_of_line(file: cli.File, number: Int, message: LogLine) {
-  Log.line("whoreviews: warning: {file}, line {number}: {message}")
-}
-
-fn warn_of_slips(file: cli.File, atlas: Atlas) {
-  for suspect in atlas.roster.suspects {
-    warn_of_line(file, suspect.number, suspect.slip.late_warning(atlas.tree) else continue)
-  }
-}
-
-// Keeps the first way that each address was written.
-fn without_repeats(values: [Text]) -> List<Text> {
-  values.group_by(value => addresses.distinct_keys(value)).map((_, spellings) => spellings[0])
-}
-
-fn warn_of_unknown(file: cli.File, roster: Roster, skipped: [Text]) {
-  for address in without_repeats(skipped) {
-    if roster.can_skip(address) { continue }
-    Log.line("whoreviews: warning: {file} has no person or mailing list {address} to skip")
-  }
-}
-
-fn warn_of_strangers(file: cli.File, roster: Roster, preferred: [Text]) {
-  for address in without_repeats(preferred) {
-    if roster.can_prefer(address) { continue }
-    Log.line("whoreviews: warning: {file} has no person {address} to prefer")
-  }
-}
-
 fn read_maintainers(file: cli.File, ignored: [Text]) -> Roster {
   // This is decoded as paths are, so that a pattern that isn't UTF-8 can still match one.
   text = system.decode_file_name(read_input(file.path()))
@@ -111,10 +82,7 @@ fn read_maintainers(file: cli.File, ignored: [Text]) -> Roster {
     fail BadInput { message: "{file}, line {e.number}: {e.problem.message}" }
   }
 
-  for suspect in roster.suspects {
-    warn_of_line(file, suspect.number, suspect.slip.early_warning() else continue)
-  }
-
+  warnings.after_reading(file, roster)
   if roster.sections.is_empty() {
     fail BadInput { message: "{file} has no sections, so it isn't a maintainers file" }
   }
@@ -123,11 +91,7 @@ fn read_maintainers(file: cli.File, ignored: [Text]) -> Roster {
     if not roster.ignore(title) { fail BadInput { message: "{file} has no section {title}" } }
   }
 
-  unapplied = roster.sections.sum(section => section.unapplied.size)
-  if unapplied > 0 {
-    Log.line("whoreviews: warning: N: and K: lines aren't applied, and {file} has {unapplied}")
-  }
-
+  warnings.after_ignoring(file, roster)
   roster
 }
 
@@ -149,9 +113,7 @@ fn load(options: Options) -> (Atlas, Marks) {
     fail BadInput { message: "the tree has nothing in {folder}, so list its files in --changed" }
   }
 
-  warn_of_slips(options.maintainers, atlas)
-  warn_of_unknown(options.maintainers, atlas.roster, options.skipped)
-  warn_of_strangers(options.maintainers, atlas.roster, options.preferred)
+  warnings.after_loading(options.maintainers, atlas, options.skipped, options.preferred)
   (atlas, marks)
 }
 
@@ -203,17 +165,7 @@ fn print_recipients(atlas: Atlas, marks: Marks) -> u8 {
     return io.report(1, "whoreviews: can't print the list: {e}")
   }
 
-  for file in marks.unreached {
-    // Interpolating the path as it is would cut a long one short.
-    path = system.unquoted_line(atlas.tree.paths[file])
-    Log.line("whoreviews: warning: nobody in To reviews {path}")
-  }
-
-  for person in marks.list.left_off(atlas.roster) {
-    label = system.unquoted_line(atlas.roster.people[person].label)
-    Log.line("whoreviews: warning: {label} is preferred, but isn't on the list")
-  }
-
+  warnings.after_printing(atlas, marks)
   0
 }
 

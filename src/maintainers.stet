@@ -71,8 +71,8 @@ fn Reader.add_line(edit self, number: Int, line: Str) {
   match kind {
     :skipped => {}
     :title => {
-      // What was skipped has turned out to be an introduction, which is no cause for a warning,
-      // unless a line of it could have been a tag.
+      // What was skipped has turned out to be an introduction, which is no cause for a warning.
+      // Only the doubts about titles stay, such as this one.
       if @found.sections.is_empty() {
         @found.suspects.retain(suspect => suspect.slip is :doubtful(:title))
       }
