@@ -91,9 +91,9 @@ fn of_file(atlas: Atlas, file: FileId) -> List<Merger> {
   roster = atlas.roster
   claims = atlas.owners[file].claims
   var found = List<Merger>()
-  leading = leaders(roster, claims)
-  for at, one in leading {
-    invariant every other in leading[..at] {
+  unbeaten = unbeaten_claims(roster, claims)
+  for at, one in unbeaten {
+    invariant every other in unbeaten[..at] {
       every key: Text {
         not can_merge(roster, other.section, key) or any merger in found { merger.key == key }
       }
@@ -105,7 +105,9 @@ fn of_file(atlas: Atlas, file: FileId) -> List<Merger> {
   found
 }
 
-fn leaders(roster: Roster, claims: [Claim]) -> List<Claim> {
+// Returns the most specific claim that has a merger, and every claim that ties with it or outranks
+// it. So some of them may have no merger.
+fn unbeaten_claims(roster: Roster, claims: [Claim]) -> List<Claim> {
   proved require is_ranked(roster, claims)
   claim every one in result { claims.has(one) and is_unbeaten(roster, claims, one) }
   claim every one in claims {

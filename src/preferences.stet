@@ -3,7 +3,7 @@
 // Nobody on the list may be spare, so picking a preferred person first isn't enough: whoever is
 // picked next may meet all of their needs too. They're sure of a place only if some need is left to
 // them alone, so this finds colleagues to pass over.
-import ./cover { Duties, are_duties }
+import ./cover { NeedsByPerson, is_index, is_tight_cover }
 
 // The preferred people of one need. It's granted once any of them is sure of a place.
 type Wish<P> = List<P>
@@ -13,11 +13,11 @@ type Rivals<P> = List<P>
 
 type Field<P: Key + Copy + Owned> {
   needs: List<List<P>>,
-  duties: Duties<P>,
+  needs_of: NeedsByPerson<P>,
   // Who would be picked if it didn't matter that a preferred person was spare.
   favorites: Set<P>,
 }
-  claim are_duties(@needs, @duties)
+  claim is_index(@needs, @needs_of)
 
 // Each need that could be met still can be, without these people.
 spec fn leaves_someone<P: Key + Copy + Owned>(needs: [List<P>], passed: Set<P>) -> Bool {
@@ -45,37 +45,20 @@ pub fn choose<P: Key + Copy + Owned, O: Ordered + Copy + Owned, R: Ordered + Own
   needs: [List<P>],
   preferred: Set<P>,
   order: fn(Size) -> O,
-  rank: fn(P, [Size]) -> R,
+  tie_break: fn(P, [Size]) -> R,
 ) -> List<(P, List<Size>)> {
-  // Every need is met, if it can be.
-  claim every need in needs {
-    need.size == 0 or any one in result { need.has(one.0) }
-  }
+  claim is_tight_cover(needs, result)
 
-  claim every one in result {
-    (every at in one.1 { at < needs.size and needs[at].has(one.0) })
-      and every at, need in needs { not need.has(one.0) or one.1.has(at) }
-  }
-
-  // Each has a need that none of the others meets.
-  claim every place, one in result {
-    any at in one.1 {
-      at < needs.size and every other_place, other in result {
-        other_place == place or not needs[at].has(other.0)
-      }
-    }
-  }
-
-  if preferred.is_empty() { return cover.choose(needs, order, rank) }
+  if preferred.is_empty() { return cover.choose(needs, order, tie_break) }
 
   narrowed = needs.map(need => {
     wish = need.filter(person => preferred.has(person))
     if wish.is_empty() { need } else { wish }
   })
 
-  favorites = Set.of(cover.choose(narrowed, order, rank).map(one => one.0))
+  favorites = Set.of(cover.choose(narrowed, order, tie_break).map(one => one.0))
   passed = pass_over(needs, preferred, favorites, search_effort)
-  cover.choose(needs.map(need => need.filter(person => not passed.has(person))), order, rank)
+  cover.choose(needs.map(need => need.filter(person => not passed.has(person))), order, tie_break)
 }
 
 // Returns whom to leave out of the picking. If wishes clash, the earlier need's is granted.
@@ -112,7 +95,7 @@ fn survey<P: Key + Copy + Owned>(needs: [List<P>], favorites: Set<P>) -> Field<P
 
   // Many files have the same reviewers, and the smallest needs are the likeliest to run out.
   distinct = Set.of(needs).keys().sorted_by(need => need.size)
-  Field { duties: cover.find_duties(distinct), needs: distinct, favorites }
+  Field { needs_of: cover.index_by_person(distinct), needs: distinct, favorites }
 }
 
 // The way that one wish was granted may block another, so this tries their ways in combination.
@@ -131,7 +114,7 @@ fn Field.grant_all(self, wishes: [Wish<P>], passed: Set<P>, edit effort: Int) ->
 
     if effort <= 0 { return none }
     ways = @ways_to_grant(wish, passed)
-    effort -= ways.sum(rivals => 1 + rivals.sum(rival => @duties[rival].size))
+    effort -= ways.sum(rivals => 1 + rivals.sum(rival => @needs_of[rival].size))
     if ways.any(rivals => rivals.is_empty()) { continue }
     possible = ways.filter(rivals => @can_do_without(rivals, passed))
     if possible.is_empty() { return none }
@@ -153,7 +136,7 @@ fn Field.ways_to_grant(self, wish: Wish<P>, passed: Set<P>) -> List<Rivals<P>> {
   var ways = List<Rivals<P>>()
   for person in wish {
     if passed.has(person) { continue }
-    for at in @duties[person] {
+    for at in @needs_of[person] {
       ways.push(@needs[at].filter(other => other != person and not passed.has(other)))
     }
   }
@@ -167,7 +150,7 @@ fn Field.can_do_without(self, rivals: Rivals<P>, passed: Set<P>) -> Bool {
   proved require leaves_someone(@needs, passed)
   claim if result { are_dispensable(@needs, rivals, passed) }
 
-  rivals.all(rival => @duties[rival].all(at => {
+  rivals.all(rival => @needs_of[rival].all(at => {
     @needs[at].any(other => not passed.has(other) and not rivals.has(other))
   }))
 }
