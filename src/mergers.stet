@@ -2,13 +2,13 @@
 part proofs/mergers
 
 import ./atlas { Atlas }
-import ./cover
 import ./ownership { Claim, is_ranked, rank }
 import ./roster { Roster, SectionId }
+import ./ties
 import ./tree { FileId }
 
-// `key` is their address, and `line` is their position among the section's maintainers.
-data Merger { key: Text, section: SectionId, line: Size }
+// `key` is their address, as it's compared.
+data Merger { key: Text, section: SectionId }
 
 // The section has a maintainer with this address, who isn't skipped.
 spec fn can_merge(roster: Roster, id: SectionId, key: Text) -> Bool {
@@ -72,10 +72,10 @@ fn of_section(roster: Roster, section: SectionId) -> List<Merger> {
   claim result.is_empty() == not has_merger(roster, section)
 
   var found = List<Merger>()
-  for line, id in roster.sections[section].maintainers {
+  for id in roster.sections[section].maintainers {
     person = roster.people[id]
     if person.in_header is none or roster.is_skipped(id) { continue }
-    found.push(Merger { key: person.key, section, line })
+    found.push(Merger { key: person.key, section })
   }
 
   found
@@ -143,7 +143,10 @@ pub fn pick(atlas: Atlas, marked: [FileId], to: Set<Text>, lists: Set<Text>) -> 
   prove every at, file in files { are_candidates(atlas, file, lists, choices[at]) }
 
   sources = needs.map(need => need.map(one => one.section))
-  chosen = cover.choose(choices, at => sources[at], (key, open) => first_line(key, needs, open))
+  chosen = ties.choose(choices, sources, Set(), (key, section) => {
+    atlas.roster.sections[section].maintainers.find_where(id => atlas.roster.people[id].key == key)
+  })
+
   picked = Set.of(chosen.map(one => one.0))
   prove every at in 0..files.size {
     any key in choices[at] { picked.has(key) }
@@ -172,12 +175,6 @@ fn needing_merger(atlas: Atlas, marked: [FileId], to: Set<Text>) -> List<FileId>
     need = of_file(atlas, file)
     not need.is_empty() and not need.any(one => to.has(one.key))
   })
-}
-
-// Returns the earliest line that makes this address a merger in any of the open needs.
-fn first_line(key: Text, needs: [List<Merger>], open: [Size]) -> (SectionId, Size) {
-  lines = open.flat_map(at => needs[at].filter(one => one.key == key))
-  lines.map(one => (one.section, one.line)).min() else panic("a candidate has an open need")
 }
 
 // If a merger's address is in Cc anyway, as a mailing list's, anyone else would be spare.

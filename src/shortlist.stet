@@ -1,7 +1,7 @@
 // Picks a short list of people who between them review every marked file.
 import ./atlas { Atlas, has_no_owner }
-import ./preferences
-import ./roster { PersonId, Roster, SectionId }
+import ./roster { PersonId, Roster }
+import ./ties
 import ./tree { FileId }
 
 // `files` has all of the marked files that this person reviews.
@@ -58,23 +58,14 @@ pub fn pick(atlas: Atlas, marked: [FileId]) -> Shortlist {
 
   needs = marked.map(file => atlas.owners[file].reviewers)
   sources = marked.map(file => atlas.owners[file].leading.map(one => one.section))
-  chosen = preferences.choose(
-    needs,
-    atlas.roster.preferred,
-    at => sources[at],
-    (person, open) => first_line(atlas.roster, person, open.flat_map(at => sources[at])),
-  )
+  chosen = ties.choose(needs, sources, atlas.roster.preferred, (person, section) => {
+    atlas.roster.sections[section].people().find(person)
+  })
 
   Shortlist {
     recipients: chosen.map(one => Recipient { person: one.0, files: one.1.map(at => marked[at]) }),
     unowned: marked.filter(file => atlas.is_unowned(file)),
   }
-}
-
-// Returns the earliest of these sections that names this person, and their place among its people.
-fn first_line(roster: Roster, person: PersonId, sections: [SectionId]) -> (SectionId, Size) {
-  lines = Set.of(sections).filter_map(id => (id, try roster.sections[id].people().find(person)))
-  lines.min() else panic("a candidate reviews an open file")
 }
 
 // Returns the preferred people who aren't on the list.
