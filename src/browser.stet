@@ -1,10 +1,10 @@
 // Where the contributor is and what she has marked. This module knows nothing about the screen.
 import ./atlas { Atlas }
 import ./details
+import ./line { Line }
 import ./marks { Marks }
 import ./places { Place, Row }
 import ./query { Query }
-import ./report { Line }
 import ./tree { FileId }
 
 pub table Tab | title: Str   | key: Char {

@@ -1,9 +1,10 @@
 // Explains the selected row: who claims it, and by which pattern.
 import ./atlas { Atlas, matching_files }
+import ./line { Line, Tone }
 import ./ownership { Claim, Exclusion }
 import ./pattern { Pattern }
 import ./places { Row }
-import ./report { Line, Tone }
+import ./report
 import ./roster { PersonId, SectionId }
 import ./tree { FileId }
 

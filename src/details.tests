@@ -1,10 +1,11 @@
+import ./line { printable }
 import ./samples
 
 fn details_of(folder: Str, name: Str) -> Text {
   atlas = samples.example()
   rows = places.rows(atlas, [], :folder(:everything, folder))
   row = rows.first_where(other => other.name == name) else panic("there's no row {name}")
-  report.printable(describe(atlas, row))
+  printable(describe(atlas, row))
 }
 
 test "a file's claims are ranked, each with its pattern" {
@@ -60,7 +61,7 @@ test "the ranks on the screen agree with a model" (sections: List<samples.SmallS
 test "skipped people and mailing lists stay, and are shown as skipped" {
   sections = "A\nM: ann@x\nF: a/b\nB\nM: bo@x\nR: cy@x\nL: dev@x\nF: a/\nC\nM: bo@x\nR: di@x\nF: */"
   atlas = samples.atlas_of(sections, "a/b", skipped: "ann@x bo@x dev@x")
-  expect report.printable(describe_file(atlas, samples.files(atlas, "a/b")[0])) == """
+  expect printable(describe_file(atlas, samples.files(atlas, "a/b")[0])) == """
     a/b
     1. A (F: a/b)
        ann@x (skipped)
@@ -71,6 +72,6 @@ test "skipped people and mailing lists stay, and are shown as skipped" {
        outranked: bo@x (skipped), di@x
 
     """
-  expect report.printable(describe_subsystem(atlas, SectionId.at(atlas.roster.sections, 1)))
+  expect printable(describe_subsystem(atlas, SectionId.at(atlas.roster.sections, 1)))
     .starts_with("B\nM: bo@x (skipped)\nR: cy@x\nL: dev@x (skipped)\n")
 }

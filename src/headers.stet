@@ -1,8 +1,8 @@
 // Addresses the mail: who goes in To, and who in Cc.
 import ./addresses { Mailbox }
 import ./atlas { Atlas }
+import ./line { Line }
 import ./mergers { has_no_merger, is_merger, is_only_merger }
-import ./report { Line }
 import ./roster { PersonId, SectionId }
 import ./shortlist { Shortlist, reviewers }
 import ./tree { FileId }
@@ -54,7 +54,7 @@ pub fn address(atlas: Atlas, marked: [FileId], list: Shortlist) -> Headers {
   }
 
   roster = atlas.roster
-  listed = report.busiest_first(list).filter_map(one => roster.people[one.person].mailbox())
+  listed = list.busiest_first().filter_map(one => roster.people[one.person].mailbox())
   lists = mailing_lists(atlas, marked)
   (listed_keys, list_keys) = (keys_of(listed), keys_of(lists))
   picked = mergers.pick(atlas, marked, listed_keys, list_keys)

@@ -1,9 +1,10 @@
+import ./line { printable }
 import ./samples { SmallSection, Who }
 
 fn mail_for(atlas: Atlas, marked: [FileId]) -> (Text, List<Text>) {
   found = address(atlas, marked, shortlist.pick(atlas, marked))
   unreached = found.unreached(atlas, marked).map(file => atlas.tree.paths[file])
-  (report.printable(found.lines()), unreached)
+  (printable(found.lines()), unreached)
 }
 
 fn mail_to(lines: Str) -> (Text, List<Text>) {
@@ -93,7 +94,7 @@ test "the headers agree with a model, and keep their rules" (
   marked = files.map(file => atlas.tree.paths[file])
   (printed, unreached) = mail_for(atlas, files)
 
-  listed = report.busiest_first(shortlist.pick(atlas, files)).filter_map(one => {
+  listed = shortlist.pick(atlas, files).busiest_first().filter_map(one => {
     Who.all.first_where(person => email_of(person) == atlas.roster.people[one.person].key)
   })
 

@@ -10,9 +10,9 @@ import extra/term_ui as ui
 import ./atlas { Atlas }
 import ./browser { Browser }
 import ./changes { Change }
+import ./line { printable }
 import ./maintainers
 import ./marks { Form, Marks }
-import ./report
 import ./roster { Roster }
 import ./tree { FileId }
 import ./view
@@ -161,7 +161,7 @@ fn run_on_screen(edit browser: Browser) -> ui.Ending {
 }
 
 fn print_recipients(atlas: Atlas, marks: Marks) -> u8 {
-  io.write_stdout(report.printable(marks.lines)) catch e {
+  io.write_stdout(printable(marks.lines)) catch e {
     return io.report(1, "whoreviews: can't print the list: {e}")
   }
 

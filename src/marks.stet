@@ -1,7 +1,8 @@
 // The files that the contributor has changed, and who they should go to.
 import ./atlas { Atlas }
 import ./headers
-import ./report { Line }
+import ./line { Line }
+import ./report
 import ./shortlist { Shortlist }
 import ./tree { FileId }
 

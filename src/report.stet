@@ -1,25 +1,14 @@
 // Puts a shortlist into words, for the screen and for printing.
-import printf
 import ./atlas { Atlas }
+import ./line { Line }
 import ./ownership { Claim, Exclusion }
 import ./reasons { Entry }
-import ./shortlist { Recipient, Shortlist }
+import ./shortlist { Shortlist }
 import ./tree { FileId }
-
-pub type Tone = plain | heading | pattern | muted | warning
-pub data Line { tone: Tone, text: Text }
-
-pub fn Line.new(tone: Tone, take text: Text) -> Line { Line { tone, text } }
-pub fn Line.blank() -> Line { Line(:plain, "") }
-
-// Names and paths come from other people's files, so they mustn't be able to control a terminal.
-pub fn printable(lines: [Line]) -> Text {
-  lines.map(line => "{printf.replace_control_chars(line.text)}\n").join("")
-}
 
 // This is empty if no file is marked.
 pub fn describe(atlas: Atlas, list: Shortlist) -> List<Line> {
-  entries = reasons.explain(atlas, Shortlist { ..list, recipients: busiest_first(list) })
+  entries = reasons.explain(atlas, Shortlist { ..list, recipients: list.busiest_first() })
   var paragraphs = entries.map(entry => describe_entry(atlas, entry))
   if not list.unowned.is_empty() { paragraphs.push(describe_unowned(atlas, list.unowned)) }
   if not list.recipients.is_empty() {
@@ -27,12 +16,6 @@ pub fn describe(atlas: Atlas, list: Shortlist) -> List<Line> {
   }
 
   paragraphs.join([Line.blank()])
-}
-
-pub fn busiest_first(list: Shortlist) -> List<Recipient> {
-  claim is_permutation(result, list.recipients)
-
-  list.recipients.sorted_by(recipient => (-recipient.files.size, recipient.person))
 }
 
 fn describe_entry(atlas: Atlas, entry: Entry) -> List<Line> {

@@ -1,3 +1,4 @@
+import ./line { printable }
 import ./marks { Marks }
 import ./samples { SmallSection, Who, model_reviewers, small_title }
 

@@ -68,6 +68,13 @@ pub fn pick(atlas: Atlas, marked: [FileId]) -> Shortlist {
   }
 }
 
+// The order in which people are named: in the list, in To and in the screen's summary.
+pub fn Shortlist.busiest_first(self) -> List<Recipient> {
+  claim is_permutation(result, @recipients)
+
+  @recipients.sorted_by(recipient => (-recipient.files.size, recipient.person))
+}
+
 // Returns the preferred people who aren't on the list.
 pub fn Shortlist.left_off(self, roster: Roster) -> List<PersonId> {
   claim every person: PersonId {

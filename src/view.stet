@@ -4,9 +4,9 @@ import extra/term_ui as ui
 import extra/tui { Key, Run, Style }
 import ./atlas { Atlas }
 import ./browser { Browser, Level, Tab }
+import ./line { Line, Tone }
 import ./marks { Marks }
 import ./places { Row }
-import ./report { Line, Tone }
 
 table style_of(tone: Tone) -> Style {
   :plain   => Style {}
@@ -268,7 +268,7 @@ fn summary(atlas: Atlas, marks: Marks) {
     runs.push(Run { text, style: style_of(:warning) })
   }
 
-  people = report.busiest_first(marks.list).map(recipient => recipient.person)
+  people = marks.list.busiest_first().map(recipient => recipient.person)
   if not people.is_empty() {
     runs.push(Run { text: ". Write to {places.names_of(atlas, people)}" })
   }
