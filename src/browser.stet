@@ -1,4 +1,5 @@
 // Where the contributor is and what she has marked. This module knows nothing about the screen.
+import ./answer { Answer, Form }
 import ./atlas { Atlas }
 import ./details
 import ./line { Line }
@@ -38,17 +39,17 @@ pub type Browser {
   pub readonly rows: Frozen<List<Row>> = Frozen.of([]),
   pub readonly details: Frozen<List<Line>> = Frozen.of([]),  // These are about the selected row.
   pub readonly atlas: Frozen<Atlas>,
-  pub readonly marks: Frozen<Marks>,
+  pub readonly answer: Frozen<Answer>,
   trails: List<Trail>,  // There's one for each tab.
   earlier_marks: List<Frozen<List<FileId>>> = [],
 }
 
 type Trail { above: List<Level> = [], current: Level }
 
-pub fn Browser.new(take atlas: Atlas, take marks: Marks) -> Browser {
+pub fn Browser.new(take atlas: Atlas, take answer: Answer) -> Browser {
   trails =
     Tab.all.map(tab => Trail { current: Level { place: tab.first_place(), title: tab.title } })
-  var browser = Browser { atlas: Frozen.of(atlas), trails, marks: Frozen.of(marks) }
+  var browser = Browser { atlas: Frozen.of(atlas), trails, answer: Frozen.of(answer) }
   browser.list_rows()
   browser
 }
@@ -57,9 +58,11 @@ fn Browser.trail(self) -> edit Trail { @trails[Int(@tab)] }
 
 pub fn Browser.level(self) -> read Level { @trail().current }
 
+pub fn Browser.marks(self) -> read Marks { @answer.value.marks }
+
 fn Browser.list_rows(edit self) {
   @rows =
-    Frozen.of(places.search(@atlas.value, @marks.files, @level().place, Query(@level().search)))
+    Frozen.of(places.search(@atlas.value, @marks().files, @level().place, Query(@level().search)))
   if @selected_row() is none { @trail().current.selected = 0 }  // The list has shrunk.
   @explain_selection()
 }
@@ -116,29 +119,34 @@ pub fn Browser.switch_by(edit self, step: Int) {
   @switch_to(Tab.all[(Int(@tab) + step).floor_mod(Tab.all.size)])
 }
 
-pub fn Browser.toggle_mark(edit self) {
-  row = @selected_row() else return
-  if row.place.can_be_marked() { @set_marks(@marks.value.toggled(@atlas.value, row.files)) }
+// Every change to the marks, the form or the skips ends here.
+fn Browser.answer_for(edit self, take marks: Marks, form: Form) {
+  @answer = Frozen.of(Answer(@atlas.value, marks, form))
 }
 
-pub fn Browser.clear_marks(edit self) { @set_marks(Marks(@atlas.value, [], @marks.form)) }
+pub fn Browser.toggle_mark(edit self) {
+  row = @selected_row() else return
+  if row.place.can_be_marked() { @set_marks(@marks().toggled(@atlas.tree, row.files)) }
+}
+
+pub fn Browser.clear_marks(edit self) { @set_marks(Marks(@atlas.tree, [])) }
 
 fn Browser.set_marks(edit self, take marks: Marks) {
-  if marks.files == @marks.files { return }
-  @earlier_marks.push(Frozen.of(@marks.files))
-  @marks = Frozen.of(marks)
+  if marks.files == @marks().files { return }
+  @earlier_marks.push(Frozen.of(@marks().files))
+  @answer_for(marks, @answer.form)
 }
 
 pub fn Browser.undo_marking(edit self) {
   files = @earlier_marks.pop() else return
-  @marks = Frozen.of(Marks(@atlas.value, files.into_owned(), @marks.form))
+  @answer_for(Marks(@atlas.tree, files.into_owned()), @answer.form)
   if @level().place is :marked { @add_marked_rows() }
 }
 
 // The rows of unmarked files stay, so that the selection can stay on its file.
 fn Browser.add_marked_rows(edit self) {
   selected = copy @selected_row()?.place
-  var files = (@marks.files + @rows.value.flat_map(row => row.files)).sorted()
+  var files = (@marks().files + @rows.value.flat_map(row => row.files)).sorted()
   files.dedup()
   @rows = Frozen.of(places.search(@atlas.value, files, :marked, Query(@level().search)))
   @trail().current.selected = @rows.value.find_where(row => row.place == selected) else 0
@@ -149,10 +157,8 @@ fn Browser.add_marked_rows(edit self) {
 pub fn Browser.toggle_skip(edit self) {
   some(:person(person)) = copy @selected_row()?.place else return
   @atlas.edit_value(atlas => atlas.toggle_skip(person))
-  @marks = Frozen.of(Marks(@atlas.value, copy @marks.files, @marks.form))
+  @answer_for(@marks(), @answer.form)
   @list_rows()
 }
 
-pub fn Browser.switch_form(edit self) {
-  @marks = Frozen.of(Marks(@atlas.value, copy @marks.files, @marks.form.other()))
-}
+pub fn Browser.switch_form(edit self) { @answer_for(@marks(), @answer.form.other()) }

@@ -7,12 +7,13 @@ import screen_io { ScreenIo }
 import system
 import terminal
 import extra/term_ui as ui
+import ./answer { Answer, Form }
 import ./atlas { Atlas }
 import ./browser { Browser }
 import ./changes { Change }
 import ./line { printable }
 import ./maintainers
-import ./marks { Form, Marks }
+import ./marks { Marks }
 import ./roster { Roster }
 import ./tree { FileId }
 import ./view
@@ -95,7 +96,7 @@ fn read_maintainers(file: cli.File, ignored: [Text]) -> Roster {
   roster
 }
 
-fn load(options: Options) -> (Atlas, Marks) {
+fn load(options: Options) -> (Atlas, Answer) {
   if (options.changed + [options.paths]).count(file => file.path() is none) > 1 {
     fail BadInput {
       message: "only one of PATHS and --changed can be standard input, and only once",
@@ -103,18 +104,18 @@ fn load(options: Options) -> (Atlas, Marks) {
   }
 
   var roster = read_maintainers(options.maintainers, options.ignored)
-  for address in options.skipped { roster.skip(address) }
-  for address in options.preferred { roster.prefer(address) }
+  for value in options.skipped { roster.skip(value) }
+  for value in options.preferred { roster.prefer(value) }
   listed = tree.parse_paths(read_listing("PATHS", options.paths))
   changed = read_changes(options.changed)
   form: Form = if options.mail { :mail } else { :list }
-  (atlas, marks) = mark_changes(roster, listed, changed, form) catch e {
+  (atlas, answer) = mark_changes(roster, listed, changed, form) catch e {
     folder = if e.path.is_empty() { "./" } else { "{e.path}/" }
     fail BadInput { message: "the tree has nothing in {folder}, so list its files in --changed" }
   }
 
   warnings.after_loading(options.maintainers, atlas, options.skipped, options.preferred)
-  (atlas, marks)
+  (atlas, answer)
 }
 
 fn mark_changes(
@@ -122,11 +123,11 @@ fn mark_changes(
   listed: [Text],
   changed: [Change],
   form: Form,
-) -> (Atlas, Marks) {
+) -> (Atlas, Answer) {
   // The marked files are exactly the changed ones, and those in a changed folder.
   claim if succeeds {
     every file: FileId {
-      result.1.files.has(file) == any change in changed { change.marks(result.0.tree, file) }
+      result.1.marks.files.has(file) == any change in changed { change.marks(result.0.tree, file) }
     }
   }
 
@@ -136,8 +137,8 @@ fn mark_changes(
   }
 
   atlas = Atlas(roster, changes.tree_with(listed, changed))
-  marks = Marks(atlas, changes.marked_files(atlas.tree, changed), form)
-  (atlas, marks)
+  answer = Answer(atlas, Marks(atlas.tree, changes.marked_files(atlas.tree, changed)), form)
+  (atlas, answer)
 }
 
 // The screen goes to the terminal even if standard output doesn't, so the list can be redirected.
@@ -160,12 +161,12 @@ fn run_on_screen(edit browser: Browser) -> ui.Ending {
   ending
 }
 
-fn print_recipients(atlas: Atlas, marks: Marks) -> u8 {
-  io.write_stdout(printable(marks.lines)) catch e {
+fn print_recipients(atlas: Atlas, answer: Answer) -> u8 {
+  io.write_stdout(printable(answer.lines)) catch e {
     return io.report(1, "whoreviews: can't print the list: {e}")
   }
 
-  warnings.after_printing(atlas, marks)
+  warnings.after_printing(atlas, answer)
   0
 }
 
@@ -178,15 +179,15 @@ fn main() -> u8 {
   claim before io.write_stdout(_) { load returned _ }
 
   options = cli.read<Options>("whoreviews") catch e { return cli.report(e) }
-  (atlas, marks) = load(options) catch e { return io.report(2, "whoreviews: {e.message}") }
-  if options.print { return print_recipients(atlas, marks) }
+  (atlas, answer) = load(options) catch e { return io.report(2, "whoreviews: {e.message}") }
+  if options.print { return print_recipients(atlas, answer) }
 
-  var browser = Browser(atlas, marks)
+  var browser = Browser(atlas, answer)
   ending = run_on_screen(edit browser) catch e {
     return io.report(1, "whoreviews: can't use the terminal: {e}")
   }
 
   if ending is :interrupted { return 130 }  // as a shell reports Ctrl-C
 
-  print_recipients(browser.atlas.value, browser.marks.value)
+  print_recipients(browser.atlas.value, browser.answer.value)
 }

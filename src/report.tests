@@ -1,4 +1,5 @@
 import ./line { printable }
+import ./answer { Answer }
 import ./marks { Marks }
 import ./samples { SmallSection, Who, model_reviewers, small_title }
 
@@ -159,7 +160,7 @@ test "the printed list agrees with a model, whatever is marked and whoever is sk
   skipped = each(List<Who>(), drawn)
   atlas = samples.small_atlas(sections, skipped, each(List<Who>(), preferred))
   files = atlas.tree.starting_with("").filter(file => is_marked[Int(file)])
-  printed = printable(Marks(atlas, files.reversed() + files).lines)
+  printed = printable(Answer(atlas, Marks(atlas.tree, files.reversed() + files)).lines)
   listed = printed.lines().filter_map(line => Who.from_name(line))
   expect printed
     == model_report(sections, skipped, files.map(file => atlas.tree.paths[file]), listed)

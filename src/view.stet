@@ -2,6 +2,7 @@
 import unicode
 import extra/term_ui as ui
 import extra/tui { Key, Run, Style }
+import ./answer { Answer }
 import ./atlas { Atlas }
 import ./browser { Browser, Level, Tab }
 import ./line { Line, Tone }
@@ -31,12 +32,12 @@ table Column | title: Str        | width: ui.Length | align: ui.Align {
 pub fn show(edit browser: Browser) {
   tab_bar(browser.tab)
   if browser.level().place is :report {
-    report_pane(browser.marks.value)
+    report_pane(browser.answer.value)
   } else {
     panes(edit browser)
   }
 
-  summary(browser.atlas.value, browser.marks.value)
+  summary(browser.atlas.value, browser.answer.value)
   match browser.mode {
     :browsing => {
       tab_keys(edit browser)
@@ -132,7 +133,7 @@ fn browsing_keys(edit browser: Browser) {
     browser.mode = :typing_search
   }
 
-  if ui.is_pressed(:char('m'), help: browser.marks.form.other().name) { browser.switch_form() }
+  if ui.is_pressed(:char('m'), help: browser.answer.form.other().name) { browser.switch_form() }
   if ui.is_pressed(:char('?'), help: "keys") { browser.mode = :reading_help }
   if ui.is_pressed(:char('q'), help: "print and quit") { ui.quit() }
 }
@@ -159,10 +160,10 @@ fn details_pane(lines: [Line], width: ui.Length, height: ui.Length) {
   })
 }
 
-fn report_pane(marks: Marks) {
-  lines = marks.lines
+fn report_pane(answer: Answer) {
+  lines = answer.lines
   ui.panel("This is printed when you quit", width: :fill, height: :fill, () => {
-    if marks.files.is_empty() { return ui.text(nothing_marked, style_of(:muted)) }
+    if answer.marks.files.is_empty() { return ui.text(nothing_marked, style_of(:muted)) }
     if lines.is_empty() {
       return ui.text("There's no address to write to.", style_of(:muted))
     }
@@ -216,7 +217,7 @@ fn listing(edit browser: Browser) {
       rows.size,
       browser.level().selected,
       takes_focus: browser.mode is not :typing_search,
-      (row, column) => { cell(rows[row], Column.all[column], browser.marks.value) },
+      (row, column) => { cell(rows[row], Column.all[column], browser.marks()) },
     )
 
     browser.select(selected)
@@ -255,20 +256,20 @@ fn mark_box(marked: Size, total: Size) -> (Text, Style) {
 }
 
 // The names come last, since they're cut off if there are many.
-fn summary(atlas: Atlas, marks: Marks) {
-  if marks.files.is_empty() {
+fn summary(atlas: Atlas, answer: Answer) {
+  if answer.marks.files.is_empty() {
     return ui.label("Mark the files that you changed, to see who to write to.", style_of(:muted))
   }
 
   var runs: List<Run> = [
-    Run { text: "{marks.files.size.with_commas()} marked", style: marked_style },
+    Run { text: "{answer.marks.files.size.with_commas()} marked", style: marked_style },
   ]
-  if not marks.list.unowned.is_empty() {
-    text = ", {marks.list.unowned.size.with_commas()} unowned"
+  if not answer.list.unowned.is_empty() {
+    text = ", {answer.list.unowned.size.with_commas()} unowned"
     runs.push(Run { text, style: style_of(:warning) })
   }
 
-  people = marks.list.busiest_first().map(recipient => recipient.person)
+  people = answer.list.busiest_first().map(recipient => recipient.person)
   if not people.is_empty() {
     runs.push(Run { text: ". Write to {places.names_of(atlas, people)}" })
   }

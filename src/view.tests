@@ -1,6 +1,6 @@
 // A Session runs the view with no terminal.
+import ./answer { Form }
 import ./details
-import ./marks { Form }
 import ./query { Query }
 import ./samples
 
@@ -12,8 +12,12 @@ fn draw(edit browser: Browser, edit session: ui.Session) -> tui.Frame {
   session.render((edit provider) => with ui.View = edit provider { show(edit browser) })
 }
 
+fn browser_with(atlas: Atlas, marked: Str) -> Browser {
+  Browser(atlas, Answer(atlas, Marks(atlas.tree, samples.files(atlas, marked))))
+}
+
 fn type_into(atlas: Atlas, keys: Str, size: (Int, Int) = (80, 30)) -> (Browser, tui.Frame) {
-  var browser = Browser(atlas, Marks(atlas, [])), session = ui.Session.new(size)
+  var browser = browser_with(atlas, ""), session = ui.Session.new(size)
   session.send_keys(keys, uses_alt: false)
   frame = draw(edit browser, edit session)
   (browser, frame)
@@ -63,7 +67,7 @@ test "marking and clearing can be undone" {
 }
 
 test "an empty tree can be browsed" {
-  expect type_into(samples.atlas_of("", ""), "j \rhu").0.marks.files.is_empty()
+  expect type_into(samples.atlas_of("", ""), "j \rhu").0.marks().files.is_empty()
 }
 
 test "the details follow the selection" {
@@ -203,7 +207,7 @@ test "clearing and undoing leave skips alone" {
 
 test "a skip changes the summary and the headers" {
   atlas = samples.example()
-  var browser = Browser(atlas, Marks(atlas, samples.files(atlas, samples.example_changes)))
+  var browser = browser_with(atlas, samples.example_changes)
   var session = ui.Session.new((80, 30))
   session.send_keys("3jjjx", uses_alt: false)
   screen = draw(edit browser, edit session).text()
@@ -279,7 +283,7 @@ test "whatever keys are pressed, the report accounts for just the marked files" 
   choices: Choices,
 ) {
   atlas = samples.example()
-  var browser = Browser(atlas, Marks(atlas, []))
+  var browser = browser_with(atlas, "")
   var session = ui.Session.new((columns, 1 + columns / 6))
   _ = draw(edit browser, edit session)
   for choice in choices {
@@ -291,12 +295,12 @@ test "whatever keys are pressed, the report accounts for just the marked files" 
 
     // Headers name no files, so this looks at the list that `m` would bring back.
     var listed = copy browser
-    if listed.marks.form is :mail { listed.switch_form() }
-    reported = listed.marks.lines
+    if listed.answer.form is :mail { listed.switch_form() }
+    reported = listed.answer.lines
       .filter(line => line.tone is :plain and line != Line.blank())
       .map(line => line.text[4..])
     expect Set.of(reported.map(path => copy path)).keys().sorted()
-      == browser.marks.files.map(file => atlas.tree.paths[file])
+      == browser.marks().files.map(file => atlas.tree.paths[file])
   }
 }
 
@@ -320,7 +324,7 @@ type Moves = List<Move> where it.size <= 30
 
 test "whatever is marked, undone or skipped, the rows and details are up to date" (moves: Moves) {
   atlas = samples.example()
-  var browser = Browser(atlas, Marks(atlas, samples.files(atlas, "README net/ipv4")))
+  var browser = browser_with(atlas, "README net/ipv4")
   var session = ui.Session.new((80, 12))
   var form = Form.list
   for move in moves {
@@ -332,12 +336,12 @@ test "whatever is marked, undone or skipped, the rows and details are up to date
     // Only the marked tab has rows to spare, for files that have just been unmarked.
     level = browser.level()
     current = browser.rows.value.filter(row => {
-      level.place is not :marked or browser.marks.files.has(row.files[0])
+      level.place is not :marked or browser.marks().files.has(row.files[0])
     })
 
-    expect browser.marks.value == Marks(browser.atlas.value, browser.marks.files, form)
+    expect browser.answer.value == Answer(browser.atlas.value, browser.marks(), form)
     expect current
-      == places.search(browser.atlas.value, browser.marks.files, level.place, Query(level.search))
+      == places.search(browser.atlas.value, browser.marks().files, level.place, Query(level.search))
     if browser.selected_row() is some(row) {
       expect browser.details.value == details.describe(browser.atlas.value, row)
     }

@@ -3,8 +3,8 @@
 import cli
 import system
 import ./addresses
+import ./answer { Answer }
 import ./atlas { Atlas }
-import ./marks { Marks }
 import ./roster { Roster }
 
 // The maintainers file has been read, and may yet be refused.
@@ -38,14 +38,14 @@ pub fn after_loading(file: cli.File, atlas: Atlas, skipped: [Text], preferred: [
 }
 
 // The list or the headers have been printed.
-pub fn after_printing(atlas: Atlas, marks: Marks) {
-  for file in marks.unreached {
+pub fn after_printing(atlas: Atlas, answer: Answer) {
+  for file in answer.unreached {
     // Interpolating the path as it is would cut a long one short.
     path = system.unquoted_line(atlas.tree.paths[file])
     warn("nobody in To reviews {path}")
   }
 
-  for person in marks.list.left_off(atlas.roster) {
+  for person in answer.list.left_off(atlas.roster) {
     label = system.unquoted_line(atlas.roster.people[person].label)
     warn("{label} is preferred, but isn't on the list")
   }
