@@ -55,12 +55,8 @@ data DrawnSection { section: SmallSection, lists: DrawnLists }
 fn drawn_atlas(drawn: [DrawnSection], skipped: [Text], preferred: [Text]) -> Atlas {
   var text = ""
   for one in drawn {
-    text.add("TITLE\nS: Maintained\n")
-    for person in one.section.reviewers { text.add("R: {written(person).0}\n") }
-    for person in one.section.maintainers { text.add("M: {written(person).0}\n") }
+    text.add(one.section.written("TITLE", person => written(person).0))
     for list in one.lists { text.add("L: {list.text}\n") }
-    for glob in one.section.excludes { text.add("X: {glob.text}\n") }
-    for glob in one.section.includes { text.add("F: {glob.text}\n") }
   }
 
   samples.atlas_of(text, samples.small_paths.join("\n"), skipped.join(" "), preferred.join(" "))

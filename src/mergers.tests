@@ -1,44 +1,37 @@
 import ./samples
 
-// Each word is a section, with the file that it claims and then a letter for each maintainer.
-fn picked_for(sections: Str, to: Str = "", lists: Str = "") -> Text {
-  var text = ""
-  for word in sections.words() {
-    text.add("SECTION\nF: {word[..1]}\n")
-    for person in word[1..].chars { text.add("M: {person}@x\n") }
-  }
-
-  atlas = samples.atlas_of(text, "1\n2\n3\n4")
+fn mergers_for(sections: Str, to: Str = "", lists: Str = "") -> Text {
+  atlas = samples.lettered_atlas(sections)
   picked = pick(atlas, atlas.tree.starting_with(""), addresses(to), addresses(lists))
-  picked.keys().sorted().join("").replace("@x", "")
+  samples.letters_of(picked.keys())
 }
 
 fn addresses(letters: Str) -> Set<Text> { Set.of(letters.char_list().map(person => "{person}@x")) }
 
 test "someone who merges more is picked, and nobody for a file that To can merge" {
-  expect picked_for("1ab 2b 3c") == "bc"
-  expect picked_for("1ab 2cd 3e", to: "be") == "c"
+  expect mergers_for("1ab 2b 3c") == "bc"
+  expect mergers_for("1ab 2cd 3e", to: "be") == "c"
 }
 
 test "between equals, the earlier section's is picked, and then the earlier line's" {
-  expect picked_for("1ba") == "b"
-  expect picked_for("1c 1ab") == "c"
-  expect picked_for("2ab 1ba") == "a"
-  expect picked_for("2abc 1ba") == "a"
-  expect picked_for("3ab 1bc 2ca") == "ab"
+  expect mergers_for("1ba") == "b"
+  expect mergers_for("1c 1ab") == "c"
+  expect mergers_for("2ab 1ba") == "a"
+  expect mergers_for("2abc 1ba") == "a"
+  expect mergers_for("3ab 1bc 2ca") == "ab"
 }
 
 test "a line only counts for a file that still needs a merger" {
-  expect picked_for("9b 1ab") == "a"
-  expect picked_for("1ab 2cb 3a") == "ac"
+  expect mergers_for("9b 1ab") == "a"
+  expect mergers_for("1ab 2cb 3a") == "ac"
 }
 
 test "a merger who's named by two claims on a file counts once" {
-  expect picked_for("1ab 1b") == "a"
+  expect mergers_for("1ab 1b") == "a"
 }
 
 test "a merger whose address is a mailing list's makes any other spare" {
-  expect picked_for("1ab", lists: "b") == "b"
+  expect mergers_for("1ab", lists: "b") == "b"
 }
 
 test "a claim is passed over if its maintainers are skipped, have no address or aren't there" {

@@ -1,4 +1,4 @@
-fn parsed(text: Str) -> Pattern { Pattern.parse(text) else panic("{text} is malformed") }
+pub fn parsed(text: Str) -> Pattern { Pattern.parse(text) else panic("{text} is malformed") }
 
 fn matching(text: Str, paths: Str) -> Text {
   pattern = parsed(text)

@@ -60,6 +60,20 @@ pub fn atlas_of(sections: Str, paths: Str, skipped: Str = "", preferred: Str = "
 
 pub fn example() -> Atlas { atlas_of(example_maintainers, example_paths) }
 
+// The files are 1 to 6. Each word is a section, with the file that it claims and then a letter for
+// each maintainer, as in `1ab`. The address of `a` is `a@x`.
+pub fn lettered_atlas(words: Str) -> Atlas {
+  var text = ""
+  for word in words.words() {
+    text.add("SECTION\nF: {word[..1]}\n")
+    for letter in word[1..].chars { text.add("M: {letter}@x\n") }
+  }
+
+  atlas_of(text, "1\n2\n3\n4\n5\n6")
+}
+
+pub fn letters_of(addresses: [Text]) -> Text { addresses.sorted().join("").replace("@x", "") }
+
 // Looks up paths that are separated by spaces.
 pub fn files(atlas: Atlas, paths: Str) -> List<FileId> {
   paths.words().list().flat_map(path => atlas.tree.files_at(path))
@@ -108,14 +122,19 @@ pub fn small_title(at: Int) -> Text {
   if at % 2 == 0 { "{at}" } else { "X:Y BUS {at}" }
 }
 
+pub fn SmallSection.written(self, title: Str, write_person: fn(Who) -> Text) -> Text {
+  var text = "{title}\nS: Maintained\n"
+  for person in @reviewers { text.add("R: {write_person(person)}\n") }
+  for person in @maintainers { text.add("M: {write_person(person)}\n") }
+  for glob in @excludes { text.add("X: {glob.text}\n") }
+  for glob in @includes { text.add("F: {glob.text}\n") }
+  text
+}
+
 pub fn small_atlas(sections: [SmallSection], skipped: [Who] = [], preferred: [Who] = []) -> Atlas {
   var text = ""
   for at, section in sections {
-    text.add("{small_title(at)}\nS: Maintained\n")
-    for person in section.reviewers { text.add("R: {person.name}\n") }
-    for person in section.maintainers { text.add("M: {person.name}\n") }
-    for glob in section.excludes { text.add("X: {glob.text}\n") }
-    for glob in section.includes { text.add("F: {glob.text}\n") }
+    text.add(section.written(small_title(at), person => person.name))
   }
 
   atlas_of(text, small_paths.join("\n"), names_of(skipped), names_of(preferred))

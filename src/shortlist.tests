@@ -4,33 +4,25 @@ fn names(atlas: Atlas, list: Shortlist) -> List<Text> {
   list.recipients.map(recipient => atlas.roster.people[recipient.person].name).sorted()
 }
 
-// Each word is a marked file, whose letters are its reviewers.
-fn picked_for(files: Str) -> Text {
-  var sections = "", paths = ""
-  for at, people in files.words().list() {
-    paths.add("{at}\n")
-    sections.add("SECTION\nF: {at}\n")
-    for person in people.chars { sections.add("M: {person}\n") }
-  }
-
-  atlas = samples.atlas_of(sections, paths)
-  names(atlas, pick(atlas, atlas.tree.starting_with(""))).join("")
+fn reviewers_for(sections: Str) -> Text {
+  atlas = samples.lettered_atlas(sections)
+  samples.letters_of(names(atlas, pick(atlas, atlas.tree.starting_with(""))))
 }
 
-expect picked_for("") == ""
+expect pick(samples.atlas_of("", ""), []) == Shortlist {}
 
 test "one person who reviews it all is better than one for each file" {
-  expect picked_for("ax bx cx") == "x"
+  expect reviewers_for("1ax 2bx 3cx") == "x"
 }
 
-test "a tie goes to whoever is named first" { expect picked_for("cab") == "c" }
+test "a tie goes to whoever is named first" { expect reviewers_for("1cab") == "c" }
 
 test "the busiest reviewer is left off if the others are needed anyway" {
-  expect picked_for("xa xa xb xb a b") == "ab"
+  expect reviewers_for("1xa 2xa 3xb 4xb 5a 6b") == "ab"
 }
 
 test "an early choice is dropped once later ones cover its files" {
-  expect picked_for("xa xb ac bd") == "ab"
+  expect reviewers_for("1xa 2xb 3ac 4bd") == "ab"
 }
 
 test "the list is complete and has nobody to spare, by the model" (

@@ -1,7 +1,5 @@
 // These tests set the measure beside what the patterns really match.
-import ./pattern { Pattern }
-
-fn parsed(text: Str) -> Pattern { Pattern.parse(text) else panic("{text} is malformed") }
+import ./pattern { parsed }
 
 fn measure(text: Str) -> Specificity { parsed(text).specificity }
 

@@ -339,7 +339,8 @@ test "whatever is marked, undone or skipped, the rows and details are up to date
       level.place is not :marked or browser.marks().files.has(row.files[0])
     })
 
-    expect browser.answer.value == Answer(browser.atlas.value, browser.marks(), form)
+    marks = Marks(atlas.tree, browser.marks().files)
+    expect browser.answer.value == Answer(browser.atlas.value, marks, form)
     expect current
       == places.search(browser.atlas.value, browser.marks().files, level.place, Query(level.search))
     if browser.selected_row() is some(row) {
