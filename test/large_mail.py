@@ -6,9 +6,9 @@ import os
 import random
 import re
 import subprocess
-import time
 from pathlib import Path
 
+from checks import check_tight_cover, timed
 from session import Session
 
 AREAS, DRIVERS, FILES, PEOPLE = 100, 40, 25, 2500
@@ -60,16 +60,15 @@ arguments = ["paths", "MAINTAINERS", "--changed", "paths"]
 for address in sorted(skipped):
     arguments += ["--skip", address.upper()]
 
-start = time.monotonic()
-run = subprocess.run(
-    [os.environ["PROGRAM"], *arguments, "--mail", "--print"],
-    stdin=subprocess.DEVNULL,
-    start_new_session=True,  # This leaves it no terminal.
-    capture_output=True,
-    encoding="utf-8",
-    check=True,
-)
-print(f"--mail --print took {time.monotonic() - start:.2f} s")
+with timed("--mail --print"):
+    run = subprocess.run(
+        [os.environ["PROGRAM"], *arguments, "--mail", "--print"],
+        stdin=subprocess.DEVNULL,
+        start_new_session=True,  # This leaves it no terminal.
+        capture_output=True,
+        encoding="utf-8",
+        check=True,
+    )
 
 message = email.message_from_string(run.stdout, policy=email.policy.SMTPUTF8)
 assert message.keys() == ["To", "Cc"] and not message.get_payload()
@@ -87,10 +86,8 @@ assert not mailed & skipped, "a skipped address is mailed"
 copied = [address for address in cc if address in names]
 assert cc == copied + [address for address in dict.fromkeys(lists) if address not in skipped]
 
-reached = [people & mailed for people in mergers.values() if people]
-assert all(reached), "a file has no merger"
-needed = set().union(*(people for people in reached if len(people) == 1))
-assert copied and needed.issuperset(copied), "someone could be dropped from Cc"
+assert copied, "no merger is copied"
+check_tight_cover(mergers.values(), present=mailed, picked=copied)
 
 prefix = "whoreviews: warning: nobody in To reviews "
 named = [line[len(prefix):] for line in run.stderr.splitlines() if line.startswith(prefix)]
@@ -101,8 +98,7 @@ assert not any(reviewers[path] for path in named), "a file's reviewers were pass
 # On the screen, skipping someone and bringing them back leaves the same headers.
 session = Session(f'"$PROGRAM" {" ".join(arguments)} 2> warnings')
 for keys, word in [("", "quit"), ("m6", "To:"), ("3", "Claims"), ("x6", "To:"), ("3", "Claims")]:
-    start = time.monotonic()
-    session.press(keys, until=word)
-    print(f"{keys!r} took {time.monotonic() - start:.2f} s")
+    with timed(repr(keys)):
+        session.press(keys, until=word)
 
 assert session.finish("xq") == run.stdout

@@ -3,8 +3,9 @@
 import os
 import random
 import subprocess
-import time
 from pathlib import Path
+
+from checks import check_tight_cover, timed
 
 DRIVERS, FILES, PEOPLE = 4000, 25, 2500
 rng = random.Random(1)
@@ -26,11 +27,15 @@ def run_preferring(preferred):
     for address in preferred:
         arguments += ["--prefer", address]
 
-    start = time.monotonic()
-    run = subprocess.run(
-        [os.environ["PROGRAM"], *arguments], capture_output=True, text=True, check=True, timeout=60
-    )
-    print(f"preferring {len(preferred)} took {time.monotonic() - start:.2f} s")
+    with timed(f"preferring {len(preferred)}"):
+        run = subprocess.run(
+            [os.environ["PROGRAM"], *arguments],
+            capture_output=True,
+            text=True,
+            check=True,
+            timeout=60,
+        )
+
     return run.stdout, run.stderr
 
 
@@ -42,10 +47,7 @@ for count in [5, 400, 1200, len(named)]:
     *recipients, unowned, _legend = printed.split("\n\n")
     assert unowned == "Unowned\n  claimed by no section\n    README"
     listed = {paragraph.splitlines()[0] for paragraph in recipients}
-    covering = [listed.intersection(team) for team in teams]
-    assert all(covering), "a file has no reviewer on the list"
-    needed = set().union(*(people for people in covering if len(people) == 1))
-    assert needed == listed, "someone could be removed"
+    check_tight_cover(teams, present=listed, picked=listed)
 
     left_off = sorted(line.split()[2] for line in warnings.splitlines())
     assert left_off == sorted(set(preferred) - listed), "standard error names the wrong people"

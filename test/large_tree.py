@@ -1,9 +1,9 @@
 #!/usr/bin/env python3
 """Browses and marks a tree of over 100,000 files, and checks the list against the rules."""
 import random
-import time
 from pathlib import Path
 
+from checks import check_tight_cover, timed
 from session import Session
 
 AREAS, DRIVERS, FILES, PEOPLE = 100, 40, 25, 2500
@@ -50,9 +50,8 @@ for keys, word in [
     ("1/chip77\r", "core.c"),
     ("h ", "marked"),
 ]:
-    start = time.monotonic()
-    session.press(keys, until=word)
-    print(f"{keys!r} took {time.monotonic() - start:.2f} s")
+    with timed(repr(keys)):
+        session.press(keys, until=word)
 
 whole_list = session.finish("q")
 *recipients, unowned, _legend = whole_list.split("\n\n")
@@ -62,10 +61,7 @@ assert len(listed) == len(recipients), "someone is listed twice"
 reported = {line.strip() for line in unowned.splitlines() if line.startswith("    ")}
 assert reported == {path for path, people in reviewers.items() if not people}
 
-covering = [people & listed for people in reviewers.values() if people]
-assert all(covering), "a file has no reviewer on the list"
-needed = set().union(*(people for people in covering if len(people) == 1))
-assert needed == listed, "someone could be removed"
+check_tight_cover(reviewers.values(), present=listed, picked=listed)
 
 printed = []
 for paragraph in recipients:
@@ -87,10 +83,10 @@ assert sorted(printed) == sorted(expected), "a file, a reason or a star is wrong
 folders = [path.rpartition("/")[0] for path in reviewers]
 for changed in [folders, ["./"] * len(reviewers)]:
     Path("changed").write_text("\n".join(changed))
-    start = time.monotonic()
-    session = Session('"$PROGRAM" paths MAINTAINERS --changed changed 2> warnings')
-    session.press("", until="quit")
-    print(f"{len(changed)} lines such as {changed[0]} took {time.monotonic() - start:.2f} s")
+    with timed(f"{len(changed)} lines such as {changed[0]}"):
+        session = Session('"$PROGRAM" paths MAINTAINERS --changed changed 2> warnings')
+        session.press("", until="quit")
+
     assert session.finish("q") == whole_list, "a folder gives another list than its files"
     assert Path("warnings").read_text() == ""
 
@@ -99,8 +95,9 @@ paths = list(reviewers)
 for at in range(1000):
     Path(f"list{at}").write_text("\n".join(paths[at::1000]))
 
-start = time.monotonic()
-session = Session('"$PROGRAM" paths MAINTAINERS ' + " ".join(f"-c list{at}" for at in range(1000)))
-session.press("", until="quit")
-print(f"1000 lists took {time.monotonic() - start:.2f} s")
+options = " ".join(f"-c list{at}" for at in range(1000))
+with timed("1000 lists"):
+    session = Session(f'"$PROGRAM" paths MAINTAINERS {options}')
+    session.press("", until="quit")
+
 assert session.finish("q") == whole_list, "several lists give another list than one"
