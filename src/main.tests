@@ -57,9 +57,14 @@ pub fn run(
     expect Terminal.mode is :normal
     written = Stdout.out.utf8_lossy()
     (_, after_screen) = written.cut_text(leave_screen)
+    has_opened_screen = after_screen is not none
+    if code == 0 {
+      expect has_opened_screen == (has_terminal and not options.contains("--print"))
+    }
+
     Outcome {
       code,
-      has_opened_screen: after_screen is not none,
+      has_opened_screen,
       output: after_screen else written,
       errors: Log.lines,
       exit_signal: Signals.exit_signal,
